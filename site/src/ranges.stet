@@ -1,0 +1,71 @@
+// Turns the painted grid into the time ranges that are exported.
+import csv
+import ./schedule { Bid, Schedule }
+import ./week { Day, Hour, clock, hours_in_day }
+
+// The hours of one day from `from` up to, but not including, `to`.
+pub data TimeRange { day: Day, from: Hour, to: Int, bid: Bid } where from < to <= hours_in_day
+
+pub fn TimeRange.covers(self, day: Day, hour: Int) -> Bool { @day == day and @from <= hour < @to }
+
+pub fn of_day(schedule: Schedule, day: Day) -> List<TimeRange> {
+  claim every hour in 0..hours_in_day {
+    any range in result { range.covers(day, hour) }
+  }
+
+  claim every range in result {
+    range.day == day and every hour in range.from..range.to { schedule.at(day, hour) == range.bid }
+  }
+
+  // Each range begins where the last one ended, and the two couldn't have been one range.
+  claim every i in 1..result.size {
+    result[i - 1].to == result[i].from and result[i - 1].bid != result[i].bid
+  }
+
+  var ranges = List<TimeRange>(), from = 0
+  for to in 1..=hours_in_day {
+    bid = schedule.at(day, from)
+    if to == hours_in_day or schedule.at(day, to) != bid {
+      ranges.push(TimeRange { day, from, to, bid })
+      from = to
+    }
+  }
+
+  ranges
+}
+
+// Hours with no change get ranges too, since ad platforms stop showing ads in any hour that a
+// schedule leaves out.
+pub fn of_week(schedule: Schedule) -> List<TimeRange> {
+  // No two ranges overlap.
+  claim every later in 0..result.size {
+    every earlier in 0..later {
+      result[earlier].day != result[later].day or result[earlier].to <= result[later].from
+    }
+  }
+
+  // Every hour is in a range, and every range has the bid that's painted on each of its hours.
+  claim every day: Day {
+    every hour in 0..hours_in_day {
+      any range in result { range.covers(day, hour) }
+    }
+  }
+
+  claim every range in result {
+    every hour in range.from..range.to { schedule.at(range.day, hour) == range.bid }
+  }
+
+  var ranges = List<TimeRange>()
+  for day in Day.all { ranges.append(of_day(schedule, day)) }
+  ranges
+}
+
+pub fn to_csv(ranges: [TimeRange], separator: csv.Separator) -> Text {
+  var writer = csv.Writer.for_programs(separator)
+  writer.write_row(["Day", "Start", "End", "Bid adjustment"])
+  for range in ranges {
+    writer.write_row([range.day.title, clock(range.from), clock(range.to), "{range.bid}%"])
+  }
+
+  writer.take_text()
+}
