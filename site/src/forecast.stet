@@ -1,0 +1,132 @@
+// Spends a day's budget hour by hour, from midnight until the money or the day runs out.
+import ./curve { Curve }
+import ./report { Report }
+import ./schedule { Bid, Schedule, paused }
+import ./week { Day, Slot, hours_in_day, slot_at }
+
+pub type Amount = Int where it >= 0
+
+// What an average week gets. Money is in cents, and clicks are in hundredths, since a quiet hour
+// may average less than one.
+pub data Traffic { click_hundredths: Amount = 0, cost: Amount = 0, sales: Amount = 0 }
+
+pub fn total_of(parts: [Traffic]) -> Traffic {
+  claim result.cost == parts.sum(part => part.cost)
+
+  Traffic {
+    click_hundredths: parts.sum(part => part.click_hundredths),
+    cost: parts.sum(part => part.cost),
+    sales: parts.sum(part => part.sales),
+  }
+}
+
+// What an hour would get at this bid, if money were no object.
+pub fn demand(report: Report, curve: Curve, slot: Slot, bid: Bid) -> Traffic {
+  claim if bid == paused { result == Traffic {} }
+  claim if bid == 0 {
+    result.cost == report.hours[slot].cost / report.occurrences(slot)
+  }
+
+  claim if bid == 0 {
+    result.sales == report.hours[slot].sales / report.occurrences(slot)
+  }
+
+  tally = report.hours[slot]
+  response = curve.clicks_per_mille(bid)
+  times = report.occurrences(slot)
+  Traffic {
+    click_hundredths: tally.clicks * response / 10 / times,
+    cost: tally.cost * response * curve.price_per_mille(bid) / 1_000_000 / times,
+    sales: tally.sales * response / 1000 / times,
+  }
+}
+
+// The part of this traffic that the money buys.
+fn Traffic.bought_with(self, money: Amount) -> Traffic {
+  claim result.cost == min(@cost, money)
+  claim if @cost <= money { result == self }
+
+  if @cost <= money { return self }
+  Traffic {
+    click_hundredths: Int(i128(@click_hundredths) * money / @cost),
+    cost: money,
+    sales: Int(i128(@sales) * money / @cost),
+  }
+}
+
+pub data HourForecast { wanted: Traffic, served: Traffic, minutes_live: Int }
+
+pub fn HourForecast.is_never_reached(self) -> Bool { @minutes_live == 0 }
+
+// An hour that gets any money is live for at least a minute, and one that's cut short for under 60.
+fn minutes_bought(money: Amount, cost: Amount) -> Int {
+  if cost <= money { return 60 }
+  if money == 0 { 0 } else { max(1, 60 * money / cost) }
+}
+
+pub type DayForecast { pub readonly budget: Amount, pub readonly hours: List<HourForecast> }
+  claim @hours.sum(hour => hour.served.cost) <= @budget
+
+pub fn spend(budget: Amount, wanted: [Traffic]) -> DayForecast {
+  claim result.budget == budget and result.hours.size == wanted.size
+
+  // Each hour spends what it wants out of whatever the earlier hours have left.
+  claim every hour in 0..wanted.size {
+    result.hours[hour].served.cost == spending_in(hour, budget, wanted)
+  }
+
+  // No money is held back while there are clicks to buy.
+  claim result.hours.sum(hour => hour.served.cost) == min(budget, wanted.sum(hour => hour.cost))
+
+  var hours = List<HourForecast>(), left = budget, is_dry = false
+  for at, traffic in wanted {
+    invariant hours.size == at and hours.sum(hour => hour.served.cost) == budget - left
+    invariant left == max(0, budget - wanted[..at].sum(hour => hour.cost))
+    invariant if is_dry { left == 0 }
+    invariant every hour in 0..at { hours[hour].served.cost == spending_in(hour, budget, wanted) }
+
+    // Once the ads have stopped, even an hour that would have cost nothing gets nothing.
+    served = if is_dry { Traffic {} } else { traffic.bought_with(left) }
+    minutes_live = if is_dry { 0 } else { minutes_bought(left, traffic.cost) }
+    hours.push(HourForecast { wanted: traffic, served, minutes_live })
+    is_dry = is_dry or traffic.cost > left
+    left -= served.cost
+  }
+
+  DayForecast { budget, hours }
+}
+
+spec fn spending_in(hour: Int, budget: Int, wanted: [Traffic]) -> Int {
+  min(wanted[hour].cost, max(0, budget - wanted[..hour].sum(earlier => earlier.cost)))
+}
+
+pub fn of_day(
+  report: Report,
+  curve: Curve,
+  schedule: Schedule,
+  day: Day,
+  budget: Amount,
+) -> DayForecast {
+  claim result.total().cost <= budget
+
+  spend(budget, List.filled_by(hours_in_day, hour => {
+    demand(report, curve, slot_at(day, hour), schedule.at(day, hour))
+  }))
+}
+
+pub fn DayForecast.total(self) -> Traffic {
+  claim result.cost <= @budget
+
+  total_of(@hours.map(hour => hour.served))
+}
+
+// The minute of the day when the ads stop for lack of money, or none if they last until midnight.
+pub fn DayForecast.dry_minute(self) -> Int? {
+  hour = try @hours.find_where(hour => hour.minutes_live < 60)
+  hour * 60 + @hours[hour].minutes_live
+}
+
+// What has been spent at midnight, at the end of the first hour, and so on.
+pub fn DayForecast.running_spend(self) -> List<Int> {
+  List.filled_by(@hours.size + 1, end => @hours[..end].sum(hour => hour.served.cost))
+}

@@ -1,0 +1,46 @@
+import ./report { Tally, max_figure }
+
+fn costing(costs: [Amount]) -> List<Traffic> {
+  costs.map(cost => Traffic { click_hundredths: 1000, cost, sales: 900 })
+}
+
+test "the budget runs out partway through an hour, and the later hours get nothing" {
+  day = spend(450, costing([300, 600, 100]))
+  expect day.running_spend() == [0, 300, 450, 450]
+  expect day.dry_minute() == 75
+  expect day.total() == Traffic { click_hundredths: 1250, cost: 450, sales: 1125 }
+  expect day.hours.map(hour => hour.is_never_reached()) == [false, false, true]
+}
+
+test "a budget that's exactly enough lasts, and one that's a cent less doesn't" {
+  expect spend(900, costing([300, 600])).dry_minute() is none
+  expect spend(899, costing([300, 600])).dry_minute() == 119
+}
+
+test "an hour that gets the last cent counts as reached" {
+  expect spend(300, costing([300, 600])).hours[1].is_never_reached()
+  expect not spend(301, costing([300, 600])).hours[1].is_never_reached()
+}
+
+test "free clicks don't come after the ads have stopped" {
+  day = spend(0, costing([300, 0]))
+  expect day.dry_minute() == 0 and day.total() == Traffic {}
+}
+
+test "demand is an average day's, moved along the curve" {
+  var report = Report.empty(weeks: 4)
+  report.days_covered[1] = 5
+  report.hours[30] = Tally { clicks: 50, cost: 10_000, sales: 40_000 }
+
+  // At +50%, there are 1.31 times the clicks, and each costs 1.35 times as much.
+  expect demand(report, Curve(:typical), 30, 50)
+    == Traffic { click_hundredths: 1310, cost: 3537, sales: 10_480 }
+}
+
+test "the largest figures fit, on the steepest curve at the highest bid" {
+  var report = Report.empty(), curve = Curve(:steep, price_share: 100)
+  report.hours.fill(Tally { clicks: max_figure, cost: max_figure, sales: max_figure })
+  curve.move_point(8, 300)
+  schedule = Schedule { bids: List.filled(168, 100) }
+  expect of_day(report, curve, schedule, :sunday, max_figure).total().sales == max_figure / 2
+}

@@ -1,0 +1,47 @@
+// What a campaign really got in each hour of the week, as it was pasted.
+import json { Json }
+import ./week { Slot, day_of, days_in_week, hours_in_week }
+
+// The forecast multiplies an hour's figures by two factors, and this is the most that then fits.
+pub const max_figure = 1_000_000_000_000
+
+pub type Figure = Int where 0 <= it <= max_figure
+pub type Occurrences = Int where it >= 1
+
+// One hour's totals over the whole report. Money is in cents.
+pub data Tally is Json { clicks: Figure = 0, cost: Figure = 0, sales: Figure = 0 }
+
+pub table Currency | symbol: Str {
+  dollar           | "$"
+  euro             | "€"
+  pound            | "£"
+  rupee            | "₹"
+}
+
+pub Currency is Json
+
+// `days_covered` says how many Mondays the report adds up, how many Tuesdays, and so on. They
+// differ in a report of a calendar month.
+pub data Report { hours: List<Tally>, days_covered: List<Occurrences>, currency: Currency }
+  where hours.size == hours_in_week and days_covered.size == days_in_week
+
+pub Report is Json
+
+pub fn Report.empty(weeks: Occurrences = 1) -> Report {
+  Report {
+    hours: List.filled(hours_in_week, Tally {}),
+    days_covered: List.filled(days_in_week, weeks),
+    currency: :dollar,
+  }
+}
+
+pub fn Report.occurrences(self, slot: Slot) -> Occurrences { @days_covered[Int(day_of(slot))] }
+
+pub fn Report.average_return(self) -> F64? {
+  return_on(@hours.sum(hour => hour.cost), @hours.sum(hour => hour.sales))
+}
+
+// The sales that each unit of spending brought. There's no answer if nothing was spent.
+pub fn return_on(cost: Int, sales: Int) -> F64? {
+  if cost > 0 { F64(sales) / F64(cost) } else { none }
+}
