@@ -1,0 +1,50 @@
+import ./fixtures { Sketch, small_campaign }
+import ./report { Report }
+import ./schedule { Block }
+
+test "with money to spare, a bid follows its hour's return, and a thin hour is left alone" {
+  advice = suggest(small_campaign(100_000), Schedule.unchanged())
+  expect [3, 9, 20, 22].map(slot => advice.schedule.bids[slot]) == [0, -50, 80, -60]
+  expect advice.schedule.bids.count(bid => bid != 0) == 3
+  expect advice.paces[0] == 100 and advice.paces[1] is none
+}
+
+test "a tight budget is paced so that it reaches the evening" {
+  campaign = small_campaign(10_000)
+  expect campaign.outlook(Schedule.unchanged()).missed_hours() == [20]
+
+  // At 50%, the bids are 0.5 × 1.5 / 3 and 0.5 × 5.4 / 3 of the usual one.
+  advice = suggest(campaign, Schedule.unchanged())
+  expect advice.paces[0] == 50
+  expect advice.schedule.bids[9] == -80 and advice.schedule.bids[20] == -10
+  expect campaign.outlook(advice.schedule).missed_hours().is_empty()
+}
+
+test "what's painted on a thin hour is kept, and an hour that's off stays off" {
+  painted = Schedule.unchanged()
+    .painted(Block { anchor: 3, corner: 3 }, 35)
+    .painted(Block { anchor: 9, corner: 9 }, -100)
+
+  bids = suggest(small_campaign(100_000), painted).schedule.bids
+  expect [3, 9, 20].map(slot => bids[slot]) == [35, -100, 80]
+}
+
+test "nothing is suggested without sales, or without spending" {
+  var campaign = small_campaign(1000)
+  for edit hour in campaign.report.hours { hour.sales = 0 }
+  expect suggest(campaign, Schedule.unchanged()).schedule == Schedule.unchanged()
+  campaign.report = Report.empty()
+  expect suggest(campaign, Schedule.unchanged()).schedule == Schedule.unchanged()
+}
+
+test "a day that's changed sells more or spends less, and needs no more advice" (sketch: Sketch) {
+  (campaign, painted) = (sketch.campaign(), sketch.schedule())
+  suggested = suggest(campaign, painted).schedule
+  for day in Day.all {
+    before = campaign.forecast(painted, day).total()
+    after = campaign.forecast(suggested, day).total()
+    expect after == before or after.sales > before.sales or after.cost < before.cost
+  }
+
+  expect suggest(campaign, suggested).schedule == suggested
+}
