@@ -11,11 +11,11 @@ pub type Occurrences = Int where it >= 1
 // One hour's totals over the whole report. Money is in cents.
 pub data Tally is Json { clicks: Figure = 0, cost: Figure = 0, sales: Figure = 0 }
 
-pub table Currency | symbol: Str {
-  dollar           | "$"
-  euro             | "€"
-  pound            | "£"
-  rupee            | "₹"
+pub table Currency | symbol: Str | code: Str {
+  dollar           | "$"         | "USD"
+  euro             | "€"         | "EUR"
+  pound            | "£"         | "GBP"
+  rupee            | "₹"         | "INR"
 }
 
 pub Currency is Json

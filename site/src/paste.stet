@@ -1,0 +1,191 @@
+// Turns pasted text into a report. One bad row refuses it all, since a week with a hole in it would
+// give a forecast that looks right and isn't.
+import csv
+import time { Date }
+import ./cells { Notation }
+import ./report { Currency, Figure, Occurrences, Report, Tally }
+import ./week { Day, days_in_week, slot_at }
+
+pub data Options {
+  // How many weeks the rows add up. It's ignored if they have dates.
+  weeks: Occurrences = 1,
+  // What a sale is worth in cents, if sales are to be read as a count and not as money.
+  sale_value: Figure? = none,
+}
+
+pub data Reading { report: Report, row_count: Int, dates: (Date, Date)? }
+
+// `reason` is a sentence for the person who pasted the text.
+pub data Problem { reason: Text }
+
+data Row { line: Int, cells: List<Text> }
+data Columns { day: Size, hour: Size, clicks: Size, cost: Size, sales: Size }
+
+// The headings that each column may have, with the most fitting first.
+const day_names = ["date", "start date", "day", "day of the week", "day of week", "weekday"]
+const hour_names = ["hour", "hour of the day", "hour of day", "start time", "time"]
+const cost_names = ["cost", "costs", "spend", "amount spent"]
+const revenue_names = ["conv. value", "conversion value", "revenue", "total sales", "sales"]
+const count_names = ["conversions", "conv.", "orders", "purchases", "sales"]
+
+pub fn read(text: Str, options: Options = Options {}) -> Reading fails Problem {
+  separator = csv.guess_separator(text)
+  lines = split_rows(text, separator)
+
+  // A platform's export has a title above its headings, and totals below its rows.
+  header_at = lines.find_where(row => not row.columns_named(["clicks"]).is_empty())
+    else fail Problem { reason: "Start with a row of headings: Day, Hour, Clicks, Cost and Sales." }
+  rows = lines[header_at + 1..].filter(row => not row.is_total())
+  first = rows.first() else fail Problem { reason: "There are no rows under the headings." }
+  columns = find_columns(lines[header_at], first, options)
+  for row in rows { row.check_width(lines[header_at]) }
+
+  figures =
+    rows.flat_map(row => [columns.clicks, columns.cost, columns.sales].map(at => row.cells[at]))
+  notation =
+    cells.guess_notation(figures, if separator == ';' { :decimal_comma } else { :decimal_point })
+  dates = date_span(rows, columns.day)
+
+  var report = Report { ..Report.empty(options.weeks), currency: currency_of(first, figures) }
+  if dates is some((from, to)) { report.days_covered = count_weekdays(from, to) }
+  for row in rows {
+    hour = cells.read_hour(row.cells[columns.hour])
+      else fail row.misread(columns.hour, "an hour from 0 to 23")
+    edit total = report.hours[slot_at(row.day(columns.day), hour)]
+    total = added(total, row.tally(columns, notation, options)) else fail row.too_large()
+  }
+
+  Reading { report, row_count: rows.size, dates }
+}
+
+fn split_rows(text: Str, separator: csv.Separator) -> List<Row> {
+  repaired = csv.repair(text, separator, csv.Leniency { trim_around_quotes: true })
+  var reader = csv.reader(repaired, separator), rows = List<Row>()
+  loop {
+    has_row = reader.next() catch error {
+      fail Problem {
+        reason: "Line {error.line} has a quotation mark or a line break out of place.",
+      }
+    }
+
+    if not has_row { return rows }
+    if reader.row.all(cell => cell.is_blank()) { continue }
+    rows.push(Row { line: reader.line, cells: reader.row.map(cell => "{cell.trim()}") })
+  }
+}
+
+fn Row.columns_named(self, names: [Str]) -> List<Size> {
+  names.filter_map(name => @cells.find_where(cell => cell.equals_no_case_ascii(name)))
+}
+
+fn Row.is_total(self) -> Bool {
+  label = @cells[0].lower_ascii()
+  label.starts_with("total:") or label is "total" | "totals" | "grand total"
+}
+
+fn find_columns(header: Row, first: Row, options: Options) -> Columns {
+  // If the dates are in a form that can't be read, a column of weekdays beside them will do.
+  readable_day = header.columns_named(day_names)
+    .first_where(at => day_in(first.cells.get(at) else "") is not none)
+
+  Columns {
+    day: readable_day else header.column(day_names, "Day or Date"),
+    hour: header.column(hour_names, "Hour"),
+    clicks: header.column(["clicks"], "Clicks"),
+    cost: header.column(cost_names, "Cost or Spend"),
+    sales: sales_column(header, options),
+  }
+}
+
+fn sales_column(header: Row, options: Options) -> Size {
+  if options.sale_value is not none { return header.column(count_names, "Sales or Conversions") }
+  if header.columns_named(revenue_names).is_empty()
+      and not header.columns_named(count_names).is_empty() {
+    fail Problem { reason: "This report counts its sales, so enter the value of one sale." }
+  }
+
+  header.column(revenue_names, "Sales or Revenue")
+}
+
+fn Row.column(self, names: [Str], title: Str) -> Size {
+  @columns_named(names).first() else fail Problem { reason: "There's no column headed {title}." }
+}
+
+// An unquoted 1,234 splits in two, and would shift every figure after it into the wrong column.
+fn Row.check_width(self, header: Row) {
+  if @cells.size == header.cells.size { return }
+  found = @cells.size.with_noun("cell", "cells")
+  fail Problem { reason: "Line {@line} has {found}, but there are {header.cells.size} headings." }
+}
+
+fn day_in(cell: Str) -> Day? {
+  if Date.parse(cell) is some(date) { Day.all[date.weekday() - 1] } else { cells.read_day(cell) }
+}
+
+fn Row.day(self, column: Size) -> Day {
+  day_in(@cells[column]) else fail @misread(column, "a weekday, or a date such as 2027-01-31")
+}
+
+fn Row.tally(self, columns: Columns, notation: Notation, options: Options) -> Tally {
+  clicks = @figure(columns.clicks, notation)
+  if clicks % 100 != 0 { fail @misread(columns.clicks, "a whole number of clicks") }
+
+  var sales = @figure(columns.sales, notation)
+  if options.sale_value is some(value) {
+    hundredths = sales.checked_mul(value) else fail @too_large()
+    sales = Figure.of(hundredths / 100) else fail @too_large()
+  }
+
+  Tally { clicks: clicks / 100, cost: @figure(columns.cost, notation), sales }
+}
+
+fn Row.figure(self, column: Size, notation: Notation) -> Figure {
+  hundredths = cells.read_hundredths(@cells[column], notation)
+    else fail @misread(column, "a number that's zero or more")
+  Figure.of(hundredths) else fail @too_large()
+}
+
+fn Row.misread(self, column: Size, expected: Str) -> Problem {
+  Problem { reason: "Line {@line}: “{@cells[column].first_bytes(40)}” isn't {expected}." }
+}
+
+fn Row.too_large(self) -> Problem {
+  Problem { reason: "Line {@line} makes an hour's figures too large to forecast." }
+}
+
+fn added(one: Tally, other: Tally) -> Tally? {
+  Tally {
+    clicks: try Figure.of(one.clicks + other.clicks),
+    cost: try Figure.of(one.cost + other.cost),
+    sales: try Figure.of(one.sales + other.sales),
+  }
+}
+
+fn date_span(rows: [Row], column: Size) -> (Date, Date)? {
+  dates = rows.filter_map(row => Date.parse(row.cells[column]))
+  if 0 < dates.size < rows.size {
+    if rows.first_where(row => Date.parse(row.cells[column]) is none) is some(row) {
+      fail row.misread(column, "a date, as the other rows have")
+    }
+  }
+
+  (try dates.min(), try dates.max())
+}
+
+// A date with no rows still counts, since platforms leave out the hours when nothing happened.
+fn count_weekdays(from: Date, to: Date) -> List<Occurrences> {
+  days = time.days_between(from, to) + 1
+  List.filled_by(days_in_week, index => {
+    days_until_first = (index + 1 - from.weekday()).floor_mod(days_in_week)
+    max(1, (days - days_until_first).ceil_div(days_in_week))
+  })
+}
+
+// Some reports put a symbol on each amount, and others have a column for the currency's code.
+fn currency_of(first: Row, figures: [Text]) -> Currency {
+  found = Currency.all.first_where(currency => {
+    first.cells.has(currency.code) or figures.any(figure => figure.contains(currency.symbol))
+  })
+
+  found else :dollar
+}

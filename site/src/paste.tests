@@ -1,0 +1,72 @@
+const headings = "Day,Hour,Clicks,Cost,Sales\n"
+
+fn refusal(text: Str) -> Text {
+  _ = read(text) catch problem { return problem.reason }
+  "It was accepted."
+}
+
+test "rows for the same hour are added up" {
+  reading = read("{headings}Tue,3,10,5.50,20\nTuesday,3am,1,0.25,\n", Options { weeks: 4 })
+  expect reading.report.hours[27] == Tally { clicks: 11, cost: 575, sales: 2000 }
+  expect reading.report.hours.sum(hour => hour.clicks) == 11
+  expect reading.row_count == 2 and reading.report.days_covered == [4, 4, 4, 4, 4, 4, 4]
+}
+
+test "a platform's export, with a title, other columns and totals" {
+  text = """
+    Day and hour report
+    "January 1, 2027 - January 7, 2027"
+    Hour of the day,Day of the week,Currency code,Conversions,Conv. value,Cost,Clicks
+    23,Sunday,GBP,2.00,"1,200.00",30.10,"1,001"
+    Total: Account,,GBP,2.00,"1,200.00",30.10,"1,001"
+    """
+
+  report = read(text).report
+  expect report.hours[167] == Tally { clicks: 1001, cost: 3010, sales: 120_000 }
+  expect report.currency == :pound
+  expect read(text, Options { sale_value: 4550 }).report.hours[167].sales == 9100
+}
+
+test "tabs or semicolons, with decimal commas" {
+  text = "Report\nDay;Hour;Clicks;Spend;Revenue\r\nMon;0;1.200;3,50 €;1.000,00 €\r\n;;;;\r\n"
+  report = read(text.replace(";", each(";", "\t"))).report
+  expect report.hours[0] == Tally { clicks: 1200, cost: 350, sales: 100_000 }
+  expect report.currency == :euro
+}
+
+test "dates say how often each weekday is covered, in whatever order they come" {
+  reading = read("{headings}2027-01-31,1,1,1,1\n2027-01-01,2,7,1,1\n", Options { weeks: 9 })
+  expect reading.report.days_covered == [4, 4, 4, 4, 5, 5, 5]
+  expect reading.report.hours[slot_at(:friday, 2)].clicks == 7
+}
+
+test "weekdays are used if the dates beside them are ambiguous" {
+  expect read("Date,{headings}1/2/2027,Sat,0,3,1,1").report.hours[120].clicks == 3
+}
+
+test "a missing part is named" {
+  expect refusal("Mon,0,1,1,1")
+    == "Start with a row of headings: Day, Hour, Clicks, Cost and Sales."
+  expect refusal(headings) == "There are no rows under the headings."
+  expect refusal("Day,Hour,Clicks,Sales\nMon,0,1,1") == "There's no column headed Cost or Spend."
+  expect refusal("Day,Hour,Clicks,Cost,Orders\nMon,0,1,1,1").contains("enter the value of one sale")
+}
+
+test "a bad row refuses the report, and its line is named" {
+  (row, reason) = each(
+    ("Mon,24,1,1,1", "Line 4: “24” isn't an hour from 0 to 23."),
+    ("Someday,1,1,1,1", "Line 4: “Someday” isn't a weekday, or a date such as 2027-01-31."),
+    ("Mon,1,1.5,1,1", "Line 4: “1.5” isn't a whole number of clicks."),
+    ("Mon,1,1,-2,1", "Line 4: “-2” isn't a number that's zero or more."),
+    ("Mon,1,1,1,234.00,1", "Line 4 has 6 cells, but there are 5 headings."),
+    ("Mon,0,1,10000000000,1", "Line 4 makes an hour's figures too large to forecast."),
+    ("2027-01-04,1,1,1,1", "Line 2: “Mon” isn't a date, as the other rows have."),
+    ("Mon,1,1,\"1,1", "Line 4 has a quotation mark or a line break out of place."),
+  )
+
+  expect refusal("{headings}Mon,0,1,1,1\n\n{row}") == reason
+}
+
+test "no cells make the reader panic" (rows: List<List<Text>>) {
+  _ = refusal(headings + rows.map(row => row.join(",")).join("\n"))
+}
