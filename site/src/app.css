@@ -1,0 +1,20 @@
+.page { display: grid; gap: 1rem; max-width: 100rem; margin-inline: auto; padding: 1.1rem 1.5rem 2rem; }
+.page > * { min-width: 0; }
+
+.masthead { display: flex; flex-wrap: wrap; align-items: center; gap: 0.75rem; }
+.masthead hgroup { flex: 1 1 14rem; }
+.masthead h1 { margin: 0; font-size: 1.3rem; letter-spacing: -0.02em; }
+.masthead p { margin: 0; color: var(--muted-foreground); }
+
+.logo {
+  display: grid;
+  place-items: center;
+  width: 2.7rem;
+  height: 2.7rem;
+  border-radius: 12px;
+  background: var(--night);
+  color: var(--star);
+  font-size: 1.3rem;
+}
+
+.workspace { display: grid; gap: 1rem; }

@@ -1,0 +1,84 @@
+.board {
+  display: grid;
+  grid-template:
+    ".    hours heading" auto
+    "days cells ends" auto / auto minmax(0, 1fr) auto;
+  gap: 0.25rem 0.6rem;
+  font-variant-numeric: tabular-nums;
+}
+
+.hour-labels, .day-labels, .day-ends, #hours {
+  display: grid;
+  grid-auto-columns: minmax(0, 1fr);
+  grid-auto-rows: minmax(0, 1fr);
+}
+
+.hour-labels {
+  grid-area: hours;
+  grid-auto-flow: column;
+  place-items: center;
+  color: var(--muted-foreground);
+  font-size: 0.72rem;
+}
+
+.day-labels { grid-area: days; align-items: center; font-weight: 600; }
+.day-ends { grid-area: ends; }
+.day-ends > div { display: flex; align-items: center; gap: 0.5rem; }
+
+.ending { min-width: 4.2rem; color: var(--success); font-size: 0.78rem; font-weight: 600; }
+.ending.dry { color: var(--destructive); }
+
+#hours {
+  grid-area: cells;
+  grid-template: repeat(7, 3.1rem) / repeat(24, minmax(0, 1fr));
+  border-radius: 6px;
+}
+
+[role="row"] { display: contents; }
+
+.cell {
+  position: relative;
+  display: grid;
+  place-content: center;
+  justify-items: center;
+  margin: 2px 1px;
+  overflow: hidden;
+  border-radius: 5px;
+  background-color: var(--fill, var(--plain-hour));
+  font-size: 0.7rem;
+  font-weight: 600;
+  letter-spacing: -0.03em;
+}
+
+.night { position: absolute; inset: 0 0 0 var(--dusk); background-color: var(--night); }
+.thin, .thin .night { background-image: var(--hatching); }
+
+.missed::before {
+  content: "★";
+  z-index: 1;
+  color: var(--star);
+  font-size: 0.95rem;
+  line-height: 1;
+  text-shadow: 0 0 10px var(--star);
+}
+
+/* On a phone, the days go across and the hours go down. */
+@media (max-width: 860px) {
+  .board {
+    grid-template:
+      ".     heading" auto
+      ".     ends" auto
+      ".     days" auto
+      "hours cells" auto / auto minmax(0, 1fr);
+    column-gap: 0.3rem;
+  }
+
+  .hour-labels { grid-auto-flow: row; }
+  .day-labels, .day-ends { grid-auto-flow: column; text-align: center; }
+  .day-ends > div { flex-direction: column; gap: 0.2rem; padding-inline: 1px; }
+  .ending { min-width: 0; font-size: 0.7rem; line-height: 1.2; }
+
+  #hours { grid-template: repeat(24, 2.1rem) / repeat(7, minmax(0, 1fr)); grid-auto-flow: column; }
+  .cell { grid-auto-flow: column; align-items: center; gap: 2px; margin: 1px 2px; }
+  .night { inset: var(--dusk) 0 0; }
+}
