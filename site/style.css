@@ -13,7 +13,7 @@
   --hatching: repeating-linear-gradient(135deg, transparent 0 5px, #8885a055 5px 6.5px);
 }
 
-body { background: light-dark(#f5f4f9, #121218); }
+html, body { background: light-dark(#f5f4f9, #121218); }
 
 .panel {
   display: flex;
@@ -28,3 +28,13 @@ body { background: light-dark(#f5f4f9, #121218); }
 
 .panel h2 { margin: 0; font-size: 1rem; }
 .panel p { margin: 0; }
+
+/* A bid's color deepens with --strength, which is its size in percent. */
+.bid-color {
+  --tint: var(--raised);
+  --fill: color-mix(in oklab, var(--tint) min(var(--strength) * 4%, 20% + var(--strength) * 0.8%), var(--plain-hour));
+  color: var(--foreground);
+}
+
+.bid-color.lowered { --tint: var(--lowered); }
+.bid-color.paused { --fill: #6b6a78; color: white; }

@@ -1,5 +1,7 @@
 import icons { Icon }
+import widgets/tooltips
 import ./views/grid { Grid }
+import ./views/toolbar { Toolbar }
 
 view Page() {
   <main class="page">
@@ -12,8 +14,10 @@ view Page() {
     </header>
     <div class="workspace">
       <section class="panel week" aria-label="The week">
+        <Toolbar/>
         <Grid/>
       </section>
     </div>
+    <tooltips.Tooltips/>
   </main>
 }

@@ -1,6 +1,7 @@
-// What the page knows and saves, and the forecasts that follow from it.
+// What the page saves in the browser, and the ways to change it.
 import json { Json }
 import storage
+import extra/undo
 import ./campaign { Budgets, Campaign }
 import ./curve { Curve }
 import ./evidence { Pooling }
@@ -17,12 +18,15 @@ fn sample_work() -> Work {
   Work { report: none, budgets: sample.budgets, schedule: Schedule.unchanged() }
 }
 
-live work = storage.slot("work", sample_work())
+var history = undo.History<Work>.new(max_steps: 200)
+
+// Undo would otherwise wipe out what another tab has done.
+live work = storage.slot("work", sample_work(), on.outside_change: @history.clear())
 
 live assumptions =
   storage.slot("assumptions", Assumptions { curve: Curve(:typical), pooling: Pooling {} })
 
-pub live painted = @work.value.schedule
+pub live bids = @work.value.schedule
 
 pub live campaign = Campaign {
   report: @work.value.report else sample.history,
@@ -31,6 +35,25 @@ pub live campaign = Campaign {
   pooling: @assumptions.value.pooling,
 }
 
-pub live after = @campaign.outlook(@painted)
+pub live can_undo = @history.can_undo()
+pub live can_redo = @history.can_redo()
 
 pub fn money(cents: Int) -> Text { wording.money(cents, @campaign.report.currency) }
+
+pub fn set_schedule(schedule: Schedule) { save(Work { ..@work.value, schedule }) }
+
+fn save(next: Work) {
+  if next == @work.value { return }
+  @history.record(@work.value)
+  @work.set(next)
+}
+
+pub fn step_back() {
+  var restored = copy @work.value
+  if @history.undo(edit restored) { @work.set(restored) }
+}
+
+pub fn step_forward() {
+  var restored = copy @work.value
+  if @history.redo(edit restored) { @work.set(restored) }
+}

@@ -25,6 +25,10 @@ pub fn day_of(slot: Slot) -> Day { Day.all[slot / hours_in_day] }
 
 pub fn hour_of(slot: Slot) -> Hour { slot % hours_in_day }
 
+pub fn nearest_slot(day_index: Int, hour: Int) -> Slot {
+  slot_at(Day.all[day_index.clamp(0, days_in_week - 1)], hour.clamp(0, hours_in_day - 1))
+}
+
 // Each hour of each day has a slot of its own, and there are no other slots.
 pub proof fn slots_match_hours(day: Day, hour: Hour, slot: Slot) {
   claim day_of(slot_at(day, hour)) == day and hour_of(slot_at(day, hour)) == hour

@@ -32,35 +32,15 @@
   grid-area: cells;
   grid-template: repeat(7, 3.1rem) / repeat(24, minmax(0, 1fr));
   border-radius: 6px;
+  outline-offset: 2px;
+  cursor: crosshair;
+  user-select: none;
+
+  /* A finger paints with a tap or by setting off sideways, and can still scroll the page. */
+  touch-action: pan-y;
 }
 
 [role="row"] { display: contents; }
-
-.cell {
-  position: relative;
-  display: grid;
-  place-content: center;
-  justify-items: center;
-  margin: 2px 1px;
-  overflow: hidden;
-  border-radius: 5px;
-  background-color: var(--fill, var(--plain-hour));
-  font-size: 0.7rem;
-  font-weight: 600;
-  letter-spacing: -0.03em;
-}
-
-.night { position: absolute; inset: 0 0 0 var(--dusk); background-color: var(--night); }
-.thin, .thin .night { background-image: var(--hatching); }
-
-.missed::before {
-  content: "★";
-  z-index: 1;
-  color: var(--star);
-  font-size: 0.95rem;
-  line-height: 1;
-  text-shadow: 0 0 10px var(--star);
-}
 
 /* On a phone, the days go across and the hours go down. */
 @media (max-width: 860px) {
@@ -79,6 +59,4 @@
   .ending { min-width: 0; font-size: 0.7rem; line-height: 1.2; }
 
   #hours { grid-template: repeat(24, 2.1rem) / repeat(7, minmax(0, 1fr)); grid-auto-flow: column; }
-  .cell { grid-auto-flow: column; align-items: center; gap: 2px; margin: 1px 2px; }
-  .night { inset: var(--dusk) 0 0; }
 }

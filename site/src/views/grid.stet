@@ -1,9 +1,9 @@
 // The week's 168 hours, with the point in each day where its budget runs dry.
-import ../plan
-import ../week { Day, Slot, hours_in_day, slot_at }
+import ../brush
+import ../results
+import ../week { Day, Slot, day_of, days_in_week, hour_of, hours_in_day, nearest_slot, slot_at }
 import ../wording
-
-live missed_hours = plan.after.missed_hours()
+import ./cell { Cell }
 
 pub view Grid() {
   <div class="board">
@@ -13,40 +13,105 @@ pub view Grid() {
     <div class="day-labels" aria-hidden="true">
       for day in Day.all { <span>{day.short}</span> }
     </div>
-    <div id="hours" role="grid" aria-label="Bids by hour">
-      for day in Day.all {
-        <div role="row">
-          for hour in 0..hours_in_day { <Cell slot={slot_at(day, hour)}/> }
-        </div>
-      }
-    </div>
+    <Hours/>
     <div class="day-ends">
       for day in Day.all { <DayEnd day={day}/> }
     </div>
   </div>
 }
 
-view Cell(slot: Slot) {
-  live minutes_live = plan.after.at(slot).minutes_live
-  live strength = plan.campaign.pool(slot).strength
-  live is_missed = @missed_hours.has(slot)
+view Hours() {
+  // The pointer that's painting. Any other is ignored until it lifts.
+  var pointer: Int? = none
+
+  fn press(event: PointerEvent) {
+    if event.button != 0 or @pointer is not none { return }
+    @pointer = event.id
+    brush.cancel_stroke()
+    brush.move_to(slot_under(event))
+    brush.begin_stroke()
+  }
+
+  fn follow(event: PointerEvent) {
+    if @pointer == event.id { brush.move_to(slot_under(event)) }
+  }
+
+  fn lift(event: PointerEvent) {
+    if @pointer != event.id { return }
+    @pointer = none
+    brush.finish_stroke()
+  }
+
+  fn abandon() {
+    @pointer = none
+    brush.cancel_stroke()
+  }
 
   <div
-    id="hour-{slot}"
-    role="gridcell"
-    class="cell"
-    class.thin={@strength == :thin}
-    class.unreached={@minutes_live == 0}
-    class.missed={@is_missed}
+    id="hours"
+    role="grid"
+    tabindex="0"
+    aria-label="Bids by hour"
+    aria-multiselectable="true"
+    aria-activedescendant="hour-{brush.cursor}"
+    on.pointerdown={press(event)}
+    on.pointermove={follow(event)}
+    on.pointerup={lift(event)}
+    on.pointercancel={abandon()}
+    on.blur={abandon()}
+    on.keydown={press_key(event)}
   >
-    if @minutes_live < 60 {
-      <span class="night" style.--dusk="{@minutes_live * 100 / 60}%"></span>
+    for day in Day.all {
+      <div role="row">
+        for hour in 0..hours_in_day { <Cell slot={slot_at(day, hour)}/> }
+      </div>
     }
   </div>
 }
 
+fn slot_under(event: PointerEvent) -> Slot {
+  (across, down) = (event.x / event.width, event.y / event.height)
+  (of_week, of_day) = if is_upright() { (across, down) } else { (down, across) }
+  nearest_slot(
+    (of_week * F64(days_in_week)).floor().to_int_clamped(),
+    (of_day * F64(hours_in_day)).floor().to_int_clamped(),
+  )
+}
+
+table step_for(key: Str) -> (Int, Int)? {
+  "ArrowUp"    => (-1, 0)
+  "ArrowDown"  => (1, 0)
+  "ArrowLeft"  => (0, -1)
+  "ArrowRight" => (0, 1)
+  "Home"       => (0, -hours_in_day)
+  "End"        => (0, hours_in_day)
+  else         => none
+}
+
+fn press_key(event: KeyEvent) {
+  if event.ctrl or event.meta or event.alt { return }
+  match event.key {
+    "Escape" => brush.cancel_stroke()
+    " " | "Enter" => {
+      brush.begin_stroke()
+      brush.finish_stroke()
+    }
+    else => {
+      (down, across) = step_for(event.key) else return
+      (days, hours) = if is_upright() { (across, down) } else { (down, across) }
+      if event.shift { brush.begin_stroke() } else { brush.cancel_stroke() }
+      brush.move_to(nearest_slot(Int(day_of(brush.cursor)) + days, hour_of(brush.cursor) + hours))
+    }
+  }
+
+  event.prevent_default()
+}
+
+// Whether grid.css has turned the grid so that its hours go down.
+fn is_upright() -> Bool { Window.matches_media("(max-width: 860px)") }
+
 view DayEnd(day: Day) {
-  live forecast = plan.after.on(day)
+  live forecast = results.after.on(day)
 
   <div>
     <span class="ending" class.dry={@forecast.dry_minute() is not none}>

@@ -1,4 +1,5 @@
 import test_tabs { css, open_tab }
+import ./steps { paint, painted_hours }
 
 with test_tabs
 
@@ -7,4 +8,84 @@ test "the first visit shows a week whose evenings go dark" {
   expect tab.count(css(".cell")) == 168
   expect tab.count(css(".ending.dry")) == 6
   expect tab.is_visible(css("#hour-20.missed")) and tab.is_visible(css("#hour-3.thin"))
+}
+
+test "a drag paints a block, on a desk or a phone, and is one step to undo" {
+  tab = open_tab("/")
+  tab.resize(each(1400, 390), 1800)
+  tab.drag(css("#hour-34"), css("#hour-9"))
+  expect painted_hours(tab) == "9:−40 10:−40 33:−40 34:−40"
+  tab.click("Undo")
+  expect painted_hours(tab) == "" and tab.is_disabled("Undo")
+  tab.click("Redo")
+  tab.reload()
+  expect painted_hours(tab) == "9:−40 10:−40 33:−40 34:−40"
+}
+
+test "a stroke moves the forecast before it ends, and Escape takes it back" {
+  tab = open_tab("/")
+  tab.resize(1400, 1000)
+  endings = tab.texts(css(".ending"))
+  tab.point_at(css("#hour-1"), 5.0, 5.0)
+  tab.pointer_down()
+  tab.point_at(css("#hour-0"), -30.0, -30.0)
+  expect painted_hours(tab) == "0:−40 1:−40" and tab.texts(css(".ending")) != endings
+  tab.press("escape")
+  tab.pointer_up()
+  expect painted_hours(tab) == "" and tab.texts(css(".ending")) == endings
+}
+
+test "a touch that turns into a scroll paints nothing, and the next tap works" {
+  tab = open_tab("/")
+  tab.resize(390, 1800)
+  tab.finger_down(css("#hour-9"), 5.0, 5.0)
+  tab.cancel_touch()
+  expect painted_hours(tab) == ""
+  tab.tap(css("#hour-30"))
+  expect painted_hours(tab) == "30:−40"
+}
+
+test "the arrow keys follow the grid, whichever way it's turned" {
+  (width, expected) = each((1400, "44:−40"), (390, "21:−40"))
+  tab = open_tab("/")
+  tab.resize(width, 900)
+  tab.press_in(css("#hours"), "down")
+  tab.press("enter")
+  expect painted_hours(tab) == expected
+}
+
+test "a selection that's left behind isn't painted" {
+  tab = open_tab("/")
+  tab.press_in(css("#hours"), "shift+right")
+  expect painted_hours(tab) == "20:−40 21:−40"
+  tab.focus("Bid change")
+  expect painted_hours(tab) == "" and tab.is_disabled("Undo")
+}
+
+test "painting the same thing twice is one step, and so is clearing" {
+  tab = open_tab("/")
+  for _ in 0..2 { paint(tab, "Off", 0, 1) }
+  tab.click("Clear bids")
+  expect painted_hours(tab) == ""
+  tab.click("Undo")
+  expect painted_hours(tab) == "0:Off 1:Off"
+  tab.click("Undo")
+  expect tab.is_disabled("Undo") and tab.is_disabled("Clear bids")
+}
+
+test "the slider sets any bid, and the eye paints none" {
+  tab = open_tab("/")
+  tab.click("Look without painting")
+  tab.press_in(css("#hours"), "space")
+  expect painted_hours(tab) == ""
+  tab.type("Bid change", "85")
+  tab.press_in(css("#hours"), "space")
+  expect painted_hours(tab) == "20:+85"
+}
+
+test "two tabs add to the same grid, and neither can undo the other's work" {
+  (one, other) = (open_tab("/"), open_tab("/"))
+  paint(one, "+20%", 1, 1)
+  paint(other, "Off", 2, 2)
+  expect painted_hours(one) == "1:+20 2:Off" and one.is_disabled("Undo")
 }

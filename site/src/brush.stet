@@ -1,0 +1,35 @@
+// The brush, the hour that it's on, and the stroke that's under way.
+import ./plan
+import ./schedule { Bid, Block }
+import ./week { Slot, slot_at }
+
+// With no bid, pressing an hour only looks at it.
+pub var bid: Bid? = -40
+pub var cursor: Slot = slot_at(:monday, 20)
+
+// The hour where the stroke began. The cursor is its other corner.
+var anchor: Slot? = none
+
+pub live stroke = @anchor.map(start => Block { anchor: start, corner: @cursor })
+
+// A stroke shows in the forecast at once, but isn't saved until it's finished.
+pub live preview = if @stroke is some(block) and @bid is some(bid) {
+  plan.bids.painted(block, bid)
+} else {
+  plan.bids
+}
+
+pub fn choose(choice: Bid?) { @bid = choice }
+
+pub fn move_to(slot: Slot) { @cursor = slot }
+
+pub fn begin_stroke() {
+  if @anchor is none and @bid is not none { @anchor = @cursor }
+}
+
+pub fn cancel_stroke() { @anchor = none }
+
+pub fn finish_stroke() {
+  plan.set_schedule(@preview)
+  @anchor = none
+}
