@@ -1,12 +1,12 @@
 // All that a forecast depends on apart from the bids, and the week's outlook under a schedule.
 import ./curve { Curve }
 import ./evidence { Pool, Pooling }
-import ./forecast { Amount, DayForecast, HourForecast, Traffic }
-import ./report { Report }
+import ./forecast { DayForecast, HourForecast, Traffic }
+import ./report { Figure, Report }
 import ./schedule { Schedule }
 import ./week { Day, Slot, day_of, days_in_week, hour_of, hours_in_week }
 
-pub type Budgets = List<Amount> where it.size == days_in_week
+pub type Budgets = List<Figure> where it.size == days_in_week
 
 pub data Campaign { report: Report, budgets: Budgets, curve: Curve, pooling: Pooling }
 

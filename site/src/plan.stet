@@ -5,9 +5,10 @@ import extra/undo
 import ./campaign { Budgets, Campaign }
 import ./curve { Curve }
 import ./evidence { Pooling }
-import ./report { Report }
+import ./report { Figure, Report }
 import ./sample
 import ./schedule { Schedule }
+import ./week { Day, days_in_week }
 import ./wording
 
 // `report` is none until one has been pasted, and the sample stands in for it.
@@ -41,6 +42,16 @@ pub live can_redo = @history.can_redo()
 pub fn money(cents: Int) -> Text { wording.money(cents, @campaign.report.currency) }
 
 pub fn set_schedule(schedule: Schedule) { save(Work { ..@work.value, schedule }) }
+
+pub fn set_budget(day: Day, cents: Figure) {
+  var next = copy @work.value
+  next.budgets[Int(day)] = cents
+  save(next)
+}
+
+pub fn set_every_budget(cents: Figure) {
+  save(Work { ..@work.value, budgets: List.filled(days_in_week, cents) })
+}
 
 fn save(next: Work) {
   if next == @work.value { return }

@@ -8,6 +8,9 @@ pub const max_figure = 1_000_000_000_000
 pub type Figure = Int where 0 <= it <= max_figure
 pub type Occurrences = Int where it >= 1
 
+// An amount as it's typed into a field. Its `units` are a Figure.
+pub type Money = Decimal(2) where 0 <= it <= 10_000_000_000, "Enter an amount from 0 to 10 billion."
+
 // One hour's totals over the whole report. Money is in cents.
 pub data Tally is Json { clicks: Figure = 0, cost: Figure = 0, sales: Figure = 0 }
 

@@ -23,10 +23,7 @@
 
 .day-labels { grid-area: days; align-items: center; font-weight: 600; }
 .day-ends { grid-area: ends; }
-.day-ends > div { display: flex; align-items: center; gap: 0.5rem; }
-
-.ending { min-width: 4.2rem; color: var(--success); font-size: 0.78rem; font-weight: 600; }
-.ending.dry { color: var(--destructive); }
+.ends-heading { grid-area: heading; }
 
 #hours {
   grid-area: cells;
@@ -55,8 +52,6 @@
 
   .hour-labels { grid-auto-flow: row; }
   .day-labels, .day-ends { grid-auto-flow: column; text-align: center; }
-  .day-ends > div { flex-direction: column; gap: 0.2rem; padding-inline: 1px; }
-  .ending { min-width: 0; font-size: 0.7rem; line-height: 1.2; }
 
   #hours { grid-template: repeat(24, 2.1rem) / repeat(7, minmax(0, 1fr)); grid-auto-flow: column; }
 }

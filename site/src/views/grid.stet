@@ -1,8 +1,7 @@
 // The week's 168 hours, with the point in each day where its budget runs dry.
 import ../brush
-import ../results
 import ../week { Day, Slot, day_of, days_in_week, hour_of, hours_in_day, nearest_slot, slot_at }
-import ../wording
+import ./budgets { BudgetsHeading, DayBudget }
 import ./cell { Cell }
 
 pub view Grid() {
@@ -14,8 +13,9 @@ pub view Grid() {
       for day in Day.all { <span>{day.short}</span> }
     </div>
     <Hours/>
+    <BudgetsHeading class="ends-heading"/>
     <div class="day-ends">
-      for day in Day.all { <DayEnd day={day}/> }
+      for day in Day.all { <DayBudget day={day}/> }
     </div>
   </div>
 }
@@ -109,13 +109,3 @@ fn press_key(event: KeyEvent) {
 
 // Whether grid.css has turned the grid so that its hours go down.
 fn is_upright() -> Bool { Window.matches_media("(max-width: 860px)") }
-
-view DayEnd(day: Day) {
-  live forecast = results.after.on(day)
-
-  <div>
-    <span class="ending" class.dry={@forecast.dry_minute() is not none}>
-      {wording.ending(@forecast)}
-    </span>
-  </div>
-}

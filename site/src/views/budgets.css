@@ -1,0 +1,21 @@
+.heading {
+  display: flex;
+  align-items: center;
+  justify-content: space-between;
+  color: var(--muted-foreground);
+  font-size: 0.72rem;
+}
+
+.budget { display: flex; align-items: center; gap: 0.5rem; }
+.budget input { width: 5rem; padding-inline: 0.4rem; text-align: end; }
+
+.ending { min-width: 3.9rem; color: var(--success); font-size: 0.78rem; font-weight: 600; }
+.ending.dry { color: var(--destructive); }
+
+@media (max-width: 860px) {
+  .budget { flex-direction: column; gap: 0.2rem; padding-inline: 1px; }
+  .budget input { width: 100%; padding-inline: 0; font-size: 0.66rem; text-align: center; }
+
+  /* The height is fixed so that the grid doesn't shift under a finger as the words change. */
+  .ending { width: min-content; min-width: 0; height: 2.4em; font-size: 0.7rem; line-height: 1.2; }
+}

@@ -1,0 +1,41 @@
+// Each day's budget, beside the time when it runs out.
+import icons { Icon }
+import ../plan
+import ../report { Money }
+import ../results
+import ../week { Day }
+import ../wording
+
+pub view BudgetsHeading(...div) {
+  live monday = plan.campaign.budgets[0]
+
+  <div class="heading" ...>
+    "Daily budget ({plan.campaign.report.currency.symbol})"
+    <button
+      class="ghost icon small"
+      aria-label="Give every day Monday's budget"
+      data-tip="Give every day Monday's budget"
+      disabled={plan.campaign.budgets.all(budget => budget == @monday)}
+      on.click={plan.set_every_budget(@monday)}
+    >
+      <Icon name={icons.copy_icon}/>
+    </button>
+  </div>
+}
+
+pub view DayBudget(day: Day) {
+  live forecast = results.after.on(day)
+  live budget: Money = Money.units(@forecast.budget)
+
+  <div class="budget">
+    <input
+      inputmode="decimal"
+      aria-label="{day.title}'s budget"
+      value={@budget}
+      on.change={plan.set_budget(day, value.units)}
+    />
+    <span class="ending" class.dry={@forecast.dry_minute() is not none}>
+      {wording.ending(@forecast)}
+    </span>
+  </div>
+}

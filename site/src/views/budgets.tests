@@ -1,0 +1,22 @@
+import test_tabs { css, open_tab }
+
+with test_tabs
+
+test "a budget changes only its own day, until it's given to all of them" {
+  tab = open_tab("/")
+  tab.type("Monday's budget", "9000")
+  tab.type("Tuesday's budget", "0")
+  tab.press("enter")
+  expect tab.texts(css(".ending"))[..3] == ["Lasts", "Dry 00:00", "Dry 17:43"]
+  tab.click("Give every day Monday's budget")
+  expect tab.count(css(".ending.dry")) == 0 and tab.value("Sunday's budget") == "9000.00"
+  tab.click("Undo")
+  expect tab.value("Sunday's budget") == "400.00"
+}
+
+test "a budget that isn't an amount is turned down" {
+  tab = open_tab("/")
+  tab.type("Monday's budget", each("", "-5", "lots", "1.005", "99999999999999"))
+  tab.focus("Tuesday's budget")
+  expect tab.value("Monday's budget") == "400.00" and tab.is_disabled("Undo")
+}
