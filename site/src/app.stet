@@ -1,17 +1,13 @@
 import icons { Icon }
 import widgets/tooltips
+import ./plan
 import ./views/grid { Grid }
+import ./views/paste_dialog { PasteDialog }
 import ./views/toolbar { Toolbar }
 
 view Page() {
   <main class="page">
-    <header class="masthead">
-      <span class="logo"><Icon name={icons.moon_star}/></span>
-      <hgroup>
-        <h1>"Ad Hours Bid Grid"</h1>
-        <p>"Make each day's budget last until the hours that sell."</p>
-      </hgroup>
-    </header>
+    <Masthead/>
     <div class="workspace">
       <section class="panel week" aria-label="The week">
         <Toolbar/>
@@ -20,4 +16,25 @@ view Page() {
     </div>
     <tooltips.Tooltips/>
   </main>
+}
+
+view Masthead() {
+  var is_pasting = false
+
+  <header class="masthead">
+    <span class="logo"><Icon name={icons.moon_star}/></span>
+    <hgroup>
+      <h1>"Ad Hours Bid Grid"</h1>
+      <p>"Make each day's budget last until the hours that sell."</p>
+    </hgroup>
+    if plan.is_sample {
+      <span class="badge">"Sample data"</span>
+    } else {
+      <button class="ghost" on.click={plan.use_sample()}>"Back to the sample"</button>
+    }
+    <button on.click={@is_pasting = true}>
+      <Icon name={icons.clipboard_paste}/>"Paste a report"
+    </button>
+  </header>
+  if @is_pasting { <PasteDialog on.close={@is_pasting = false}/> }
 }

@@ -58,6 +58,12 @@ pub fn read(text: Str, options: Options = Options {}) -> Reading fails Problem {
   Reading { report, row_count: rows.size, dates }
 }
 
+// Google Ads writes its "CSV for Excel" in UTF-16.
+pub fn decode_file(bytes: [u8]) -> Text? {
+  wide = bytes.strip_prefix([0xff, 0xfe]) else return try bytes.utf8()
+  Text.from_utf16(wide.chunks(2).filter_map(pair => pair.le16(0)))
+}
+
 fn split_rows(text: Str, separator: csv.Separator) -> List<Row> {
   repaired = csv.repair(text, separator, csv.Leniency { trim_around_quotes: true })
   var reader = csv.reader(repaired, separator), rows = List<Row>()

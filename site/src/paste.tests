@@ -70,3 +70,8 @@ test "a bad row refuses the report, and its line is named" {
 test "no cells make the reader panic" (rows: List<List<Text>>) {
   _ = refusal(headings + rows.map(row => row.join(",")).join("\n"))
 }
+
+test "a file may be UTF-8 or UTF-16" {
+  expect decode_file("5 €".bytes) == "5 €"
+  expect decode_file([0xff, 0xfe, '5', 0, 0xac, 0x20]) == "5€"
+}

@@ -27,6 +27,7 @@ live work = storage.slot("work", sample_work(), on.outside_change: @history.clea
 live assumptions =
   storage.slot("assumptions", Assumptions { curve: Curve(:typical), pooling: Pooling {} })
 
+pub live is_sample = @work.value.report is none
 pub live bids = @work.value.schedule
 
 pub live campaign = Campaign {
@@ -52,6 +53,22 @@ pub fn set_budget(day: Day, cents: Figure) {
 pub fn set_every_budget(cents: Figure) {
   save(Work { ..@work.value, budgets: List.filled(days_in_week, cents) })
 }
+
+// Bids and budgets carry over to a newer report, unless they were only meant for the sample.
+pub fn use_report(report: Report, daily_budget: Figure?) {
+  budget = if @is_sample { daily_budget else report.average_daily_cost() } else { daily_budget }
+  save(Work {
+    report,
+    budgets: if budget is some(cents) {
+      List.filled(days_in_week, cents)
+    } else {
+      @campaign.budgets
+    },
+    schedule: if @is_sample { Schedule.unchanged() } else { @bids },
+  })
+}
+
+pub fn use_sample() { save(sample_work()) }
 
 fn save(next: Work) {
   if next == @work.value { return }

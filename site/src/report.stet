@@ -44,6 +44,13 @@ pub fn Report.average_return(self) -> F64? {
   return_on(@hours.sum(hour => hour.cost), @hours.sum(hour => hour.sales))
 }
 
+// Days with no spending are left out, or a weekday campaign would seem to need less than it does.
+pub fn Report.average_daily_cost(self) -> Figure {
+  var costs = List.filled(days_in_week, 0)
+  for slot, hour in @hours { costs[Int(day_of(slot))] += hour.cost / @occurrences(slot) }
+  min(costs.sum() / max(1, costs.count(cost => cost > 0)), max_figure)
+}
+
 // The sales that each unit of spending brought. There's no answer if nothing was spent.
 pub fn return_on(cost: Int, sales: Int) -> F64? {
   if cost > 0 { F64(sales) / F64(cost) } else { none }

@@ -1,5 +1,5 @@
 // Steps that several page tests take.
-import test_tabs { BrowserTab, css }
+import test_tabs { BrowserTab, css, open_tab }
 
 // Moves the cursor to an hour of Monday, which is where it starts.
 pub fn go_to(tab: BrowserTab, hour: Int) {
@@ -23,4 +23,27 @@ pub fn painted_hours(tab: BrowserTab) -> Text {
   }
 
   found.join(" ")
+}
+
+// These two weeks average out to a Monday that costs $305, and a Tuesday that costs $50. Monday has
+// a lucky sale at 03:00, poor hours at 09:00 and 22:00, and a good one at 20:00.
+pub const small_report = """
+  Day,Hour,Clicks,Cost,Sales
+  Mon,3,10,10,230
+  Mon,9,200,200,300
+  Mon,20,200,200,1080
+  Mon,22,200,200,220
+  Tue,10,60,40,200
+  Tue,11,60,60,100
+  """
+
+// Opens the page on that report, with a budget of $100 a day.
+pub fn open_small_week() -> BrowserTab {
+  tab = open_tab("/")
+  tab.click("Paste a report")
+  tab.type("Report", small_report)
+  tab.type(css("#weeks"), "2")
+  tab.type(css("#daily-budget"), "100")
+  tab.click("Use this report")
+  tab
 }

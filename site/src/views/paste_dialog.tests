@@ -1,0 +1,75 @@
+import test_tabs { css, open_tab }
+import ./steps { open_small_week, paint, painted_hours, small_report }
+
+with test_tabs
+
+test "a pasted report is spent against its budget, and is still there after a reload" {
+  tab = open_small_week()
+  tab.reload()
+
+  // 03:00 takes $5, and the other $95 lasts for 57 minutes of 09:00.
+  expect tab.texts(css(".ending"))[..2] == ["Dry 09:57", "Lasts"]
+  expect tab.count(css(".cell.unreached")) == 14 and tab.count(css(".cell.missed")) == 1
+  expect tab.name_of(css("#hour-20")) == "Monday 20:00, 0%, a good hour that's never reached"
+  expect (tab.attribute(css("#hour-9 .night"), "style") else "").contains("95%")
+}
+
+test "the dialog says what it read, or what's wrong, and keeps a draft" {
+  tab = open_tab("/")
+  tab.click("Paste a report")
+  tab.type("Report", small_report.replace("Mon,9", "Mon,99"))
+  expect tab.texts(css("#reading")) == ["Line 3: “99” isn't an hour from 0 to 23."]
+  expect tab.is_disabled("Use this report")
+  tab.type("Report", small_report)
+  tab.click("Cancel")
+  expect tab.is_visible("Sample data")
+  tab.click("Paste a report")
+  expect tab.texts(css("#reading"))
+    == ["6 rows, with 730 clicks, $710.00 of cost and $2,130.00 of sales. 162 hours had no clicks."]
+}
+
+test "a report with no dates needs its weeks, and gets an average day as its budget" {
+  tab = open_tab("/")
+  paint(tab, "Off", 0, 0)
+  tab.click("Paste a report")
+  tab.type("Report", small_report)
+  tab.click("Use this report")
+  expect tab.is_visible("Cancel")
+  tab.type(css("#weeks"), "2")
+  tab.click("Use this report")
+  expect tab.value("Friday's budget") == "177.50"
+  expect painted_hours(tab) == "" and not tab.is_visible("Sample data")
+}
+
+test "a newer report keeps the bids and budgets, and can be undone" {
+  tab = open_small_week()
+  paint(tab, "Off", 0, 0)
+  tab.click("Paste a report")
+  tab.type("Report", "Date,Hour,Clicks,Cost,Orders\n2027-01-04,5,9,€200,3")
+  tab.type(css("#sale-value"), "20")
+  expect tab.has_text(css("#reading"), "1 row from 2027-01-04 to 2027-01-04")
+  expect tab.has_text(css("#reading"), "€60.00 of sales")
+  tab.click("Use this report")
+  expect painted_hours(tab) == "0:Off" and tab.texts(css(".ending"))[0] == "Dry 05:30"
+  tab.click("Undo")
+  expect tab.texts(css(".ending"))[0] == "Dry 09:57"
+}
+
+test "going back to the sample forgets the report" {
+  tab = open_small_week()
+  expect (tab.stored(:local, "work") else "").contains("108000")
+  tab.click("Back to the sample")
+  expect tab.is_visible("Sample data")
+    and not (tab.stored(:local, "work") else "").contains("108000")
+}
+
+test "a dropped file is read, unless it isn't text" {
+  tab = open_tab("/")
+  tab.click("Paste a report")
+  tab.add_file("hours.csv", "text/csv", small_report.bytes)
+  tab.drop_files("Report", ["hours.csv"])
+  expect tab.value("Report") == small_report
+  tab.add_file("hours.xlsx", "application/zip", [0x50, 0x4b, 0xff])
+  tab.drop_files("Report", ["hours.xlsx"])
+  expect tab.has_text(css("#reading"), "isn't text") and tab.is_disabled("Use this report")
+}
