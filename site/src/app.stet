@@ -1,6 +1,8 @@
 import icons { Icon }
 import widgets/tooltips
 import ./plan
+import ./views/day_table { DayTable }
+import ./views/summary { Summary }
 import ./views/grid { Grid }
 import ./views/paste_dialog { PasteDialog }
 import ./views/toolbar { Toolbar }
@@ -8,11 +10,15 @@ import ./views/toolbar { Toolbar }
 view Page() {
   <main class="page">
     <Masthead/>
+    <Summary/>
     <div class="workspace">
       <section class="panel week" aria-label="The week">
         <Toolbar/>
         <Grid/>
       </section>
+    </div>
+    <div class="outcomes">
+      <DayTable/>
     </div>
     <tooltips.Tooltips/>
   </main>

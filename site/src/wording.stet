@@ -1,9 +1,9 @@
 // How the page writes its figures.
-import ./forecast { DayForecast }
+import ./forecast { DayForecast, Traffic }
 import ./paste { Reading }
-import ./report { Currency }
+import ./report { Currency, return_on }
 import ./schedule { Bid, paused }
-import ./week { Slot, clock, day_of, hour_of }
+import ./week { Slot, clock, day_of, hour_of, hours_in_day }
 
 pub fn money(cents: Int, currency: Currency) -> Text {
   "{currency.symbol}{(cents / 100).with_commas()}.{(cents % 100).zero_pad(2)}"
@@ -24,9 +24,24 @@ pub fn short_bid(change: Bid) -> Text {
 
 pub fn hour(slot: Slot) -> Text { "{day_of(slot).title} {clock(hour_of(slot))}" }
 
+pub fn end_time(day: DayForecast) -> Text {
+  minute = day.dry_minute() else return clock(hours_in_day)
+  clock(minute / 60, minute: minute % 60)
+}
+
 pub fn ending(day: DayForecast) -> Text {
-  minute = day.dry_minute() else return "Lasts"
-  "Dry {clock(minute / 60, minute: minute % 60)}"
+  if day.dry_minute() is none { "Lasts" } else { "Dry {end_time(day)}" }
+}
+
+pub fn clicks(traffic: Traffic) -> Text { ((traffic.click_hundredths + 50) / 100).with_commas() }
+
+pub fn multiple(earned: F64?) -> Text { earned.map(times => "{times.to_fixed(2)}×") else "–" }
+
+pub fn return_of(traffic: Traffic) -> Text { multiple(return_on(traffic.cost, traffic.sales)) }
+
+pub fn percent_change(before: Int, after: Int) -> Text {
+  percent = F64((after - before).abs()) * 100.0 / F64(before)
+  "{if after < before { "−" } else { "+" }}{percent.to_fixed(1)}%"
 }
 
 pub fn reading(found: Reading) -> Text {
