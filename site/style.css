@@ -10,6 +10,8 @@
   --raised: light-dark(#ff9440, #b4520c);
   --lowered: light-dark(#5ab0f5, #1a6bb8);
   --earning: light-dark(#3fc48c, #10784d);
+  --solid-hour: light-dark(#b3aef5, #5148b8);
+  --pooled-hour: light-dark(#dedbfb, #3b376e);
   --hatching: repeating-linear-gradient(135deg, transparent 0 5px, #8885a055 5px 6.5px);
 }
 

@@ -1,20 +1,23 @@
 // Suggests bids. An hour's bid follows its pooled return, and then a whole day's bids are scaled
-// down together for as long as that makes its budget buy more sales.
+// down together until its budget lasts.
 import ./campaign { Campaign }
 import ./evidence { is_below_minimum }
-import ./forecast { Traffic }
+import ./forecast { DayForecast, Traffic }
 import ./schedule { Bid, Schedule, highest_bid, paused }
 import ./week { Day, Slot, day_of, hours_in_week }
 
 // Ad platforms don't take a deeper cut than this, short of turning the ads off.
 pub const deepest_cut = -90
 
+// The percentages that a day's bids can be scaled to, from 100 down to 5.
+const paces: List<Int> = List.filled_by(96, slowdown => 100 - slowdown)
+
 // Whether the page may propose a new bid here. An hour that someone turned off stays off.
 pub fn may_change(campaign: Campaign, schedule: Schedule, slot: Slot) -> Bool {
   spec is_thin = is_below_minimum(campaign.report, campaign.pooling, slot)
   claim result == (not is_thin and schedule.bids[slot] != paused)
 
-  campaign.pool(slot).strength != :thin and schedule.bids[slot] != paused
+  not campaign.is_thin(slot) and schedule.bids[slot] != paused
 }
 
 // No bid differs where even the pooled clicks fall below the minimum, or where the ads were off.
@@ -46,21 +49,25 @@ pub fn suggest(campaign: Campaign, painted: Schedule) -> Advice {
   advice
 }
 
-// The pace that sells the most, and the fastest of those if several tie. It's none if the painted
-// bids already do as well.
+// The fastest pace at which the budget lasts until midnight, or else the slowest. It's none if that
+// does no better than the painted bids.
 fn best_pace(campaign: Campaign, painted: Schedule, day: Day) -> Int? {
-  var best = 100, best_total = total_at(campaign, painted, day, 100)
-  for slowdown in 5..=90 by 5 {
-    total = total_at(campaign, painted, day, 100 - slowdown)
-    if total.sales > best_total.sales { (best, best_total) = (100 - slowdown, total) }
-  }
-
-  current = campaign.forecast(painted, day).total()
-  if best_total.sales > current.sales or best_total.cost < current.cost { best } else { none }
+  too_fast = paces.partition_point(
+    pace => forecast_at(campaign, painted, day, pace).dry_minute() is not none
+  )
+  pace = paces[min(too_fast, paces.size - 1)]
+  suggested = forecast_at(campaign, painted, day, pace).total()
+  if is_better(suggested, campaign.forecast(painted, day).total()) { pace } else { none }
 }
 
-fn total_at(campaign: Campaign, painted: Schedule, day: Day, pace: Int) -> Traffic {
-  campaign.forecast(paced(campaign, painted, day, pace), day).total()
+fn forecast_at(campaign: Campaign, painted: Schedule, day: Day, pace: Int) -> DayForecast {
+  campaign.forecast(paced(campaign, painted, day, pace), day)
+}
+
+// It's better to sell more, or to spend less without lowering the return.
+fn is_better(suggested: Traffic, current: Traffic) -> Bool {
+  keeps_return = i128(suggested.sales) * current.cost >= i128(current.sales) * suggested.cost
+  suggested.sales > current.sales or (suggested.cost < current.cost and keeps_return)
 }
 
 fn paced(campaign: Campaign, schedule: Schedule, day: Day, pace: Int) -> Schedule {

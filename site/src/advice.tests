@@ -13,11 +13,15 @@ test "a tight budget is paced so that it reaches the evening" {
   campaign = small_campaign(10_000)
   expect campaign.outlook(Schedule.unchanged()).missed_hours() == [20]
 
-  // At 50%, the bids are 0.5 × 1.5 / 3 and 0.5 × 5.4 / 3 of the usual one.
+  // At 47%, the day costs $5 + $10.56 + $72.24 + $10.56. At 48%, 20:00 would take $85.56.
   advice = suggest(campaign, Schedule.unchanged())
-  expect advice.paces[0] == 50
-  expect advice.schedule.bids[9] == -80 and advice.schedule.bids[20] == -10
-  expect campaign.outlook(advice.schedule).missed_hours().is_empty()
+  expect advice.paces[0] == 47
+  expect advice.schedule.bids[9] == -80 and advice.schedule.bids[20] == -20
+  expect campaign.outlook(advice.schedule).total().cost == 9836
+}
+
+test "a day is left alone if no pace can help it" {
+  expect suggest(small_campaign(each(0, 400)), Schedule.unchanged()).paces[0] is none
 }
 
 test "what's painted on a thin hour is kept, and an hour that's off stays off" {

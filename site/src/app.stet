@@ -3,19 +3,15 @@ import widgets/tooltips
 import ./plan
 import ./views/day_table { DayTable }
 import ./views/summary { Summary }
-import ./views/grid { Grid }
 import ./views/paste_dialog { PasteDialog }
-import ./views/toolbar { Toolbar }
+import ./views/week_panel { WeekPanel }
 
 view Page() {
   <main class="page">
     <Masthead/>
     <Summary/>
     <div class="workspace">
-      <section class="panel week" aria-label="The week">
-        <Toolbar/>
-        <Grid/>
-      </section>
+      <WeekPanel/>
     </div>
     <div class="outcomes">
       <DayTable/>

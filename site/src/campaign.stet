@@ -12,6 +12,8 @@ pub data Campaign { report: Report, budgets: Budgets, curve: Curve, pooling: Poo
 
 pub fn Campaign.pool(self, slot: Slot) -> Pool { evidence.pool_for(@report, @pooling, slot) }
 
+pub fn Campaign.is_thin(self, slot: Slot) -> Bool { @pool(slot).strength == :thin }
+
 pub fn Campaign.forecast(self, schedule: Schedule, day: Day) -> DayForecast {
   claim result.budget == @budgets[Int(day)]
 
@@ -27,6 +29,21 @@ pub fn Campaign.good_hours(self) -> List<Slot> {
   }
 
   good
+}
+
+// The schedule with no changes in the hours that have too little evidence for one.
+pub fn Campaign.without_unfounded(self, schedule: Schedule) -> Schedule {
+  Schedule {
+    bids: List.filled_by(hours_in_week, slot => if @is_thin(slot) {
+      0
+    } else {
+      schedule.bids[slot]
+    }),
+  }
+}
+
+pub fn Campaign.unfounded_count(self, schedule: Schedule) -> Int {
+  schedule.change_count() - @without_unfounded(schedule).change_count()
 }
 
 pub data Outlook { days: List<DayForecast>, good_hours: List<Slot> } where days.size == days_in_week

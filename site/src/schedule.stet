@@ -20,6 +20,8 @@ pub fn Schedule.unchanged() -> Schedule {
 
 pub fn Schedule.at(self, day: Day, hour: Hour) -> Bid { @bids[slot_at(day, hour)] }
 
+pub fn Schedule.change_count(self) -> Int { @bids.count(bid => bid != 0) }
+
 // The rectangle of days and hours that has these two corners, in either order.
 pub data Block { anchor: Slot, corner: Slot }
 

@@ -22,6 +22,15 @@ pub fn short_bid(change: Bid) -> Text {
   if change == paused { "Off" } else if change == 0 { "" } else { signed(change) }
 }
 
+pub fn short_return(earned: F64) -> Text {
+  earned.to_fixed(if earned < 10.0 { 1 } else { 0 })
+}
+
+pub fn short_count(count: Int) -> Text {
+  if count >= 1_000_000 { return "{count / 1_000_000}M" }
+  if count >= 10_000 { "{count / 1000}k" } else { "{count}" }
+}
+
 pub fn hour(slot: Slot) -> Text { "{day_of(slot).title} {clock(hour_of(slot))}" }
 
 pub fn end_time(day: DayForecast) -> Text {
@@ -59,5 +68,6 @@ pub fn reading(found: Reading) -> Text {
   text
 }
 
+expect [9999, 12_500, 3_000_000].map(count => short_count(count)) == ["9999", "12k", "3M"]
 expect money(123_405, :euro) == "€1,234.05"
 expect bid(-100) == "Off" and bid(-20) == "−20%" and bid(0) == "0%" and bid(5) == "+5%"

@@ -2,9 +2,9 @@
 import ../brush
 import ../week { Day, Slot, day_of, days_in_week, hour_of, hours_in_day, nearest_slot, slot_at }
 import ./budgets { BudgetsHeading, DayBudget }
-import ./cell { Cell }
+import ./cell { Cell, Layer }
 
-pub view Grid() {
+pub view Grid(layer: Layer) {
   <div class="board">
     <div class="hour-labels" aria-hidden="true">
       for hour in 0..hours_in_day { <span>{hour.zero_pad(2)}</span> }
@@ -12,7 +12,7 @@ pub view Grid() {
     <div class="day-labels" aria-hidden="true">
       for day in Day.all { <span>{day.short}</span> }
     </div>
-    <Hours/>
+    <Hours layer={layer}/>
     <BudgetsHeading class="ends-heading"/>
     <div class="day-ends">
       for day in Day.all { <DayBudget day={day}/> }
@@ -20,7 +20,7 @@ pub view Grid() {
   </div>
 }
 
-view Hours() {
+view Hours(layer: Layer) {
   // The pointer that's painting. Any other is ignored until it lifts.
   var pointer: Int? = none
 
@@ -63,7 +63,7 @@ view Hours() {
   >
     for day in Day.all {
       <div role="row">
-        for hour in 0..hours_in_day { <Cell slot={slot_at(day, hour)}/> }
+        for hour in 0..hours_in_day { <Cell slot={slot_at(day, hour)} layer={layer}/> }
       </div>
     }
   </div>

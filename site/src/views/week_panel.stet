@@ -1,0 +1,95 @@
+// The grid, with its layers above it and its legend below.
+import icons { Icon }
+import widgets/tabs
+import ../plan
+import ../results
+import ./cell { Layer }
+import ./grid { Grid }
+import ./toolbar { Toolbar }
+
+pub view WeekPanel() {
+  var layer = Layer.bids
+
+  fn apply_suggestions() {
+    plan.set_schedule(results.suggestion.schedule)
+    @layer = :bids
+  }
+
+  <section class="panel" aria-label="The week">
+    <div class="top">
+      <tabs.Tabs
+        id="layers"
+        aria-label="What the grid shows"
+        items={Layer.all}
+        selected={@layer}
+        on.select={@layer = value}
+      >
+        view label(choice) { {choice.label} }
+      </tabs.Tabs>
+      <Offer on.apply={apply_suggestions()}/>
+    </div>
+    <Toolbar/>
+    <tabs.Panel id="layers" class="layer"><Grid layer={@layer}/></tabs.Panel>
+    <Legend layer={@layer}/>
+    <UnfoundedWarning/>
+  </section>
+}
+
+view Offer(on.apply) {
+  live has_changes = results.suggestion.schedule != plan.bids
+  live total = results.if_followed.total()
+
+  <div class="offer">
+    <span id="offer" class="muted">
+      if @has_changes {
+        "Would sell {plan.money(@total.sales)} for {plan.money(@total.cost)}"
+      } else {
+        "Nothing to suggest"
+      }
+    </span>
+    <button class="primary" disabled={not @has_changes} on.click={on.apply()}>
+      <Icon name={icons.sparkles}/>"Apply suggestions"
+    </button>
+  </div>
+}
+
+view Legend(layer: Layer) {
+  <ul class="legend">
+    match layer {
+      :bids => {
+        <li class="hint">"Drag across the hours to paint."</li>
+        <li><i class="key-worth"></i>"Return"</li>
+      }
+      :returns => <li><i class="key-earning"></i>"Pooled sales ÷ cost, where greener is better"</li>
+      :evidence => {
+        <li><i class="key-solid"></i>"Enough clicks by itself"</li>
+        <li><i class="key-pooled"></i>"Enough with its neighbors' clicks"</li>
+      }
+      :suggested => <li class="hint">"The week as it would be with the suggestions."</li>
+    }
+    if layer is :bids | :suggested {
+      <li><i class="key-night"></i>"Budget gone"</li>
+      <li><i class="key-night" aria-hidden="true">"★"</i>"Good hour never reached"</li>
+    }
+    <li><i class="key-thin"></i>"Too few clicks"</li>
+    if layer != :bids { <li>"Painted bids show as small tags."</li> }
+  </ul>
+}
+
+view UnfoundedWarning() {
+  live count = plan.campaign.unfounded_count(plan.bids)
+
+  if @count > 0 {
+    <div class="alert warning unfounded" role="status">
+      <span id="unfounded">
+        "{@count.with_noun("painted hour rests", "painted hours rest")} on too little evidence."
+      </span>
+      <button
+        class="small"
+        on.click={plan.set_schedule(plan.campaign.without_unfounded(plan.bids))}
+      >
+        "Reset to 0%"
+      </button>
+    </div>
+  }
+}

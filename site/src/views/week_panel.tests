@@ -1,0 +1,51 @@
+import test_tabs { css, open_tab, role }
+import ./steps { open_small_week, paint, painted_hours }
+
+with test_tabs
+
+test "the return layer pools thin hours, and says nothing of those that stay thin" {
+  tab = open_small_week()
+  tab.click(role(:tab, "Return"))
+  cells = tab.texts(css(".cell"))
+  expect [3, 9, 20, 22, 34, 35].map(slot => cells[slot]) == ["", "1.5", "5.4", "1.1", "3.0", "3.0"]
+  expect (tab.attribute(css("#hour-20"), "style") else "").contains("--worth: 90%")
+}
+
+test "the evidence layer has the clicks behind each hour" {
+  tab = open_small_week()
+  tab.click(role(:tab, "Evidence"))
+  expect tab.texts(css("#hour-3.evidence-thin")) == ["10"]
+  expect tab.texts(css("#hour-9.evidence-solid")) == ["200"]
+  expect tab.texts(css("#hour-34.evidence-pooled")) == ["120"]
+}
+
+test "applying the suggestions paints what was previewed, and sells what was offered" {
+  tab = open_tab("/")
+  tab.click("Suggested")
+  (preview, offer) = (painted_hours(tab), tab.texts(css("#offer")))
+  expect tab.count(css(".missed")) == 0
+  tab.click("Apply suggestions")
+
+  totals = tab.texts(css(".now"))
+  expect painted_hours(tab) == preview and offer == ["Would sell {totals[0]} for {totals[1]}"]
+  expect tab.texts(css(".evidence-thin")) == List.filled(23, "")
+  expect tab.is_visible("Nothing to suggest") and tab.is_disabled("Apply suggestions")
+  tab.click("Undo")
+  expect painted_hours(tab) == "" and tab.count(css(".missed")) == 29
+}
+
+test "bids painted on thin hours are flagged, and can be reset by themselves" {
+  tab = open_small_week()
+  paint(tab, "+20%", 5, 7)
+  expect tab.texts(css("#unfounded")) == ["2 painted hours rest on too little evidence."]
+  expect tab.count(css(".cell.unfounded")) == 2
+  tab.click("Reset to 0%")
+  expect painted_hours(tab) == "7:+20" and not tab.is_visible(css("#unfounded"))
+}
+
+test "a bid painted over another layer shows as a tag" {
+  tab = open_small_week()
+  tab.click(role(:tab, "Return"))
+  paint(tab, "+40%", 20, 20)
+  expect tab.texts(css("#hour-20 span")) == ["+40", "5.4"]
+}
