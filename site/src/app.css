@@ -17,4 +17,9 @@
   font-size: 1.3rem;
 }
 
-.workspace { display: grid; gap: 1rem; }
+.workspace, .assumptions, .outcomes { display: grid; gap: 1rem; }
+.assumptions { grid-template-columns: repeat(auto-fit, minmax(17rem, 1fr)); align-content: start; }
+
+@media (min-width: 1241px) {
+  .workspace { grid-template-columns: minmax(0, 1fr) 18.5rem; }
+}

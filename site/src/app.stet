@@ -1,6 +1,8 @@
 import icons { Icon }
 import widgets/tooltips
 import ./plan
+import ./views/curve_editor { CurveEditor }
+import ./views/pooling_panel { PoolingPanel }
 import ./views/day_table { DayTable }
 import ./views/summary { Summary }
 import ./views/paste_dialog { PasteDialog }
@@ -12,6 +14,10 @@ view Page() {
     <Summary/>
     <div class="workspace">
       <WeekPanel/>
+      <div class="assumptions">
+        <CurveEditor/>
+        <PoolingPanel/>
+      </div>
     </div>
     <div class="outcomes">
       <DayTable/>

@@ -4,7 +4,7 @@ import ./schedule { Bid, paused }
 
 pub const point_spacing = 25
 pub const point_count = 9
-pub const max_level = 300
+pub const max_level = 250
 
 // The point for a bid that hasn't changed.
 const middle = 4

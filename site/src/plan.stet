@@ -3,7 +3,7 @@ import json { Json }
 import storage
 import extra/undo
 import ./campaign { Budgets, Campaign }
-import ./curve { Curve }
+import ./curve { Curve, Percent, Point, Shape }
 import ./evidence { Pooling }
 import ./report { Figure, Report }
 import ./sample
@@ -85,3 +85,15 @@ pub fn step_forward() {
   var restored = copy @work.value
   if @history.redo(edit restored) { @work.set(restored) }
 }
+
+pub fn set_shape(shape: Shape) {
+  @assumptions.change(it => it.curve = Curve(shape, price_share: it.curve.price_share))
+}
+
+pub fn move_curve_point(point: Point, level: Int) {
+  @assumptions.change(it => it.curve.move_point(point, level))
+}
+
+pub fn set_price_share(share: Percent) { @assumptions.change(it => it.curve.price_share = share) }
+
+pub fn set_pooling(pooling: Pooling) { @assumptions.change(it => it.pooling = pooling) }

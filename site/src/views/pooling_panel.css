@@ -1,0 +1,9 @@
+.fields { display: grid; grid-template-columns: repeat(2, minmax(0, 1fr)); gap: 0.7rem; }
+.fields input, .fields select { width: 100%; }
+
+.shares { display: flex; height: 0.8rem; overflow: hidden; border-radius: 4px; }
+.solid { background: var(--solid-hour); }
+.pooled { background: var(--pooled-hour); }
+.thin { background: var(--hatching), var(--plain-hour); }
+
+#strengths { margin-top: -0.4rem; font-size: 0.8rem; }
