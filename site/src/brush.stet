@@ -10,18 +10,26 @@ pub var cursor: Slot = slot_at(:monday, 20)
 // The hour where the stroke began. The cursor is its other corner.
 var anchor: Slot? = none
 
+var hovered: Slot? = none
+
+pub live inspected = @hovered else @cursor
 pub live stroke = @anchor.map(start => Block { anchor: start, corner: @cursor })
 
 // A stroke shows in the forecast at once, but isn't saved until it's finished.
 pub live preview = if @stroke is some(block) and @bid is some(bid) {
-  plan.bids.painted(block, bid)
+  plan.saved_schedule.painted(block, bid)
 } else {
-  plan.bids
+  plan.saved_schedule
 }
 
 pub fn choose(choice: Bid?) { @bid = choice }
 
-pub fn move_to(slot: Slot) { @cursor = slot }
+pub fn hover(slot: Slot?) { @hovered = slot }
+
+pub fn move_to(slot: Slot) {
+  @cursor = slot
+  @hovered = none
+}
 
 pub fn begin_stroke() {
   if @anchor is none and @bid is not none { @anchor = @cursor }

@@ -28,7 +28,7 @@ live assumptions =
   storage.slot("assumptions", Assumptions { curve: Curve(:typical), pooling: Pooling {} })
 
 pub live is_sample = @work.value.report is none
-pub live bids = @work.value.schedule
+pub live saved_schedule = @work.value.schedule
 
 pub live campaign = Campaign {
   report: @work.value.report else sample.history,
@@ -64,7 +64,7 @@ pub fn use_report(report: Report, daily_budget: Figure?) {
     } else {
       @campaign.budgets
     },
-    schedule: if @is_sample { Schedule.unchanged() } else { @bids },
+    schedule: if @is_sample { Schedule.unchanged() } else { @saved_schedule },
   })
 }
 

@@ -56,6 +56,7 @@ pub view Cell(slot: Slot, layer: Layer) {
     class.current={brush.cursor == slot}
     style.--strength={@bid.abs()}
     style.--worth="{worth(@pool.trusted_return(), results.average_return)}%"
+    on.pointerenter={brush.hover(slot)}
   >
     if @minutes_live < 60 {
       <span class="night" style.--dusk="{@minutes_live * 100 / 60}%"></span>

@@ -58,6 +58,7 @@ view Hours(layer: Layer) {
     on.pointermove={follow(event)}
     on.pointerup={lift(event)}
     on.pointercancel={abandon()}
+    on.pointerleave={brush.hover(none)}
     on.blur={abandon()}
     on.keydown={press_key(event)}
   >

@@ -70,7 +70,7 @@ pub view Toolbar() {
       </button>
       <button
         class="ghost"
-        disabled={plan.bids == Schedule.unchanged()}
+        disabled={plan.saved_schedule == Schedule.unchanged()}
         on.click={plan.set_schedule(Schedule.unchanged())}
       >
         "Clear bids"

@@ -5,6 +5,7 @@ import ../plan
 import ../results
 import ./cell { Layer }
 import ./grid { Grid }
+import ./inspector { Inspector }
 import ./toolbar { Toolbar }
 
 pub view WeekPanel() {
@@ -32,11 +33,12 @@ pub view WeekPanel() {
     <tabs.Panel id="layers" class="layer"><Grid layer={@layer}/></tabs.Panel>
     <Legend layer={@layer}/>
     <UnfoundedWarning/>
+    <Inspector/>
   </section>
 }
 
 view Offer(on.apply) {
-  live has_changes = results.suggestion.schedule != plan.bids
+  live has_changes = results.suggestion.schedule != plan.saved_schedule
   live total = results.if_followed.total()
 
   <div class="offer">
@@ -77,7 +79,7 @@ view Legend(layer: Layer) {
 }
 
 view UnfoundedWarning() {
-  live count = plan.campaign.unfounded_count(plan.bids)
+  live count = plan.campaign.unfounded_count(plan.saved_schedule)
 
   if @count > 0 {
     <div class="alert warning unfounded" role="status">
@@ -86,7 +88,7 @@ view UnfoundedWarning() {
       </span>
       <button
         class="small"
-        on.click={plan.set_schedule(plan.campaign.without_unfounded(plan.bids))}
+        on.click={plan.set_schedule(plan.campaign.without_unfounded(plan.saved_schedule))}
       >
         "Reset to 0%"
       </button>

@@ -1,0 +1,65 @@
+// The story of one hour: what it got, how far that can be trusted, and what's expected of it.
+import ../brush
+import ../plan
+import ../results
+import ../schedule { paused }
+import ../week { Slot, day_of }
+import ../wording
+
+pub view Inspector() {
+  live slot = brush.inspected
+
+  <dl id="inspector">
+    <div><dt class="title">{wording.hour(@slot)}</dt><dd>{history_of(@slot)}</dd></div>
+    <div><dt>"Evidence"</dt><dd>{evidence_for(@slot)}</dd></div>
+    <div><dt>"Forecast"</dt><dd>{forecast_for(@slot)}</dd></div>
+    <div><dt>"Suggestion"</dt><dd>{suggestion_for(@slot)}</dd></div>
+  </dl>
+}
+
+fn history_of(slot: Slot) -> Text {
+  tally = plan.campaign.report.hours[slot]
+  weeks = plan.campaign.report.occurrences(slot).with_noun("week", "weeks")
+  clicks = tally.clicks.with_noun("click", "clicks")
+  "Over {weeks}, {clicks} cost {plan.money(tally.cost)} and sold {plan.money(tally.sales)}."
+}
+
+fn evidence_for(slot: Slot) -> Text {
+  pool = plan.campaign.pool(slot)
+  var clicks = pool.clicks.with_noun("click", "clicks")
+  if pool.reach > 0 {
+    clicks.add(" within {pool.reach.with_noun("hour", "hours")}")
+  }
+
+  earned = "{wording.multiple(pool.trusted_return())}, against the week's {wording.multiple(results.average_return)}"
+  match pool.strength {
+    :solid => "Solid. Its own clicks returned {earned}."
+    :pooled => "Pooled. The {clicks} returned {earned}."
+    :thin =>
+      "Too thin. It has {clicks}, and needs {plan.campaign.pooling.minimum_clicks.with_commas()}."
+  }
+}
+
+fn forecast_for(slot: Slot) -> Text {
+  hour = results.after.at(slot)
+  if brush.preview.bids[slot] == paused { return "The ads are off." }
+  if hour.is_never_reached() {
+    return "Never reached. It would sell {plan.money(hour.wanted.sales)} for {plan.money(hour.wanted.cost)}."
+  }
+
+  outcome = "Sells {plan.money(hour.served.sales)} for {plan.money(hour.served.cost)}"
+  if hour.minutes_live == 60 { return "{outcome}." }
+  "{outcome}, and runs dry after {hour.minutes_live.with_noun("minute", "minutes")}."
+}
+
+fn suggestion_for(slot: Slot) -> Text {
+  if plan.campaign.is_thin(slot) { return "None, on so few clicks." }
+  if plan.saved_schedule.bids[slot] == paused { return "None, since you turned it off." }
+  if plan.campaign.pool(slot).cost == 0 { return "None, since its clicks cost nothing." }
+
+  day = day_of(slot)
+  pace = results.suggestion.paces[Int(day)] else return "None that would improve {day.title}."
+  bid = wording.bid(results.suggestion.schedule.bids[slot])
+  if pace == 100 { return "{bid}, in line with its return." }
+  "{bid}, from its return, with {day.title}'s bids scaled to {pace}% to stretch the budget."
+}

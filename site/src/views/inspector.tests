@@ -1,0 +1,44 @@
+import test_tabs { css }
+import ./steps { go_to, open_small_week, paint }
+
+with test_tabs
+
+test "a good hour that's never reached" {
+  tab = open_small_week()
+  expect tab.texts(css("#inspector dd")) == [
+    "Over 2 weeks, 200 clicks cost $200.00 and sold $1,080.00.",
+    "Solid. Its own clicks returned 5.40×, against the week's 3.00×.",
+    "Never reached. It would sell $540.00 for $100.00.",
+    "−20%, from its return, with Monday's bids scaled to 47% to stretch the budget.",
+  ]
+}
+
+test "a lucky hour with too few clicks" {
+  tab = open_small_week()
+  go_to(tab, 3)
+  expect tab.texts(css("#inspector dd"))[1..] == [
+    "Too thin. It has 10 clicks within 2 hours, and needs 100.",
+    "Sells $115.00 for $5.00.",
+    "None, on so few clicks.",
+  ]
+}
+
+test "the hour that runs dry, and then is turned off" {
+  tab = open_small_week()
+  go_to(tab, 9)
+  expect tab.is_visible("Sells $142.50 for $95.00, and runs dry after 57 minutes.")
+  paint(tab, "Off", 9, 9)
+  expect tab.texts(css("#inspector dd"))[2..]
+    == ["The ads are off.", "None, since you turned it off."]
+}
+
+test "the pointer shows an hour only while it's there" {
+  tab = open_small_week()
+  tab.hover(css("#hour-34"))
+  expect tab.is_visible("Tuesday 10:00") and tab.is_visible("None that would improve Tuesday.")
+  expect tab.is_visible(
+    "Pooled. The 120 clicks within 1 hour returned 3.00×, against the week's 3.00×."
+  )
+  tab.hover(css("h1"))
+  expect tab.texts(css("#inspector .title")) == ["Monday 20:00"]
+}
