@@ -22,4 +22,5 @@
 
 @media (min-width: 1241px) {
   .workspace { grid-template-columns: minmax(0, 1fr) 18.5rem; }
+  .outcomes { grid-template-columns: minmax(0, 2fr) minmax(0, 3fr); }
 }

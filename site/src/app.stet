@@ -4,6 +4,7 @@ import ./plan
 import ./views/curve_editor { CurveEditor }
 import ./views/pooling_panel { PoolingPanel }
 import ./views/day_table { DayTable }
+import ./views/spend_chart { SpendChart }
 import ./views/summary { Summary }
 import ./views/paste_dialog { PasteDialog }
 import ./views/week_panel { WeekPanel }
@@ -20,6 +21,7 @@ view Page() {
       </div>
     </div>
     <div class="outcomes">
+      <SpendChart/>
       <DayTable/>
     </div>
     <tooltips.Tooltips/>

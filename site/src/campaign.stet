@@ -20,11 +20,13 @@ pub fn Campaign.forecast(self, schedule: Schedule, day: Day) -> DayForecast {
   forecast.of_day(@report, @curve, schedule, day, @budgets[Int(day)])
 }
 
-// A good hour returns more than the week does on average, and has the clicks to show it.
+// A good hour returns more than the week does on average, and has the pooled clicks to show it.
+// One with no clicks of its own has nothing to offer, however well its neighbors do.
 pub fn Campaign.good_hours(self) -> List<Slot> {
   average = @report.average_return() else return []
   var good = List<Slot>()
   for slot in 0..hours_in_week {
+    if @report.hours[slot].clicks == 0 { continue }
     if @pool(slot).trusted_return() is some(earned) and earned > average { good.push(slot) }
   }
 

@@ -7,14 +7,14 @@ import ../week { Day }
 import ../wording
 
 // The figures that the table sorts by, which are those with the painted bids.
-data DayRow { day: Size, spend: Int, clicks: Int, sales: Int, ends: Int }
+data DayRow { day: Day, spend: Int, clicks: Int, sales: Int, ends: Int }
 DayRow is fields.Fields
 
 fn row_for(day: Day) -> DayRow {
   forecast = results.after.on(day)
   total = forecast.total()
   DayRow {
-    day: Int(day),
+    day,
     spend: total.cost,
     clicks: total.click_hundredths,
     sales: total.sales,
@@ -31,12 +31,12 @@ pub view DayTable() {
     data_table.column("sales", "Sales", numeric: true),
   ]
   live rows = Day.all.map(day => row_for(day))
-  live table = data_table.table(@rows, row => "{row.day}", @columns)
+  live table = data_table.table(@rows, row => row.day.name, @columns)
 
   <section id="days" class="panel">
     <h2>"Before and after, day by day"</h2>
     <data_table.Table table={@table} label="Forecast by day">
-      view cell(row, field) { <DayCell day={Day.all[row.day]} field={field}/> }
+      view cell(row, field) { <DayCell day={row.day} field={field}/> }
     </data_table.Table>
   </section>
 }
