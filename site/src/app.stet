@@ -1,10 +1,12 @@
 import icons { Icon }
+import widgets/toasts
 import widgets/tooltips
 import ./plan
 import ./views/curve_editor { CurveEditor }
 import ./views/pooling_panel { PoolingPanel }
 import ./views/day_table { DayTable }
 import ./views/spend_chart { SpendChart }
+import ./views/export_panel { ExportPanel }
 import ./views/summary { Summary }
 import ./views/paste_dialog { PasteDialog }
 import ./views/week_panel { WeekPanel }
@@ -24,6 +26,8 @@ view Page() {
       <SpendChart/>
       <DayTable/>
     </div>
+    <ExportPanel/>
+    <toasts.ToastList/>
     <tooltips.Tooltips/>
   </main>
 }

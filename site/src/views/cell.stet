@@ -5,6 +5,7 @@ import ../results
 import ../schedule { Bid, paused }
 import ../week { Slot }
 import ../wording
+import ./bid_tag { BidTag }
 
 pub table Layer | label: Str {
   bids          | "Your bids"
@@ -64,22 +65,10 @@ pub view Cell(slot: Slot, layer: Layer) {
     if layer == :bids {
       <span class="worth"></span>
     } else if @painted != 0 {
-      <BidTag class="tag" bid={@painted}/>
+      <BidTag class="tag" bid={@painted}>{wording.short_bid(@painted)}</BidTag>
     }
     <span class="figure">{@figure}</span>
   </div>
-}
-
-view BidTag(bid: Bid, ...span) {
-  <span
-    class="bid-color"
-    class.lowered={bid < 0}
-    class.paused={bid == paused}
-    style.--strength={bid.abs()}
-    ...
-  >
-    {wording.short_bid(bid)}
-  </span>
 }
 
 // An hour's return on a scale from 0 to 100, where the week's average is 50.
