@@ -1,5 +1,6 @@
 #export { display: grid; grid-template-columns: minmax(0, 1fr); gap: 1rem 3.2rem; }
 .about { display: grid; align-content: start; gap: 0.8rem; }
+#crowded { display: grid; justify-items: start; gap: 0.6rem; }
 
 .bid {
   display: inline-block;

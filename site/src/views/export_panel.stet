@@ -7,6 +7,7 @@ import widgets/toasts
 import ../plan
 import ../ranges { TimeRange }
 import ../schedule { Bid }
+import ../simplify { is_crowded, max_ranges_a_day, simplified }
 import ../week { Day, clock, slot_at }
 import ../wording
 import ./bid_tag { BidTag }
@@ -57,9 +58,28 @@ pub view ExportPanel() {
         <button on.click={download_schedule()}><Icon name={icons.download}/>"Download CSV"</button>
         <button on.click={copy_schedule()}><Icon name={icons.copy_icon}/>"Copy"</button>
       </div>
+      <CrowdingWarning/>
     </div>
     <RangeTable/>
   </section>
+}
+
+view CrowdingWarning() {
+  live crowded_days = Day.all.count(day => is_crowded(plan.saved_schedule, day))
+  live simpler = simplified(plan.campaign, plan.saved_schedule)
+
+  if @crowded_days == 0 { return }
+  <div id="crowded" class="alert warning">
+    <p>
+      "{@crowded_days.with_noun("day has", "days have")} more than the {max_ranges_a_day} ranges "
+      "that Google Ads takes in a day."
+    </p>
+    if @simpler == plan.saved_schedule {
+      <p>"Merging never changes an hour that's thin or off, so repaint some of those."</p>
+    } else {
+      <button on.click={plan.set_schedule(@simpler)}>"Merge similar hours"</button>
+    }
+  </div>
 }
 
 view RangeTable() {

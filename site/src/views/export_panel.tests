@@ -1,4 +1,4 @@
-import test_tabs { css }
+import test_tabs { css, open_tab }
 import ./steps { open_small_week, paint }
 
 with test_tabs
@@ -25,4 +25,21 @@ test "the table, the file and the clipboard all have the painted ranges" {
 
   tab.click("Copy")
   expect tab.copied() == file.replace(",", "\t") and tab.is_visible("The schedule is copied.")
+}
+
+test "the suggestions can be merged down to six ranges a day" {
+  tab = open_tab("/")
+  tab.click("Apply suggestions")
+  expect tab.has_text(css("#crowded"), "7 days have more than the 6 ranges")
+  tab.click("Merge similar hours")
+  expect not tab.is_visible(css("#crowded")) and tab.count(css(".cell.unfounded")) == 0
+  tab.click("Download CSV")
+  lines = tab.downloads()[0].text().lines().map(line => "{line}")
+  expect Day.all.all(day => 1 <= lines.count(line => line.starts_with(day.title)) <= 6)
+}
+
+test "a day that can't be merged says why" {
+  tab = open_small_week()
+  for hour in [1, 3, 5] { paint(tab, "+20%", hour, hour) }
+  expect tab.has_text(css("#crowded"), "repaint") and not tab.is_visible("Merge similar hours")
 }

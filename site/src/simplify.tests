@@ -1,0 +1,40 @@
+import ./fixtures { Sketch, small_campaign }
+import ./report { Tally }
+
+fn monday_of(bids: [Bid]) -> Schedule {
+  Schedule { bids: List.filled_by(hours_in_week, slot => bids.get(slot) else 0) }
+}
+
+fn busy_campaign() -> Campaign {
+  var campaign = small_campaign(0)
+  campaign.report.hours.fill(Tally { clicks: 100 })
+  campaign
+}
+
+test "the two most alike ranges are merged, nearer to the busier one's bid" {
+  var campaign = busy_campaign()
+  campaign.report.hours[3].clicks = 300
+  expect simplified(campaign, monday_of([-80, 80, -60, -40, 60, -70]))
+    == monday_of([-80, 80, -45, -45, 60, -70])
+}
+
+test "thin hours, and hours that are off, keep their ranges" {
+  thin = monday_of([10, 20, 30, 40, 50, 60, 70])
+  expect simplified(small_campaign(0), thin) == thin
+  off = monday_of([10, -100, 10, -100, 10, -100])
+  expect simplified(busy_campaign(), off) == off
+}
+
+test "any schedule fits, if none of its hours is thin or off" (bids: List<Bid>) {
+  painted = monday_of(bids.filter(bid => bid != paused))
+  schedule = simplified(busy_campaign(), painted)
+  expect Day.all.all(day => not is_crowded(schedule, day)) and not schedule.bids.has(paused)
+}
+
+test "a day that fits is left as it is" (sketch: Sketch) {
+  painted = sketch.schedule()
+  schedule = simplified(sketch.campaign(), painted)
+  for day in Day.all {
+    expect is_crowded(painted, day) or ranges.of_day(schedule, day) == ranges.of_day(painted, day)
+  }
+}
