@@ -5,6 +5,7 @@
 .masthead hgroup { flex: 1 1 14rem; }
 .masthead h1 { margin: 0; font-size: 1.3rem; letter-spacing: -0.02em; }
 .masthead p { margin: 0; color: var(--muted-foreground); }
+.paste { border: 1px solid var(--input); background: var(--card); }
 
 .logo {
   display: grid;

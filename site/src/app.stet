@@ -1,6 +1,9 @@
 import icons { Icon }
+import widgets/shortcuts
 import widgets/toasts
 import widgets/tooltips
+import ./brush
+import ./views/help { Help, Shortcut, commands }
 import ./plan
 import ./views/curve_editor { CurveEditor }
 import ./views/pooling_panel { PoolingPanel }
@@ -12,8 +15,21 @@ import ./views/paste_dialog { PasteDialog }
 import ./views/week_panel { WeekPanel }
 
 view Page() {
-  <main class="page">
-    <Masthead/>
+  var listener = shortcuts.Listener()
+  var shows_help = false
+
+  fn run(shortcut: Shortcut) {
+    match shortcut {
+      :undo => plan.step_back()
+      :redo => plan.step_forward()
+      :lower_brush => brush.lower()
+      :raise_brush => brush.raise()
+      :help => @shows_help = true
+    }
+  }
+
+  <main class="page" on.keydown={if @listener.press(event, commands) is some(id) { run(id) }}>
+    <Masthead on.help={@shows_help = true}/>
     <Summary/>
     <div class="workspace">
       <WeekPanel/>
@@ -27,12 +43,13 @@ view Page() {
       <DayTable/>
     </div>
     <ExportPanel/>
+    if @shows_help { <Help on.close={@shows_help = false}/> }
     <toasts.ToastList/>
     <tooltips.Tooltips/>
   </main>
 }
 
-view Masthead() {
+view Masthead(on.help) {
   var is_pasting = false
 
   <header class="masthead">
@@ -46,7 +63,8 @@ view Masthead() {
     } else {
       <button class="ghost" on.click={plan.use_sample()}>"Back to the sample"</button>
     }
-    <button on.click={@is_pasting = true}>
+    <button class="ghost" on.click={on.help()}>"How it works"</button>
+    <button class="paste" on.click={@is_pasting = true}>
       <Icon name={icons.clipboard_paste}/>"Paste a report"
     </button>
   </header>

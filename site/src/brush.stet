@@ -1,7 +1,10 @@
 // The brush, the hour that it's on, and the stroke that's under way.
+import ./advice { deepest_cut }
 import ./plan
-import ./schedule { Bid, Block }
+import ./schedule { Bid, Block, highest_bid, paused }
 import ./week { Slot, slot_at }
+
+pub const step = 5
 
 // With no bid, pressing an hour only looks at it.
 pub var bid: Bid? = -40
@@ -23,6 +26,15 @@ pub live preview = if @stroke is some(block) and @bid is some(bid) {
 }
 
 pub fn choose(choice: Bid?) { @bid = choice }
+
+pub fn raise() {
+  @bid = ((@bid else 0) + step).clamp(deepest_cut, highest_bid)
+}
+
+pub fn lower() {
+  lowered = (@bid else 0) - step
+  @bid = if lowered < deepest_cut { paused } else { lowered }
+}
 
 pub fn hover(slot: Slot?) { @hovered = slot }
 

@@ -41,7 +41,7 @@ pub view Toolbar() {
         aria-label="Bid change"
         min={deepest_cut}
         max={highest_bid}
-        step="5"
+        step={brush.step}
         value={@slider_bid}
         on.input={brush.choose(Bid.of(value))}
       />

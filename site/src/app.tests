@@ -1,0 +1,45 @@
+import test_tabs { css, open_tab, role }
+import ./views/steps { paint, painted_hours }
+
+with test_tabs
+
+test "the shortcuts do what the help says" {
+  tab = open_tab("/")
+  paint(tab, "Off", 0, 0)
+  tab.press("ctrl+z")
+  expect painted_hours(tab) == ""
+  tab.press("ctrl+shift+z")
+  expect painted_hours(tab) == "0:Off"
+
+  for (key, bid) in [("]", "−90%"), ("]", "−85%"), ("[", "−90%"), ("[", "Off"), ("[", "Off")] {
+    tab.press(key)
+    expect tab.texts(css("#brush")) == [bid]
+  }
+
+  tab.press("?")
+  expect tab.is_visible(role(:dialog, "How it works"))
+}
+
+test "the page fits a phone, a tablet and a laptop" {
+  set_time_limit(120s)
+  tab = open_tab("/")
+  tab.click("Apply suggestions")
+  for width in [360, 780, 880, 1250] {
+    tab.resize(width, 800)
+    expect not tab.overflows_horizontally(css("html"))
+  }
+}
+
+test "saved work that's damaged gives way to the sample" {
+  tab = open_tab("/")
+  tab.store(:local, "work", `{"budgets":[1],"schedule":{"bids":[500]}}`)
+  falling = `{"levels":[0,90,10,80,100,117,131,142,150],"price_share":70}`
+  tab.store(:local, "assumptions", "\{\"curve\":{falling},\"pooling\":\{}}")
+  tab.reload()
+  expect tab.value("Monday's budget") == "400.00" and tab.texts(css(".handle"))[0] == "30"
+}
+
+test "no run of clicks and keys breaks the page" {
+  set_time_limit(120s)
+  open_tab("/").run_random_steps(60)
+}

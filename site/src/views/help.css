@@ -1,0 +1,2 @@
+.help { width: 40rem; max-width: calc(100vw - 1.5rem); }
+h2 { outline: none; }

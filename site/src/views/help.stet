@@ -1,0 +1,50 @@
+// The keyboard's shortcuts, and the dialog that lists them and explains the model.
+import widgets/dialog
+import widgets/shortcuts { Command }
+
+pub type Shortcut = undo | redo | lower_brush | raise_brush | help
+
+pub const commands: List<Command<Shortcut>> = [
+  Command { id: Shortcut.undo, label: "Undo", keys: "mod+z" },
+  Command { id: Shortcut.redo, label: "Redo", keys: "mod+shift+z" },
+  Command { id: Shortcut.lower_brush, label: "Lower the brush's bid", keys: "[" },
+  Command { id: Shortcut.raise_brush, label: "Raise the brush's bid", keys: "]" },
+  Command { id: Shortcut.help, label: "Show this help", keys: "?" },
+]
+
+pub view Help(on.close) {
+  <dialog.Dialog class="help" aria-label="How it works" on.close={on.close()}>
+    <div class="stack">
+      <h2 tabindex="-1" autofocus>"How it works"</h2>
+      <p>
+        <b>"The forecast"</b>
+        " starts from your report's average week. A bid moves an hour's clicks and sales along the "
+        "curve, and moves the price of each click. Each day then spends its budget from midnight "
+        "on, and stops when it's gone. “Before” is the same week with no bid changes."
+      </p>
+      <p>
+        <b>"Evidence."</b>
+        " An hour with too few clicks is pooled with the hours on each side, until it has the "
+        "minimum. If it still falls short, it's hatched and gets no suggestion. A good hour is one "
+        "whose pooled return beats the week's."
+      </p>
+      <p>
+        <b>"Suggestions"</b>
+        " set each bid in proportion to its pooled return, and then scale a day's bids down until "
+        "its budget lasts. Hours that you've turned off stay off."
+      </p>
+      <p>
+        <b>"What it can't know."</b>
+        " If your ads were already stopping early, your report has few evening clicks, and so will "
+        "the forecast. Use a period when they ran all day, with no hourly bid changes. The curve is "
+        "your assumption, and a real platform may spread a budget more evenly."
+      </p>
+      <h3>"Keys"</h3>
+      <p>
+        "In the grid, the arrows move, Shift and the arrows select, Space paints and Escape cancels."
+      </p>
+      <shortcuts.Sheet commands={commands}/>
+      <button on.click={on.close()}>"Close"</button>
+    </div>
+  </dialog.Dialog>
+}
