@@ -1,8 +1,8 @@
 // Each day's budget, beside the time when it runs out.
 import icons { Icon }
+import ../forecast { DayForecast }
 import ../plan
 import ../report { Money }
-import ../results
 import ../week { Day }
 import ../wording
 
@@ -23,9 +23,8 @@ pub view BudgetsHeading(...div) {
   </div>
 }
 
-pub view DayBudget(day: Day) {
-  live forecast = results.after.on(day)
-  live budget: Money = Money.units(@forecast.budget)
+pub view DayBudget(day: Day, forecast: DayForecast) {
+  live budget: Money = Money.units(forecast.budget)
 
   <div class="budget">
     <input
@@ -34,8 +33,8 @@ pub view DayBudget(day: Day) {
       value={@budget}
       on.change={plan.set_budget(day, value.units)}
     />
-    <span class="ending" class.dry={@forecast.dry_minute() is not none}>
-      {wording.ending(@forecast)}
+    <span class="ending" class.dry={forecast.dry_minute() is not none}>
+      {wording.ending(forecast)}
     </span>
   </div>
 }

@@ -1,10 +1,13 @@
 // The week's 168 hours, with the point in each day where its budget runs dry.
 import ../brush
+import ../results
 import ../week { Day, Slot, day_of, days_in_week, hour_of, hours_in_day, nearest_slot, slot_at }
 import ./budgets { BudgetsHeading, DayBudget }
 import ./cell { Cell, Layer }
 
 pub view Grid(layer: Layer) {
+  live outlook = if layer == :suggested { results.if_followed } else { results.after }
+
   <div class="board">
     <div class="hour-labels" aria-hidden="true">
       for hour in 0..hours_in_day { <span>{hour.zero_pad(2)}</span> }
@@ -15,7 +18,7 @@ pub view Grid(layer: Layer) {
     <Hours layer={layer}/>
     <BudgetsHeading class="ends-heading"/>
     <div class="day-ends">
-      for day in Day.all { <DayBudget day={day}/> }
+      for day in Day.all { <DayBudget day={day} forecast={@outlook.on(day)}/> }
     </div>
   </div>
 }

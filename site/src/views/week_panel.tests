@@ -23,7 +23,7 @@ test "applying the suggestions paints what was previewed, and sells what was off
   tab = open_tab("/")
   tab.click("Suggested")
   (preview, offer) = (painted_hours(tab), tab.texts(css("#offer")))
-  expect tab.count(css(".missed")) == 0
+  expect tab.count(css(".missed")) == 0 and tab.texts(css(".ending")) == List.filled(7, "Lasts")
   tab.click("Apply suggestions")
 
   totals = tab.texts(css(".now"))
