@@ -22,7 +22,7 @@ html, body { background: light-dark(#f5f4f9, #121218); }
   flex-direction: column;
   gap: 0.8rem;
   min-width: 0;
-  padding: 1rem 1.1rem;
+  padding: 1rem clamp(0.7rem, 2vw, 1.1rem);
   border: 1px solid var(--border);
   border-radius: 14px;
   background: var(--card);

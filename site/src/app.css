@@ -19,9 +19,15 @@
 }
 
 .workspace, .assumptions, .outcomes { display: grid; gap: 1rem; }
-.assumptions { grid-template-columns: repeat(auto-fit, minmax(17rem, 1fr)); align-content: start; }
+.assumptions { grid-template-columns: repeat(auto-fit, minmax(17rem, 1fr)); }
 
 @media (min-width: 1241px) {
   .workspace { grid-template-columns: minmax(0, 1fr) 18.5rem; }
+  .assumptions { grid-template-rows: auto 1fr; }
   .outcomes { grid-template-columns: minmax(0, 2fr) minmax(0, 3fr); }
+}
+
+@media (max-width: 600px) {
+  .page { padding-inline: 0.5rem; }
+  .paste { margin-inline-start: auto; }
 }

@@ -49,6 +49,11 @@ view Page() {
   </main>
 }
 
+fn return_to_sample() {
+  plan.use_sample()
+  toasts.show("Your report was removed. Undo brings it back, until you leave this page.")
+}
+
 view Masthead(on.help) {
   var is_pasting = false
 
@@ -61,7 +66,7 @@ view Masthead(on.help) {
     if plan.is_sample {
       <span class="badge">"Sample data"</span>
     } else {
-      <button class="ghost" on.click={plan.use_sample()}>"Back to the sample"</button>
+      <button class="ghost" on.click={return_to_sample()}>"Back to the sample"</button>
     }
     <button class="ghost" on.click={on.help()}>"How it works"</button>
     <button class="paste" on.click={@is_pasting = true}>

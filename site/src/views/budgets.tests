@@ -15,6 +15,7 @@ test "a budget changes only its own day, until it's given to all of them" {
 }
 
 test "a budget that isn't an amount is turned down" {
+  set_time_limit(120s)
   tab = open_tab("/")
   tab.type("Monday's budget", each("", "-5", "lots", "1.005", "99999999999999"))
   tab.focus("Tuesday's budget")

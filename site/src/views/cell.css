@@ -7,7 +7,7 @@
   overflow: hidden;
   border-radius: 5px;
   background-color: var(--fill, var(--plain-hour));
-  font-size: 0.7rem;
+  font-size: min(0.75rem, 1.55cqw);
   font-weight: 600;
   letter-spacing: -0.03em;
 }
@@ -74,6 +74,7 @@
 
 @media (max-width: 860px) {
   .cell { grid-auto-flow: column; align-items: center; gap: 2px; margin: 1px 2px; }
+  .cell .figure { font-size: 0.7rem; }
   .night { inset: var(--dusk) 0 0; }
   .worth { inset: 0 auto 0 0; width: calc(var(--worth) * 0.16); height: auto; }
   .tag { line-height: 1; }

@@ -26,6 +26,7 @@
 .ends-heading { grid-area: heading; }
 
 #hours {
+  container-type: inline-size;
   grid-area: cells;
   grid-template: repeat(7, 3.1rem) / repeat(24, minmax(0, 1fr));
   border-radius: 6px;
@@ -52,6 +53,7 @@
 
   .hour-labels { grid-auto-flow: row; }
   .day-labels, .day-ends { grid-auto-flow: column; text-align: center; }
+  .day-labels { position: sticky; top: 0; z-index: 2; background: var(--card); }
 
   #hours { grid-template: repeat(24, 2.1rem) / repeat(7, minmax(0, 1fr)); grid-auto-flow: column; }
 }

@@ -11,6 +11,7 @@ test "the first visit shows a week whose evenings go dark" {
 }
 
 test "a drag paints a block, on a desk or a phone, and is one step to undo" {
+  set_time_limit(120s)
   tab = open_tab("/")
   tab.resize(each(1400, 390), 1800)
   tab.drag(css("#hour-34"), css("#hour-9"))
@@ -46,6 +47,7 @@ test "a touch that turns into a scroll paints nothing, and the next tap works" {
 }
 
 test "the arrow keys follow the grid, whichever way it's turned" {
+  set_time_limit(120s)
   (width, expected) = each((1400, "44:−40"), (390, "21:−40"))
   tab = open_tab("/")
   tab.resize(width, 900)

@@ -97,7 +97,7 @@ view Details(has_dates: Bool) {
       "Weeks covered"
       <input id="weeks" inputmode="numeric" required disabled={has_dates} value={edit @weeks}/>
       <small>
-        if has_dates { "Worked out from the dates." } else { "How many weeks the rows add up." }
+        if has_dates { "Worked out from the dates." } else { "Needed, if there are no dates." }
       </small>
     </label>
     <label>

@@ -1,4 +1,5 @@
 import test_tabs { css, open_tab }
+import time
 import ./steps { open_small_week, paint, painted_hours, small_report }
 
 with test_tabs
@@ -61,6 +62,24 @@ test "going back to the sample forgets the report" {
   tab.click("Back to the sample")
   expect tab.is_visible("Sample data")
     and not (tab.stored(:local, "work") else "").contains("108000")
+  tab.click("Undo")
+  expect tab.texts(css(".ending"))[0] == "Dry 09:57"
+}
+
+test "a year of hourly rows averages out to one week" {
+  set_time_limit(120s)
+  var year = "Date,Hour,Clicks,Cost,Sales\n"
+  for hour in 0..365 * 24 {
+    date = time.Date.of(2026, 1, 1)?.plus_days(hour / 24) else panic("that's a date")
+    year.add("{date},{hour % 24},3,1.00,2.50\n")
+  }
+
+  tab = open_tab("/")
+  tab.click("Paste a report")
+  tab.add_file("year.csv", "text/csv", year.bytes)
+  tab.drop_files("Report", ["year.csv"])
+  tab.click("Use this report")
+  expect tab.texts(css(".now")) == ["$420.00", "$168.00", "504", "2.50×", "0", "0"]
 }
 
 test "a dropped file is read, unless it isn't text" {

@@ -6,4 +6,5 @@
 .pooled { background: var(--pooled-hour); }
 .thin { background: var(--hatching), var(--plain-hour); }
 
-#strengths { margin-top: -0.4rem; font-size: 0.8rem; }
+p { font-size: 0.8rem; }
+#strengths { margin-top: -0.4rem; }

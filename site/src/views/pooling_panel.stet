@@ -40,6 +40,10 @@ pub view PoolingPanel() {
       <span class="pooled" style.flex-grow={@pooled}></span>
       <span class="thin" style.flex-grow={@thin}></span>
     </div>
-    <p id="strengths" class="muted">"Hours: {@solid} solid, {@pooled} pooled, {@thin} too thin."</p>
+    <p id="strengths">"Hours: {@solid} solid, {@pooled} pooled, {@thin} too thin."</p>
+    <p class="muted">
+      "An hour that's short of clicks borrows its neighbors'. If that's still too few, it's hatched, "
+      "and no change is suggested for it."
+    </p>
   </section>
 }

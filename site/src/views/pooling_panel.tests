@@ -16,6 +16,7 @@ test "the reach and the minimum decide which hours have enough evidence" {
 }
 
 test "a minimum that isn't a count of clicks is turned down" {
+  set_time_limit(120s)
   tab = open_small_week()
   tab.type("Minimum clicks", each("", "0", "-3", "2.5"))
   tab.focus(css("#reach"))

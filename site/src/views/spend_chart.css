@@ -12,7 +12,6 @@ polyline { fill: none; stroke-linejoin: round; }
 .rule { stroke: var(--border); }
 .limit { stroke: var(--destructive); }
 .limit-label { fill: var(--destructive); font-weight: 600; }
-.area { fill: var(--chart-1); opacity: 0.1; }
 .before { stroke: var(--muted-foreground); stroke-width: 2; stroke-dasharray: 5 4; }
 .after { stroke: var(--chart-1); stroke-width: 3; }
 

@@ -81,7 +81,6 @@ view Plot(day: Day) {
     <line class="rule" x1={left} x2={right} y1={bottom} y2={bottom}/>
     <line class="limit" x1={left} x2={right} y1={top} y2={top}/>
     <text class="limit-label" x={left} y={top - 8.0}>"Budget {plan.money(@after.budget)}"</text>
-    <polygon class="area" points="{line_of(@after)} {right},{bottom}"/>
     <polyline class="before" points={line_of(results.before.on(day))}/>
     <polyline class="after" points={line_of(@after)}/>
   </svg>

@@ -45,7 +45,7 @@ view Figure(title: Str, now: Str, was: Str, children: view()) {
     <dd class="now">{now}</dd>
     <dd class="comparison">
       <span class="was">
-        if was == now { "as before" } else { "was {was}" }
+        if was == now { "unchanged" } else { "was {was}" }
       </span>
       children()
     </dd>

@@ -8,7 +8,7 @@ test "with no bids painted, the totals are what the budgets buy of an average we
 
   // Monday sells $115 at 03:00 and 95% of $150 at 09:00. Tuesday sells $150 for $50.
   expect tab.texts(css(".now")) == ["$407.50", "$150.00", "160", "2.72×", "1", "1"]
-  expect tab.texts(css(".was")) == List.filled(6, "as before")
+  expect tab.texts(css(".was")) == List.filled(6, "unchanged")
   expect tab.texts(css(".summary .badge")) == ["$540.00 in sales"]
 }
 
@@ -19,7 +19,7 @@ test "turning off a poor morning lets the budget reach the evening" {
   // The $95 now buys 95% of the $540 at 20:00.
   expect tab.texts(css(".now")) == ["$778.00", "$150.00", "160", "5.19×", "1", "0"]
   expect tab.texts(css(".was"))
-    == ["was $407.50", "as before", "as before", "was 2.72×", "as before", "was 1"]
+    == ["was $407.50", "unchanged", "unchanged", "was 2.72×", "unchanged", "was 1"]
   expect tab.texts(css(".summary .badge.success")) == ["+90.9%"]
 }
 

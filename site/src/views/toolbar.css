@@ -16,5 +16,5 @@
 .swatch[aria-pressed="true"] { box-shadow: 0 0 0 1px var(--card), 0 0 0 3px var(--foreground); }
 
 .fine { gap: 0.5rem; }
-.fine input { width: 6rem; }
+.fine input { width: min(6rem, 19vw); }
 output { gap: 0.3rem; min-width: 4.2rem; font-weight: 600; font-variant-numeric: tabular-nums; }
