@@ -2,6 +2,7 @@
 import icons { Icon }
 import uploads
 import widgets/dialog
+import widgets/toasts
 import ../paste { Options, Reading }
 import ../plan
 import ../report { Money }
@@ -28,7 +29,6 @@ fn outcome_of(pasted: Str, options: Options) -> Outcome {
 }
 
 pub view PasteDialog(on.close) {
-  var is_file_unreadable = false
   live options = Options { weeks: @weeks else 1, sale_value: @sale_value?.units }
   live outcome = outcome_of(@text, @options)
   live has_dates = @outcome is :accepted(reading) and reading.dates is not none
@@ -38,8 +38,11 @@ pub view PasteDialog(on.close) {
 
     bytes = await Files.read_bytes(file)
     contents = if bytes is some(found) { paste.decode_file(found) } else { none }
-    @is_file_unreadable = contents is none
-    @text = contents else ""
+    if contents is some(decoded) {
+      @text = decoded
+    } else {
+      toasts.show("That file isn't text. Save it as CSV, and try again.", kind: :error)
+    }
   }
 
   fn submit() {
@@ -74,9 +77,7 @@ pub view PasteDialog(on.close) {
       </uploads.DropZone>
       <div id="reading" role="status">
         match @outcome {
-          :blank => if @is_file_unreadable {
-            <p class="alert danger">"That file isn't text. Save it as CSV, and try again."</p>
-          }
+          :blank => {}
           :refused(reason) => <p class="alert danger">{reason}</p>
           :accepted(reading) => <p class="alert success">{wording.reading(reading)}</p>
         }

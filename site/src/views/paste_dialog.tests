@@ -90,5 +90,5 @@ test "a dropped file is read, unless it isn't text" {
   expect tab.value("Report") == small_report
   tab.add_file("hours.xlsx", "application/zip", [0x50, 0x4b, 0xff])
   tab.drop_files("Report", ["hours.xlsx"])
-  expect tab.has_text(css("#reading"), "isn't text") and tab.is_disabled("Use this report")
+  expect tab.has_text(css(".toast"), "isn't text") and tab.value("Report") == small_report
 }
