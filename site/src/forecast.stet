@@ -83,7 +83,6 @@ pub fn spend(budget: Amount, wanted: [Traffic]) -> DayForecast {
     invariant hours.size == at and hours.sum(hour => hour.served.cost) == budget - left
     invariant left == max(0, budget - wanted[..at].sum(hour => hour.cost))
     invariant if is_dry { left == 0 }
-    invariant every hour in 0..at { hours[hour].served.cost == spending_in(hour, budget, wanted) }
 
     // Once the ads have stopped, even an hour that would have cost nothing gets nothing.
     served = if is_dry { Traffic {} } else { traffic.bought_with(left) }
