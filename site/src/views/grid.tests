@@ -91,3 +91,21 @@ test "two tabs add to the same grid, and neither can undo the other's work" {
   paint(other, "Off", 2, 2)
   expect painted_hours(one) == "1:+20 2:Off" and one.is_disabled("Undo")
 }
+
+test "a cell's color shows which way its bid goes, and how far" {
+  tab = open_tab("/")
+  paint(tab, "−60%", 0, 0)
+  paint(tab, "+20%", 1, 1)
+  expect tab.texts(css(".cell.lowered")) == ["−60"]
+  expect (tab.attribute(css("#hour-0"), "style") else "").contains("--strength: 60")
+}
+
+test "a second finger doesn't take over a stroke" {
+  tab = open_tab("/")
+  tab.resize(1400, 1000)
+  tab.finger_down(css("#hour-9"), 5.0, 5.0)
+  tab.finger_down(css("#hour-60"), 5.0, 5.0, finger: 2)
+  tab.finger_up(finger: 2)
+  tab.finger_up()
+  expect painted_hours(tab) == "9:−40"
+}

@@ -35,3 +35,15 @@ test "the totals and the table show a loss too" {
     == ["Monday", "09:57 → 24:00", "$100.00 → $5.00", "100 → 5", "$257.50 → $115.00"]
   expect cells[5..10] == ["Tuesday", "24:00", "$50.00", "60", "$150.00"]
 }
+
+test "each of the table's columns sorts by its own figures" {
+  tab = open_small_week()
+  tab.type("Monday's budget", "40")
+  tab.press("enter")
+
+  // Monday now sells $167.50 for $40, and Tuesday $150 for $50.
+  for (heading, highest) in [("Sales", "Monday"), ("Spend", "Tuesday")] {
+    tab.click(css("#days th button", text: heading))
+    expect tab.texts(css("#days tbody td"))[30] == highest
+  }
+}

@@ -24,6 +24,7 @@ test "applying the suggestions paints what was previewed, and sells what was off
   tab.click("Suggested")
   (preview, offer) = (painted_hours(tab), tab.texts(css("#offer")))
   expect tab.count(css(".missed")) == 0 and tab.texts(css(".ending")) == List.filled(7, "Lasts")
+  expect tab.count(css(".night")) == 0
   tab.click("Apply suggestions")
 
   totals = tab.texts(css(".now"))
