@@ -15,7 +15,7 @@ pub fn Campaign.pool(self, slot: Slot) -> Pool { evidence.pool_for(@report, @poo
 pub fn Campaign.is_thin(self, slot: Slot) -> Bool { @pool(slot).strength == :thin }
 
 pub fn Campaign.forecast(self, schedule: Schedule, day: Day) -> DayForecast {
-  claim result.budget == @budgets[Int(day)]
+  claim result.budget == @budgets[Int(day)] and result.is_for(@report, @curve, schedule, day)
 
   forecast.of_day(@report, @curve, schedule, day, @budgets[Int(day)])
 }
@@ -54,6 +54,12 @@ pub fn Campaign.outlook(self, schedule: Schedule) -> Outlook {
   // Forecast spending never exceeds a day's budget by a cent.
   claim every day: Day { result.on(day).total().cost <= @budgets[Int(day)] }
 
+  // Each day has its own budget, figures and bids. DayForecast's claims say how it spends them.
+  claim every day: Day {
+    result.on(day).budget == @budgets[Int(day)]
+      and result.on(day).is_for(@report, @curve, schedule, day)
+  }
+
   Outlook { days: Day.all.map(day => @forecast(schedule, day)), good_hours: @good_hours() }
 }
 
@@ -61,7 +67,14 @@ pub fn Outlook.on(self, day: Day) -> read DayForecast { @days[Int(day)] }
 
 pub fn Outlook.at(self, slot: Slot) -> HourForecast { @on(day_of(slot)).hours[hour_of(slot)] }
 
-pub fn Outlook.total(self) -> Traffic { forecast.total_of(@days.map(day => day.total())) }
+pub fn Outlook.total(self) -> Traffic {
+  claim result.click_hundredths
+    == @days.sum(day => day.hours.sum(hour => hour.served.click_hundredths))
+  claim result.cost == @days.sum(day => day.hours.sum(hour => hour.served.cost))
+  claim result.sales == @days.sum(day => day.hours.sum(hour => hour.served.sales))
+
+  forecast.total_of(@days.map(day => day.total()))
+}
 
 pub fn Outlook.dry_days(self) -> Int { @days.count(day => day.dry_minute() is not none) }
 

@@ -11,7 +11,9 @@ pub type Amount = Int where it >= 0
 pub data Traffic { click_hundredths: Amount = 0, cost: Amount = 0, sales: Amount = 0 }
 
 pub fn total_of(parts: [Traffic]) -> Traffic {
+  claim result.click_hundredths == parts.sum(part => part.click_hundredths)
   claim result.cost == parts.sum(part => part.cost)
+  claim result.sales == parts.sum(part => part.sales)
 
   Traffic {
     click_hundredths: parts.sum(part => part.click_hundredths),
@@ -64,11 +66,28 @@ fn minutes_bought(money: Amount, cost: Amount) -> Int {
   if money == 0 { 0 } else { max(1, 60 * money / cost) }
 }
 
+// What an hour gets when the earlier hours leave it this much, which is negative if they wanted
+// more than the budget. That's all that it wants, or nothing, or the share that the money buys.
+pub spec fn HourForecast.is_paid_from(self, left: Int) -> Bool {
+  if left >= @wanted.cost { return @served == @wanted and @minutes_live == 60 }
+  if left <= 0 { return @served == Traffic {} and @minutes_live == 0 }
+  @served.cost == left
+    and @served.sales == @wanted.sales * left / @wanted.cost
+    and @served.click_hundredths == @wanted.click_hundredths * left / @wanted.cost
+    and @minutes_live == max(1, 60 * left / @wanted.cost)
+}
+
+pub spec fn wanted_cost(hours: [HourForecast]) -> Int { hours.sum(hour => hour.wanted.cost) }
+
 pub type DayForecast { pub readonly budget: Amount, pub readonly hours: List<HourForecast> }
   claim @hours.sum(hour => hour.served.cost) <= @budget
+  // Whatever makes a forecast has to spend in time order, and hold no money back.
+  claim every at in 0..@hours.size { @hours[at].is_paid_from(@budget - wanted_cost(@hours[..at])) }
+  claim @hours.sum(hour => hour.served.cost) == min(@budget, wanted_cost(@hours))
 
 pub fn spend(budget: Amount, wanted: [Traffic]) -> DayForecast {
   claim result.budget == budget and result.hours.size == wanted.size
+  claim every hour in 0..wanted.size { result.hours[hour].wanted == wanted[hour] }
 
   // Each hour spends what it wants out of whatever the earlier hours have left.
   claim every hour in 0..wanted.size {
@@ -82,7 +101,11 @@ pub fn spend(budget: Amount, wanted: [Traffic]) -> DayForecast {
   for at, traffic in wanted {
     invariant hours.size == at and hours.sum(hour => hour.served.cost) == budget - left
     invariant left == max(0, budget - wanted[..at].sum(hour => hour.cost))
-    invariant if is_dry { left == 0 }
+    invariant is_dry == (wanted_cost(hours) > budget)
+    invariant wanted_cost(hours) == wanted[..at].sum(hour => hour.cost)
+    invariant every done in 0..at {
+      hours[done].is_paid_from(budget - wanted_cost(hours[..done]))
+    }
 
     // Once the ads have stopped, even an hour that would have cost nothing gets nothing.
     served = if is_dry { Traffic {} } else { traffic.bought_with(left) }
@@ -99,6 +122,20 @@ spec fn spending_in(hour: Int, budget: Int, wanted: [Traffic]) -> Int {
   min(wanted[hour].cost, max(0, budget - wanted[..hour].sum(earlier => earlier.cost)))
 }
 
+// Each of the day's hours wants what its own figures and its own bid call for.
+pub spec fn DayForecast.is_for(
+  self,
+  report: Report,
+  curve: Curve,
+  schedule: Schedule,
+  day: Day,
+) -> Bool {
+  @hours.size == hours_in_day and every hour in 0..hours_in_day {
+    @hours[hour].wanted
+      == demand(report, curve, slot_at(day, hour), schedule.bids[slot_at(day, hour)])
+  }
+}
+
 pub fn of_day(
   report: Report,
   curve: Curve,
@@ -107,6 +144,7 @@ pub fn of_day(
   budget: Amount,
 ) -> DayForecast {
   claim result.total().cost <= budget
+  claim result.budget == budget and result.is_for(report, curve, schedule, day)
 
   spend(budget, List.filled_by(hours_in_day, hour => {
     demand(report, curve, slot_at(day, hour), schedule.at(day, hour))
@@ -115,6 +153,9 @@ pub fn of_day(
 
 pub fn DayForecast.total(self) -> Traffic {
   claim result.cost <= @budget
+  claim result.click_hundredths == @hours.sum(hour => hour.served.click_hundredths)
+  claim result.cost == @hours.sum(hour => hour.served.cost)
+  claim result.sales == @hours.sum(hour => hour.served.sales)
 
   total_of(@hours.map(hour => hour.served))
 }

@@ -18,7 +18,12 @@ pub fn Schedule.unchanged() -> Schedule {
   Schedule { bids: List.filled(hours_in_week, 0) }
 }
 
-pub fn Schedule.at(self, day: Day, hour: Hour) -> Bid { @bids[slot_at(day, hour)] }
+pub fn Schedule.at(self, day: Day, hour: Hour) -> Bid {
+  // The ranges are claimed to match this, while the grid is painted and drawn by slot.
+  claim result == @bids[Int(day) * 24 + hour]
+
+  @bids[slot_at(day, hour)]
+}
 
 pub fn Schedule.change_count(self) -> Int { @bids.count(bid => bid != 0) }
 
