@@ -76,7 +76,11 @@ pub fn Outlook.total(self) -> Traffic {
   forecast.total_of(@days.map(day => day.total()))
 }
 
-pub fn Outlook.dry_days(self) -> Int { @days.count(day => day.dry_minute() is not none) }
+pub fn Outlook.dry_days(self) -> Int {
+  claim result == @days.count(day => not day.lasts())
+
+  @days.count(day => day.dry_minute() is not none)
+}
 
 // The good hours that had clicks to buy, but came after the money was gone.
 pub fn Outlook.missed_hours(self) -> List<Slot> {

@@ -160,13 +160,36 @@ pub fn DayForecast.total(self) -> Traffic {
   total_of(@hours.map(hour => hour.served))
 }
 
+pub spec fn DayForecast.lasts(self) -> Bool { wanted_cost(@hours) <= @budget }
+
+// Whether the budget covers the earlier hours, and this many of the hour's own minutes.
+spec fn DayForecast.pays_until(self, hour: Int, minutes: Int) -> Bool {
+  60 * wanted_cost(@hours[..hour]) + minutes * @hours[hour].wanted.cost <= 60 * @budget
+}
+
+// The budget pays up to this minute, and not for the next. The one exception is that any money at
+// all buys an hour's first minute.
+pub spec fn DayForecast.runs_dry_at(self, minute: Int) -> Bool {
+  (hour, past) = (minute / 60, minute % 60)
+  0 <= minute < 60 * @hours.size
+    and not @pays_until(hour, past + 1)
+    and (@pays_until(hour, past) or (past == 1 and wanted_cost(@hours[..hour]) < @budget))
+}
+
 // The minute of the day when the ads stop for lack of money, or none if they last until midnight.
 pub fn DayForecast.dry_minute(self) -> Int? {
+  claim (result is none) == @lasts()
+  claim if result is some(minute) { @runs_dry_at(minute) }
+
   hour = try @hours.find_where(hour => hour.minutes_live < 60)
   hour * 60 + @hours[hour].minutes_live
 }
 
 // What has been spent at midnight, at the end of the first hour, and so on.
 pub fn DayForecast.running_spend(self) -> List<Int> {
+  claim result.size == @hours.size + 1 and result[0] == 0
+  claim every at, hour in @hours { result[at + 1] == result[at] + hour.served.cost }
+  claim every spent in result { spent <= @budget }
+
   List.filled_by(@hours.size + 1, end => @hours[..end].sum(hour => hour.served.cost))
 }

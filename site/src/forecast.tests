@@ -44,3 +44,31 @@ test "the largest figures fit, on the steepest curve at the highest bid" {
   schedule = Schedule { bids: List.filled(168, 100) }
   expect of_day(report, curve, schedule, :sunday, max_figure).total().sales == max_figure / 2
 }
+
+// Pays for one minute at a time, in sixtieths of a cent, until it comes to one that it can't.
+fn walk_until_dry(budget: Int, costs: [Amount]) -> Int? {
+  var left = budget * 60
+  for minute in 0..costs.size * 60 {
+    price = costs[minute / 60]
+    if price > left {
+      return if minute % 60 == 0 and left > 0 { minute + 1 } else { minute }
+    }
+
+    left -= price
+  }
+
+  none
+}
+
+test "a day runs dry where a walk through its minutes does" (drawn: List<u16>, share: u8) {
+  costs = drawn.map(cost => Amount(cost))
+  budget = costs.sum() * Int(share) / 240
+  expect spend(budget, costing(costs)).dry_minute() == walk_until_dry(budget, costs)
+}
+
+test "every budget for a day with free hours runs dry where the walk does" {
+  costs: List<Amount> = [0, 200, 0, 1, 60, 7, 0]
+  for budget in 0..=270 {
+    expect spend(budget, costing(costs)).dry_minute() == walk_until_dry(budget, costs)
+  }
+}
