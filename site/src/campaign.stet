@@ -1,6 +1,6 @@
 // All that a forecast depends on apart from the bids, and the week's outlook under a schedule.
 import ./curve { Curve }
-import ./evidence { Pool, Pooling }
+import ./evidence { Pool, Pooling, is_below_minimum }
 import ./forecast { DayForecast, HourForecast, Traffic }
 import ./report { Figure, Report }
 import ./schedule { Schedule }
@@ -35,6 +35,10 @@ pub fn Campaign.good_hours(self) -> List<Slot> {
 
 // The schedule with no changes in the hours that have too little evidence for one.
 pub fn Campaign.without_unfounded(self, schedule: Schedule) -> Schedule {
+  claim every slot, bid in result.bids {
+    bid == if is_below_minimum(@report, @pooling, slot) { 0 } else { schedule.bids[slot] }
+  }
+
   Schedule {
     bids: List.filled_by(hours_in_week, slot => if @is_thin(slot) {
       0

@@ -23,6 +23,16 @@ pub spec fn clicks_near(report: Report, slot: Int, reach: Int) -> Int {
     .sum(offset => report.hours[(slot + offset).floor_mod(hours_in_week)].clicks)
 }
 
+pub spec fn cost_near(report: Report, slot: Int, reach: Int) -> Int {
+  range_list(-reach, reach + 1)
+    .sum(offset => report.hours[(slot + offset).floor_mod(hours_in_week)].cost)
+}
+
+pub spec fn sales_near(report: Report, slot: Int, reach: Int) -> Int {
+  range_list(-reach, reach + 1)
+    .sum(offset => report.hours[(slot + offset).floor_mod(hours_in_week)].sales)
+}
+
 pub spec fn is_below_minimum(report: Report, pooling: Pooling, slot: Int) -> Bool {
   clicks_near(report, slot, pooling.reach) < pooling.minimum_clicks
 }
@@ -31,6 +41,16 @@ pub spec fn is_below_minimum(report: Report, pooling: Pooling, slot: Int) -> Boo
 pub fn pool_for(report: Report, pooling: Pooling, slot: Slot) -> Pool {
   claim (result.strength == :thin) == is_below_minimum(report, pooling, slot)
   claim result.reach <= pooling.reach and result.clicks == clicks_near(report, slot, result.reach)
+  claim result.cost == cost_near(report, slot, result.reach)
+  claim result.sales == sales_near(report, slot, result.reach)
+
+  // It's the narrowest pool that has the minimum, or the widest if none has.
+  claim every reach in 0..result.reach { clicks_near(report, slot, reach) < pooling.minimum_clicks }
+  claim match result.strength {
+    :solid => result.clicks >= pooling.minimum_clicks and result.reach == 0
+    :pooled => result.clicks >= pooling.minimum_clicks and result.reach > 0
+    :thin => result.clicks < pooling.minimum_clicks and result.reach == pooling.reach
+  }
 
   own = report.hours[slot]
   var pool = Pool {
@@ -63,5 +83,7 @@ pub fn pool_for(report: Report, pooling: Pooling, slot: Slot) -> Pool {
 
 // The pool's return, if there's enough behind it to act on.
 pub fn Pool.trusted_return(self) -> F64? {
+  claim (result is none) == (@strength == :thin or @cost <= 0)
+
   if @strength == :thin { none } else { return_on(@cost, @sales) }
 }
