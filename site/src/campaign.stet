@@ -1,10 +1,10 @@
 // All that a forecast depends on apart from the bids, and the week's outlook under a schedule.
 import ./curve { Curve }
 import ./evidence { Pool, Pooling, is_below_minimum }
-import ./forecast { DayForecast, HourForecast, Traffic }
+import ./forecast { DayForecast, HourForecast, Traffic, wanted_cost }
 import ./report { Figure, Report }
 import ./schedule { Schedule }
-import ./week { Day, Slot, day_of, days_in_week, hour_of, hours_in_week }
+import ./week { Day, Slot, day_of, days_in_week, hour_of, hours_in_day, hours_in_week }
 
 pub type Budgets = List<Figure> where it.size == days_in_week
 
@@ -22,15 +22,40 @@ pub fn Campaign.forecast(self, schedule: Schedule, day: Day) -> DayForecast {
 
 // A good hour returns more than the week does on average, and has the pooled clicks to show it.
 // One with no clicks of its own has nothing to offer, however well its neighbors do.
+pub spec fn Campaign.is_good(self, slot: Slot) -> Bool {
+  pool = evidence.pool_for(@report, @pooling, slot)
+  @report.hours[slot].clicks > 0
+    and not is_below_minimum(@report, @pooling, slot)
+    and pool.cost > 0
+    and pool.sales * @report.hours.sum(hour => hour.cost)
+      > @report.hours.sum(hour => hour.sales) * pool.cost
+}
+
 pub fn Campaign.good_hours(self) -> List<Slot> {
-  average = @report.average_return() else return []
+  claim every slot: Slot { result.has(slot) == @is_good(slot) }
+  claim is_in_time_order(result)
+
+  week_cost = @report.hours.sum(hour => hour.cost)
+  week_sales = @report.hours.sum(hour => hour.sales)
   var good = List<Slot>()
   for slot in 0..hours_in_week {
-    if @report.hours[slot].clicks == 0 { continue }
-    if @pool(slot).trusted_return() is some(earned) and earned > average { good.push(slot) }
+    invariant every other: Slot { good.has(other) == (other < slot and @is_good(other)) }
+
+    pool = @pool(slot)
+    if @report.hours[slot].clicks == 0 or pool.trusted_return() is none { continue }
+
+    // Dividing would round, and could turn a narrow lead into a tie.
+    if i128(pool.sales) * week_cost > i128(week_sales) * pool.cost { good.push(slot) }
   }
 
   good
+}
+
+// The order is strict, so no hour is counted twice.
+pub spec fn is_in_time_order(slots: [Slot]) -> Bool {
+  every later in 0..slots.size {
+    every earlier in 0..later { slots[earlier] < slots[later] }
+  }
 }
 
 // The schedule with no changes in the hours that have too little evidence for one.
@@ -52,7 +77,10 @@ pub fn Campaign.unfounded_count(self, schedule: Schedule) -> Int {
   schedule.change_count() - @without_unfounded(schedule).change_count()
 }
 
-pub data Outlook { days: List<DayForecast>, good_hours: List<Slot> } where days.size == days_in_week
+pub type Outlook { pub readonly days: List<DayForecast>, pub readonly good_hours: List<Slot> }
+  where days.size == days_in_week
+  claim every day in @days { day.hours.size == hours_in_day }
+  claim is_in_time_order(@good_hours)
 
 pub fn Campaign.outlook(self, schedule: Schedule) -> Outlook {
   // Forecast spending never exceeds a day's budget by a cent.
@@ -63,6 +91,8 @@ pub fn Campaign.outlook(self, schedule: Schedule) -> Outlook {
     result.on(day).budget == @budgets[Int(day)]
       and result.on(day).is_for(@report, @curve, schedule, day)
   }
+
+  claim every slot: Slot { result.good_hours.has(slot) == @is_good(slot) }
 
   Outlook { days: Day.all.map(day => @forecast(schedule, day)), good_hours: @good_hours() }
 }
@@ -86,9 +116,29 @@ pub fn Outlook.dry_days(self) -> Int {
   @days.count(day => day.dry_minute() is not none)
 }
 
-// The good hours that had clicks to buy, but came after the money was gone.
+// The hour had something to offer, and got none of it, since the earlier hours left it no money.
+// If they left exactly none, the ads are still running, and a free hour is served.
+pub spec fn Outlook.is_starved(self, slot: Slot) -> Bool {
+  (day, hour) = (@days[slot / 24], slot % 24)
+  left = day.budget - wanted_cost(day.hours[..hour])
+  day.hours[hour].wanted != Traffic {}
+    and (left < 0 or (left == 0 and day.hours[hour].wanted.cost > 0))
+}
+
+// The good hours that had clicks to get, but came after the money was gone.
 pub fn Outlook.missed_hours(self) -> List<Slot> {
-  @good_hours.filter(slot => @at(slot).is_never_reached() and @at(slot).wanted.cost > 0)
+  claim every slot: Slot {
+    result.has(slot) == (@good_hours.has(slot) and @is_starved(slot))
+  }
+
+  claim is_in_time_order(result)
+
+  // A star never marks an hour that gets anything, or one on a day that lasts.
+  claim every slot in result {
+    @at(slot).served == Traffic {} and not @on(day_of(slot)).lasts()
+  }
+
+  @good_hours.filter(slot => @at(slot).is_never_reached() and @at(slot).wanted != Traffic {})
 }
 
 pub fn Outlook.missed_sales(self) -> Int { @missed_hours().sum(slot => @at(slot).wanted.sales) }

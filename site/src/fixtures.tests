@@ -1,6 +1,7 @@
-// A campaign that's small enough to work out by hand.
+// A campaign that's small enough to work out by hand, and two ways to generate others.
+import random
 import ./campaign { Campaign }
-import ./curve { Curve }
+import ./curve { Curve, Shape }
 import ./evidence { Pooling }
 import ./report { Figure, Report, Tally }
 import ./schedule { Bid, Block, Schedule }
@@ -43,4 +44,45 @@ pub fn Sketch.schedule(self) -> Schedule {
   var schedule = Schedule.unchanged()
   for (block, bid) in @strokes { schedule = schedule.painted(block, bid) }
   schedule
+}
+
+// A week in which everything differs from day to day. A Sketch's days share a budget that's seldom
+// near their cost, so its advice seldom has to pace them, and it has only the one curve.
+pub fn varied_week(seed: u32) -> (Campaign, Schedule) {
+  var noise = random.new(Int(seed)), report = Report.empty()
+  for edit times in report.days_covered { times = 1 + noise.below(5) }
+  for edit tally in report.hours {
+    clicks = noise.below(120)
+    tally = Tally {
+      clicks,
+      cost: clicks * (1 + noise.below(200)),
+      sales: clicks * noise.below(900),
+    }
+
+    match noise.below(12) {
+      0 => tally = Tally {}
+      1 => tally.cost = 0
+      2 => tally.sales = 0
+      3 => tally.clicks = 0
+      else => {}
+    }
+  }
+
+  var budgets = List<Figure>()
+  for day, times in report.days_covered {
+    usual_cost = report.hours[day * 24..day * 24 + 24].sum(tally => tally.cost) / times
+    budgets.push(usual_cost * noise.below([10, 100, 200][noise.below(3)]) / 100)
+  }
+
+  var curve = Curve(Shape.all[noise.below(3)], price_share: noise.below(101))
+  if noise.below(2) == 0 { curve.move_point(1 + noise.below(3), noise.below(3) * 50) }
+
+  var schedule = Schedule.unchanged()
+  for _ in 0..noise.below(8) {
+    block = Block { anchor: noise.below(168), corner: noise.below(168) }
+    schedule = schedule.painted(block, max(-100, noise.below(49) * 5 - 140))
+  }
+
+  pooling = Pooling { minimum_clicks: 1 + noise.below(200), reach: noise.below(4) }
+  (Campaign { report, budgets, curve, pooling }, schedule)
 }
