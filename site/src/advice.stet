@@ -66,6 +66,9 @@ fn forecast_at(campaign: Campaign, painted: Schedule, day: Day, pace: Int) -> Da
 
 // It's better to sell more, or to spend less without lowering the return.
 fn is_better(suggested: Traffic, current: Traffic) -> Bool {
+  // Spending nothing has no return to compare, and mustn't pass for a saving if it loses sales.
+  if suggested.cost == 0 and suggested.sales < current.sales { return false }
+
   keeps_return = i128(suggested.sales) * current.cost >= i128(current.sales) * suggested.cost
   suggested.sales > current.sales or (suggested.cost < current.cost and keeps_return)
 }

@@ -1,5 +1,5 @@
-import ./fixtures { Sketch, small_campaign }
-import ./report { Report }
+import ./fixtures { Sketch, small_campaign, varied_week }
+import ./report { Report, Tally }
 import ./schedule { Block }
 
 test "with money to spare, a bid follows its hour's return, and a thin hour is left alone" {
@@ -51,4 +51,41 @@ test "a day that's changed sells more or spends less, and needs no more advice" 
   }
 
   expect suggest(campaign, suggested).schedule == suggested
+}
+
+fn selling(sales: Int, cost: Int) -> Traffic { Traffic { sales, cost } }
+
+test is_better {
+  selling(301, 900), selling(300, 100) => true
+  selling(300, 100), selling(300, 100) => false
+  selling(300, 99), selling(300, 100)  => true
+  selling(150, 50), selling(300, 100)  => true
+  selling(149, 50), selling(300, 100)  => false
+  selling(300, 0), selling(300, 100)   => true
+  selling(1, 0), selling(300, 100)     => false
+  selling(0, 0), selling(300, 100)     => false
+  selling(0, 0), selling(0, 100)       => true
+}
+
+test "a day that sells isn't talked into selling nothing" {
+  // No bid under −50% gets a click, and no bid that gets one lets $6 last.
+  var campaign = small_campaign(600)
+  campaign.report.hours[3] = Tally {}
+  campaign.curve.move_point(2, 0)
+  expect campaign.forecast(Schedule.unchanged(), :monday).total().sales == 900
+  expect suggest(campaign, Schedule.unchanged()).schedule == Schedule.unchanged()
+}
+
+test "a day only sells less if it spends less, and returns as much on it" (seed: u32) {
+  (campaign, painted) = varied_week(seed)
+  suggested = suggest(campaign, painted).schedule
+  for day in Day.all {
+    before = campaign.forecast(painted, day).total()
+    after = campaign.forecast(suggested, day).total()
+    if after == before or after.sales > before.sales { continue }
+    expect after.cost < before.cost
+    if after.sales == before.sales { continue }
+    expect after.cost > 0
+    expect F64(after.sales) / F64(after.cost) >= F64(before.sales) / F64(before.cost)
+  }
 }
