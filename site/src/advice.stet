@@ -9,8 +9,11 @@ import ./week { Day, Slot, day_of, hours_in_week }
 // Ad platforms don't take a deeper cut than this, short of turning the ads off.
 pub const deepest_cut = -90
 
-// The percentages that a day's bids can be scaled to, from 100 down to 5.
-const paces: List<Int> = List.filled_by(96, slowdown => 100 - slowdown)
+// A percentage that a day's bids can be scaled to.
+pub type Pace = Int where 5 <= it <= 100
+
+// Every pace, with the fastest first.
+const paces: List<Pace> = List.filled_by(96, slowdown => Pace(100 - slowdown))
 
 // Whether the page may propose a new bid here. An hour that someone turned off stays off.
 pub fn may_change(campaign: Campaign, schedule: Schedule, slot: Slot) -> Bool {
@@ -31,7 +34,7 @@ pub spec fn is_cautious(campaign: Campaign, before: Schedule, after: Schedule) -
 
 // `paces` has the percentage that each day's bids were scaled to, or none if the day was left
 // alone.
-pub data Advice { schedule: Schedule, paces: List<Int?> }
+pub data Advice { schedule: Schedule, paces: List<Pace?> }
 
 pub fn suggest(campaign: Campaign, painted: Schedule) -> Advice {
   claim is_cautious(campaign, painted, result.schedule)
@@ -51,7 +54,7 @@ pub fn suggest(campaign: Campaign, painted: Schedule) -> Advice {
 
 // The fastest pace at which the budget lasts until midnight, or else the slowest. It's none if that
 // does no better than the painted bids.
-fn best_pace(campaign: Campaign, painted: Schedule, day: Day) -> Int? {
+fn best_pace(campaign: Campaign, painted: Schedule, day: Day) -> Pace? {
   too_fast = paces.partition_point(
     pace => forecast_at(campaign, painted, day, pace).dry_minute() is not none
   )
@@ -60,7 +63,7 @@ fn best_pace(campaign: Campaign, painted: Schedule, day: Day) -> Int? {
   if is_better(suggested, campaign.forecast(painted, day).total()) { pace } else { none }
 }
 
-fn forecast_at(campaign: Campaign, painted: Schedule, day: Day, pace: Int) -> DayForecast {
+fn forecast_at(campaign: Campaign, painted: Schedule, day: Day, pace: Pace) -> DayForecast {
   campaign.forecast(paced(campaign, painted, day, pace), day)
 }
 
@@ -73,24 +76,62 @@ fn is_better(suggested: Traffic, current: Traffic) -> Bool {
   suggested.sales > current.sales or (suggested.cost < current.cost and keeps_return)
 }
 
-fn paced(campaign: Campaign, schedule: Schedule, day: Day, pace: Int) -> Schedule {
-  claim is_cautious(campaign, schedule, result)
+// An hour's pooled return as a share of the week's, scaled to the pace. The painted bid stays if it
+// may not change, or if there are no returns to compare.
+spec fn bid_at_pace(campaign: Campaign, slot: Slot, painted: Bid, pace: Pace) -> Int {
+  pool = evidence.pool_for(campaign.report, campaign.pooling, slot)
+  week_cost = campaign.report.hours.sum(hour => hour.cost)
+  week_sales = campaign.report.hours.sum(hour => hour.sales)
+  if painted == paused or pool.strength == :thin or pool.cost <= 0 or week_sales <= 0 {
+    return painted
+  }
 
-  average = campaign.report.average_return() else return schedule
-  if average == 0.0 { return schedule }
+  bid_for_level(pace * pool.sales * week_cost, pool.cost * week_sales)
+}
+
+// The bid that's nearest to `part / whole` percent of the usual one. A tie takes the larger change.
+spec fn bid_for_level(part: Int, whole: Int) -> Int {
+  require whole > 0
+
+  if part >= 100 * whole {
+    return min(highest_bid, (part - 95 * whole) / (10 * whole) * 10)
+  }
+
+  max(deepest_cut, -((105 * whole - part) / (10 * whole) * 10))
+}
+
+fn paced(campaign: Campaign, schedule: Schedule, day: Day, pace: Pace) -> Schedule {
+  claim is_cautious(campaign, schedule, result)
+  claim every slot, bid in schedule.bids {
+    result.bids[slot]
+      == if day_of(slot) == day { bid_at_pace(campaign, slot, bid, pace) } else { bid }
+  }
+
+  week_cost = campaign.report.hours.sum(hour => hour.cost)
+  week_sales = campaign.report.hours.sum(hour => hour.sales)
+  if week_sales == 0 { return schedule }
   Schedule {
     bids: List.filled_by(hours_in_week, slot => {
       if day_of(slot) != day or not may_change(campaign, schedule, slot) {
         return schedule.bids[slot]
       }
 
-      earned = campaign.pool(slot).trusted_return() else return schedule.bids[slot]
-      nearest_ten(F64(pace) * earned / average - 100.0)
+      pool = campaign.pool(slot)
+      if pool.cost == 0 { return schedule.bids[slot] }
+      nearest_bid(i128(pace) * pool.sales * week_cost, i128(pool.cost) * week_sales)
     }),
   }
 }
 
-// Hourly returns are too noisy to justify finer steps.
-fn nearest_ten(percent: F64) -> Bid {
-  (percent / 10.0).round().to_int_clamped(deepest_cut / 10, highest_bid / 10) * 10
+// Hourly returns are too noisy to justify steps of less than 10%.
+fn nearest_bid(part: i128, whole: i128) -> Bid {
+  require whole > 0
+  claim result == bid_for_level(part, whole)
+  claim result >= deepest_cut and result % 10 == 0
+  claim result == deepest_cut or (95 + result) * whole <= part
+  claim result == highest_bid or part <= (105 + result) * whole
+
+  change = part - 100 * whole
+  size = (change.abs() + 5 * whole) / (10 * whole) * 10
+  Int(if change < 0 { max(-size, deepest_cut) } else { min(size, highest_bid) })
 }

@@ -1,5 +1,6 @@
+import ./evidence { Pooling }
 import ./fixtures { Sketch, small_campaign, varied_week }
-import ./report { Report, Tally }
+import ./report { Report, Tally, max_figure }
 import ./schedule { Block }
 
 test "with money to spare, a bid follows its hour's return, and a thin hour is left alone" {
@@ -88,4 +89,28 @@ test "a day only sells less if it spends less, and returns as much on it" (seed:
     expect after.cost > 0
     expect F64(after.sales) / F64(after.cost) >= F64(before.sales) / F64(before.cost)
   }
+}
+
+test "a bid that's halfway between two steps takes the larger change, whatever the figures" {
+  var campaign = small_campaign(0)
+  for sales in 1..=200 {
+    campaign.report.hours.fill(Tally { clicks: 100, cost: 70, sales })
+    expect paced(campaign, Schedule.unchanged(), :monday, 95).bids[0] == -10
+  }
+}
+
+test nearest_bid {
+  0, 1     => -90
+  95, 1    => -10
+  951, 10  => 0
+  1049, 10 => 0
+  105, 1   => 10
+  900, 1   => 100
+}
+
+test "the largest figures can be advised on" {
+  var campaign = small_campaign(max_figure)
+  campaign.pooling = Pooling { minimum_clicks: 7 * max_figure, reach: 3 }
+  campaign.report.hours.fill(Tally { clicks: max_figure, cost: max_figure, sales: max_figure })
+  expect suggest(campaign, Schedule.unchanged()).schedule.bids == List.filled(168, -90)
 }
