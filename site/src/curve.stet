@@ -63,6 +63,7 @@ pub fn Curve.clicks_per_mille(self, bid: Bid) -> Int {
   claim 0 <= result <= max_level * 10
   claim if bid == paused { result == 0 }
   claim if bid == 0 { result == 1000 }
+  claim every point: Point { bid != bid_at(point) or result == 10 * @levels[point] }
 
   point = min((bid - paused) / point_spacing, point_count - 2)
   rise = @levels[point + 1] - @levels[point]
@@ -77,7 +78,7 @@ pub fn Curve.price_per_mille(self, bid: Bid) -> Int {
 }
 
 pub proof fn a_higher_bid_never_loses_clicks(curve: Curve, low: Bid, high: Bid) {
-  require high == low + 1
+  require low <= high
   claim curve.clicks_per_mille(low) <= curve.clicks_per_mille(high)
 }
 

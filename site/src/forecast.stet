@@ -1,5 +1,5 @@
 // Spends a day's budget hour by hour, from midnight until the money or the day runs out.
-import ./curve { Curve }
+import ./curve { Curve, a_higher_bid_never_loses_clicks }
 import ./report { Report }
 import ./schedule { Bid, Schedule, paused }
 import ./week { Day, Slot, hours_in_day, slot_at }
@@ -33,6 +33,18 @@ pub fn demand(report: Report, curve: Curve, slot: Slot, bid: Bid) -> Traffic {
     result.sales == report.hours[slot].sales / report.occurrences(slot)
   }
 
+  claim if bid == 0 {
+    result.click_hundredths == 100 * report.hours[slot].clicks / report.occurrences(slot)
+  }
+
+  // Clicks and sales follow the curve, and the cost follows the price of a click too.
+  spec own = report.hours[slot]
+  spec volume = curve.clicks_per_mille(bid)
+  spec scale = 1000 * report.days_covered[slot / hours_in_day]
+  claim result.click_hundredths == 100 * own.clicks * volume / scale
+  claim result.sales == own.sales * volume / scale
+  claim result.cost == own.cost * volume * curve.price_per_mille(bid) / (1000 * scale)
+
   tally = report.hours[slot]
   response = curve.clicks_per_mille(bid)
   times = report.occurrences(slot)
@@ -41,6 +53,20 @@ pub fn demand(report: Report, curve: Curve, slot: Slot, bid: Bid) -> Traffic {
     cost: tally.cost * response * curve.price_per_mille(bid) / 1_000_000 / times,
     sales: tally.sales * response / 1000 / times,
   }
+}
+
+// The search for a day's pace relies on this.
+pub proof fn a_higher_bid_never_costs_less(
+  report: Report,
+  curve: Curve,
+  slot: Slot,
+  low: Bid,
+  high: Bid,
+) {
+  require low <= high
+  claim demand(report, curve, slot, low).cost <= demand(report, curve, slot, high).cost
+
+  a_higher_bid_never_loses_clicks(curve, low, high)
 }
 
 // The part of this traffic that the money buys.
