@@ -4,13 +4,17 @@ import ./campaign { Campaign }
 import ./evidence { is_below_minimum }
 import ./forecast { DayForecast, Traffic }
 import ./schedule { Bid, Schedule, highest_bid, paused }
-import ./week { Day, Slot, day_of, hours_in_week }
+import ./week { Day, Slot, day_of, days_in_week, hours_in_week, slot_at }
+
+part proofs/advice
 
 // Ad platforms don't take a deeper cut than this, short of turning the ads off.
 pub const deepest_cut = -90
 
+const slowest_pace = 5
+
 // A percentage that a day's bids can be scaled to.
-pub type Pace = Int where 5 <= it <= 100
+pub type Pace = Int where slowest_pace <= it <= 100
 
 // Every pace, with the fastest first.
 const paces: List<Pace> = List.filled_by(96, slowdown => Pace(100 - slowdown))
@@ -32,15 +36,45 @@ pub spec fn is_cautious(campaign: Campaign, before: Schedule, after: Schedule) -
   }
 }
 
+// It sells more, or sells the same for less, or still spends, but less and at no lower a return.
+spec fn improves(after: Traffic, before: Traffic) -> Bool {
+  after.sales > before.sales
+    or (after.sales == before.sales and after.cost < before.cost)
+    or (0 < after.cost < before.cost and after.sales * before.cost >= before.sales * after.cost)
+}
+
 // `paces` has the percentage that each day's bids were scaled to, or none if the day was left
 // alone.
 pub data Advice { schedule: Schedule, paces: List<Pace?> }
 
+// Each day that has a pace has that pace's bids, and the others have the painted ones.
+spec fn Advice.follows_its_paces(self, campaign: Campaign, painted: Schedule) -> Bool {
+  every slot, bid in painted.bids {
+    @schedule.bids[slot]
+      == if slot / 24 < @paces.size and @paces[slot / 24] is some(pace) {
+        bid_at_pace(campaign, slot, bid, pace)
+      } else {
+        bid
+      }
+  }
+}
+
 pub fn suggest(campaign: Campaign, painted: Schedule) -> Advice {
   claim is_cautious(campaign, painted, result.schedule)
 
+  // A new bid is one that a platform takes, and never turns the ads off.
+  claim every slot, bid in result.schedule.bids {
+    bid == painted.bids[slot] or (bid >= deepest_cut and bid % 10 == 0)
+  }
+
+  claim result.paces.size == days_in_week
+  claim every day: Day { result.paces[Int(day)] == best_pace(campaign, painted, day) }
+  claim result.follows_its_paces(campaign, painted)
+
   var advice = Advice { schedule: painted, paces: [] }
-  for day in Day.all {
+  for done, day in Day.all {
+    invariant advice.paces.size == done and advice.follows_its_paces(campaign, painted)
+
     pace = best_pace(campaign, painted, day)
     if pace is some(percent) {
       advice.schedule = paced(campaign, advice.schedule, day, percent)
@@ -52,15 +86,57 @@ pub fn suggest(campaign: Campaign, painted: Schedule) -> Advice {
   advice
 }
 
-// The fastest pace at which the budget lasts until midnight, or else the slowest. It's none if that
-// does no better than the painted bids.
+// What the suggestions do for a day, in terms of the forecasts that the page shows.
+pub proof fn a_changed_day_does_better(campaign: Campaign, painted: Schedule, day: Day) {
+  spec suggested = suggest(campaign, painted).schedule
+  spec is_changed = not suggested.agrees_on(day, painted)
+  spec before = campaign.forecast(painted, day)
+  spec after = campaign.forecast(suggested, day)
+  claim if is_changed { improves(after.total(), before.total()) }
+
+  // It lasts, if any pace would let it.
+  claim every pace: Pace {
+    if is_changed and forecast_at(campaign, painted, day, pace).lasts() { after.lasts() }
+  }
+
+  // A day that its lasting pace would improve isn't left alone.
+  spec offer = forecast_at(campaign, painted, day, lasting_pace(campaign, painted, day))
+  claim if improves(offer.total(), before.total()) { after == offer }
+
+  if best_pace(campaign, painted, day) is some(pace) {
+    a_day_has_only_its_own_bids(campaign, suggested, paced(campaign, painted, day, pace), day)
+  }
+}
+
+// It's none if the day's lasting pace does no better than the painted bids.
 fn best_pace(campaign: Campaign, painted: Schedule, day: Day) -> Pace? {
+  pace = lasting_pace(campaign, painted, day)
+  suggested = forecast_at(campaign, painted, day, pace).total()
+  if is_better(suggested, campaign.forecast(painted, day).total()) { pace } else { none }
+}
+
+// The fastest pace at which the budget lasts until midnight, or else the slowest.
+fn lasting_pace(campaign: Campaign, painted: Schedule, day: Day) -> Pace {
+  claim result == slowest_pace or forecast_at(campaign, painted, day, result).lasts()
+  claim every pace: Pace {
+    pace <= result or not forecast_at(campaign, painted, day, pace).lasts()
+  }
+
   too_fast = paces.partition_point(
     pace => forecast_at(campaign, painted, day, pace).dry_minute() is not none
   )
-  pace = paces[min(too_fast, paces.size - 1)]
-  suggested = forecast_at(campaign, painted, day, pace).total()
-  if is_better(suggested, campaign.forecast(painted, day).total()) { pace } else { none }
+  found = paces[min(too_fast, paces.size - 1)]
+  prove too_fast == 0 or not forecast_at(campaign, painted, day, paces[too_fast - 1]).lasts()
+  prove every at, pace in paces { pace == 100 - at }
+  prove every pace: Pace {
+    pace <= found or not forecast_at(campaign, painted, day, pace).lasts()
+  } by {
+    if pace > found {
+      a_slower_pace_lasts_too(campaign, painted, day, paces[too_fast - 1], pace)
+    }
+  }
+
+  found
 }
 
 fn forecast_at(campaign: Campaign, painted: Schedule, day: Day, pace: Pace) -> DayForecast {
@@ -69,6 +145,8 @@ fn forecast_at(campaign: Campaign, painted: Schedule, day: Day, pace: Pace) -> D
 
 // It's better to sell more, or to spend less without lowering the return.
 fn is_better(suggested: Traffic, current: Traffic) -> Bool {
+  claim result == improves(suggested, current)
+
   // Spending nothing has no return to compare, and mustn't pass for a saving if it loses sales.
   if suggested.cost == 0 and suggested.sales < current.sales { return false }
 

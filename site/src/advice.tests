@@ -114,3 +114,21 @@ test "the largest figures can be advised on" {
   campaign.report.hours.fill(Tally { clicks: max_figure, cost: max_figure, sales: max_figure })
   expect suggest(campaign, Schedule.unchanged()).schedule.bids == List.filled(168, -90)
 }
+
+test "a day gets the fastest pace that lasts, unless that's no better" (seed: u32, day: Day) {
+  (campaign, painted) = varied_week(seed)
+  var fastest: Pace? = none
+  for pace in 5..=100 {
+    if forecast_at(campaign, painted, day, pace).dry_minute() is none { fastest = pace }
+  }
+
+  advice = suggest(campaign, painted)
+  (before, after) = (campaign.forecast(painted, day), campaign.forecast(advice.schedule, day))
+  offer = forecast_at(campaign, painted, day, fastest else 5)
+  if is_better(offer.total(), before.total()) {
+    expect advice.paces[Int(day)] == (fastest else 5) and after == offer
+    if fastest is not none { expect after.dry_minute() is none }
+  } else {
+    expect advice.paces[Int(day)] is none and after == before
+  }
+}

@@ -25,6 +25,10 @@ pub fn Schedule.at(self, day: Day, hour: Hour) -> Bid {
   @bids[slot_at(day, hour)]
 }
 
+pub spec fn Schedule.agrees_on(self, day: Day, other: Schedule) -> Bool {
+  every slot in 0..hours_in_week { day_of(slot) != day or @bids[slot] == other.bids[slot] }
+}
+
 pub fn Schedule.change_count(self) -> Int { @bids.count(bid => bid != 0) }
 
 // The rectangle of days and hours that has these two corners, in either order.
