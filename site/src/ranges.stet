@@ -17,6 +17,8 @@ pub fn of_day(schedule: Schedule, day: Day) -> List<TimeRange> {
     range.day == day and every hour in range.from..range.to { schedule.at(day, hour) == range.bid }
   }
 
+  claim result.size > 0 and result[0].from == 0 and result[result.size - 1].to == hours_in_day
+
   // Each range begins where the last one ended, and the two couldn't have been one range.
   claim every i in 1..result.size {
     result[i - 1].to == result[i].from and result[i - 1].bid != result[i].bid
@@ -32,6 +34,28 @@ pub fn of_day(schedule: Schedule, day: Day) -> List<TimeRange> {
   }
 
   ranges
+}
+
+pub proof fn other_days_make_no_difference(one: Schedule, other: Schedule, day: Day) {
+  require one.agrees_on(day, other)
+  claim of_day(one, day) == of_day(other, day)
+
+  first_ranges_match(one, other, day, min(of_day(one, day).size, of_day(other, day).size))
+}
+
+proof fn first_ranges_match(one: Schedule, other: Schedule, day: Day, count: Int) {
+  require one.agrees_on(day, other)
+  require 0 <= count <= min(of_day(one, day).size, of_day(other, day).size)
+  claim every i in 0..count { of_day(one, day)[i] == of_day(other, day)[i] }
+
+  if count == 0 { return }
+  first_ranges_match(one, other, day, count - 1)
+
+  // The two begin together, and neither can go on past the hour where the other's bid changes.
+  (mine, theirs) = (of_day(one, day)[count - 1], of_day(other, day)[count - 1])
+  prove mine.from == theirs.from and one.at(day, mine.from) == other.at(day, mine.from)
+  end = min(mine.to, theirs.to)
+  prove end == hours_in_day or one.at(day, end) == other.at(day, end)
 }
 
 // Hours with no change get ranges too, since ad platforms stop showing ads in any hour that a

@@ -1,9 +1,10 @@
 // Merges a day's most alike ranges until there are few enough for an ad platform to take.
 import ./advice { is_cautious, may_change }
 import ./campaign { Campaign }
-import ./ranges
+import ./evidence { is_below_minimum }
+import ./ranges { TimeRange }
 import ./schedule { Bid, Schedule, highest_bid, paused }
-import ./week { Day, Slot, hours_in_week, slot_at }
+import ./week { Day, Slot, day_of, hours_in_week, slot_at }
 
 // This is the limit in Google Ads.
 pub const max_ranges_a_day = 6
@@ -15,40 +16,126 @@ pub fn is_crowded(schedule: Schedule, day: Day) -> Bool {
   ranges.of_day(schedule, day).size > max_ranges_a_day
 }
 
+spec fn has_thin_hour(campaign: Campaign, range: TimeRange) -> Bool {
+  any hour in range.from..range.to {
+    is_below_minimum(campaign.report, campaign.pooling, slot_at(range.day, hour))
+  }
+}
+
+spec fn are_kept_apart(campaign: Campaign, one: TimeRange, other: TimeRange) -> Bool {
+  one.bid == paused
+    or other.bid == paused
+    or (has_thin_hour(campaign, one) and has_thin_hour(campaign, other))
+}
+
+// No two of the day's ranges can merge without changing a thin hour, or which hours are off.
+spec fn is_stuck(campaign: Campaign, schedule: Schedule, day: Day) -> Bool {
+  found = ranges.of_day(schedule, day)
+  every i in 1..found.size { are_kept_apart(campaign, found[i - 1], found[i]) }
+}
+
 // A day can stay crowded, if its thin hours and the hours that are off keep its ranges apart.
 pub fn simplified(campaign: Campaign, painted: Schedule) -> Schedule {
   claim is_cautious(campaign, painted, result)
 
+  // No hour is turned off, a day that fits is left alone, and any other fits unless it's stuck.
+  claim every slot, bid in result.bids { bid != paused or painted.bids[slot] == paused }
+  claim every day: Day { is_crowded(painted, day) or result.agrees_on(day, painted) }
+  claim every day: Day {
+    not is_crowded(result, day) or is_stuck(campaign, result, day)
+  }
+
   var schedule = painted
-  for day in Day.all {
-    while is_crowded(schedule, day) {
-      merger = mergers(campaign, schedule, day)
-          .filter(candidate => is_allowed(campaign, schedule, candidate))
-          .min_by(candidate => distortion(campaign, schedule, candidate))
-        else break
-      schedule = merged(schedule, merger)
+  for done, day in Day.all {
+    invariant every other: Day {
+      if Int(other) < done and is_crowded(painted, other) {
+        not is_crowded(schedule, other) or is_stuck(campaign, schedule, other)
+      } else {
+        schedule.agrees_on(other, painted)
+      }
     }
+
+    next = simplified_day(campaign, schedule, day)
+    prove every other: Day {
+      other == day or ranges.of_day(next, other) == ranges.of_day(schedule, other)
+    } by {
+      if other != day { ranges.other_days_make_no_difference(next, schedule, other) }
+    }
+
+    proof ranges.other_days_make_no_difference(schedule, painted, day)
+    schedule = next
   }
 
   schedule
 }
 
+fn simplified_day(campaign: Campaign, painted: Schedule, day: Day) -> Schedule {
+  claim is_cautious(campaign, painted, result)
+  claim every slot, bid in result.bids {
+    bid == painted.bids[slot] or (bid != paused and day_of(slot) == day)
+  }
+
+  claim is_crowded(painted, day) or result == painted
+  claim not is_crowded(result, day) or is_stuck(campaign, result, day)
+
+  var schedule = painted
+  while is_crowded(schedule, day) {
+    merger = gentlest_merger(campaign, schedule, day) else break
+    schedule = merged(schedule, merger)
+  }
+
+  schedule
+}
+
+fn gentlest_merger(campaign: Campaign, schedule: Schedule, day: Day) -> Merger? {
+  claim if result is some(merger) {
+    is_allowed(campaign, schedule, merger)
+      and day_of(merger.first) == day
+      and day_of(merger.last) == day
+  }
+
+  claim if result is none { is_stuck(campaign, schedule, day) }
+
+  mergers(campaign, schedule, day)
+    .filter(candidate => is_allowed(campaign, schedule, candidate))
+    .min_by(candidate => distortion(campaign, schedule, candidate))
+}
+
 // Each pair can take its average bid, or the bid of either range, in case that one can't change.
 fn mergers(campaign: Campaign, schedule: Schedule, day: Day) -> List<Merger> {
+  claim every merger in result { day_of(merger.first) == day and day_of(merger.last) == day }
+  spec all = ranges.of_day(schedule, day)
+  claim every i in 1..all.size { offers_both_bids(result, all[i - 1], all[i]) }
+
   day_ranges = ranges.of_day(schedule, day)
   var found = List<Merger>()
   for i in 1..day_ranges.size {
+    invariant every done in 1..i {
+      offers_both_bids(found, day_ranges[done - 1], day_ranges[done])
+    }
+
     (earlier, later) = (day_ranges[i - 1], day_ranges[i])
     (first, last) = (slot_at(day, earlier.from), slot_at(day, later.to - 1))
-    for bid in [average_bid(campaign, schedule, first, last), earlier.bid, later.bid] {
-      found.push(Merger { first, last, bid })
-    }
+    found.push(Merger { first, last, bid: average_bid(campaign, schedule, first, last) })
+    found.push(Merger { first, last, bid: earlier.bid })
+    found.push(Merger { first, last, bid: later.bid })
   }
 
   found
 }
 
+spec fn offers_both_bids(found: [Merger], earlier: TimeRange, later: TimeRange) -> Bool {
+  (first, last) = (slot_at(earlier.day, earlier.from), slot_at(later.day, later.to - 1))
+  found.has(Merger { first, last, bid: earlier.bid })
+    and found.has(Merger { first, last, bid: later.bid })
+}
+
 fn is_allowed(campaign: Campaign, schedule: Schedule, merger: Merger) -> Bool {
+  claim result
+    == (merger.bid != paused and every slot in merger.first..=merger.last {
+      schedule.bids[slot] == merger.bid or may_change(campaign, schedule, slot)
+    })
+
   for slot in merger.first..=merger.last {
     if schedule.bids[slot] != merger.bid and not may_change(campaign, schedule, slot) {
       return false

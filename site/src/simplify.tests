@@ -1,4 +1,4 @@
-import ./fixtures { Sketch, small_campaign }
+import ./fixtures { Sketch, small_campaign, varied_week }
 import ./report { Tally }
 
 fn monday_of(bids: [Bid]) -> Schedule {
@@ -37,4 +37,17 @@ test "a day that fits is left as it is" (sketch: Sketch) {
   for day in Day.all {
     expect is_crowded(painted, day) or ranges.of_day(schedule, day) == ranges.of_day(painted, day)
   }
+}
+
+test "a merged bid is never beyond those that its day had" (seed: u32) {
+  (campaign, painted) = varied_week(seed)
+  suggested = advice.suggest(campaign, painted).schedule
+  schedule = simplified(campaign, suggested)
+  for slot, bid in schedule.bids {
+    if bid == suggested.bids[slot] { continue }
+    had = ranges.of_day(suggested, day_of(slot)).filter(range => range.bid != paused)
+    expect had.any(range => range.bid <= bid) and had.any(range => range.bid >= bid)
+  }
+
+  expect simplified(campaign, schedule) == schedule
 }
