@@ -38,11 +38,15 @@ pub table Notation | decimal_mark: Ascii | group_mark: Ascii {
 }
 
 // "1,234" could be in either notation, so the cells that can only be in one decide for them all.
-pub fn guess_notation(cells: [Text], if_unclear: Notation) -> Notation {
+pub fn guess_notation(cells: [Text]) -> Notation? {
   with_point = cells.count(cell => read_hundredths(cell, :decimal_point) is not none)
   with_comma = cells.count(cell => read_hundredths(cell, :decimal_comma) is not none)
-  if with_point == with_comma { return if_unclear }
+  if with_point == with_comma { return none }
   if with_point > with_comma { :decimal_point } else { :decimal_comma }
+}
+
+pub fn fits_both_notations(cell: Str) -> Bool {
+  Notation.all.all(notation => read_hundredths(cell, notation) is not none)
 }
 
 // Reads a figure such as "$1,234.50", to the nearest hundredth. A blank or a dash is zero.
@@ -93,7 +97,7 @@ test "a figure that's negative, malformed or too large isn't guessed at" {
 }
 
 test "the notation comes from the cells that show it" {
-  expect guess_notation(["1,234", "5,20"], :decimal_point) == :decimal_comma
-  expect guess_notation(["1,234", "5.20"], :decimal_comma) == :decimal_point
-  expect guess_notation(["1,234", "5"], :decimal_comma) == :decimal_comma
+  expect guess_notation(["1,234", "5,20"]) == :decimal_comma
+  expect guess_notation(["1,234", "5.20"]) == :decimal_point
+  expect guess_notation(["1,234", "5"]) is none
 }

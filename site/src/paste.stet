@@ -42,8 +42,7 @@ pub fn read(text: Str, options: Options = Options {}) -> Reading fails Problem {
 
   figures =
     rows.flat_map(row => [columns.clicks, columns.cost, columns.sales].map(at => row.cells[at]))
-  notation =
-    cells.guess_notation(figures, if separator == ';' { :decimal_comma } else { :decimal_point })
+  notation = cells.guess_notation(figures) else usual_notation(separator, rows, columns)
   dates = date_span(rows, columns.day)
 
   var report = Report { ..Report.empty(options.weeks), currency: currency_of(first, figures) }
@@ -122,6 +121,22 @@ fn Row.check_width(self, header: Row) {
   if @cells.size == header.cells.size { return }
   found = @cells.size.with_noun("cell", "cells")
   fail Problem { reason: "Line {@line} has {found}, but there are {header.cells.size} headings." }
+}
+
+// If no figure shows the notation, the separator suggests one. That's too little to go on for
+// reading 1.250 as one and a quarter, since it more likely means a thousand times as much.
+fn usual_notation(separator: csv.Separator, rows: [Row], columns: Columns) -> Notation {
+  notation: Notation = if separator == ';' { :decimal_comma } else { :decimal_point }
+  for row in rows {
+    for column in [columns.clicks, columns.cost, columns.sales] {
+      if row.cells[column].has(notation.decimal_mark)
+          and cells.fits_both_notations(row.cells[column]) {
+        fail row.misread(column, "clearly thousands or decimals, so give the amounts two decimals")
+      }
+    }
+  }
+
+  notation
 }
 
 fn day_in(cell: Str) -> Day? {

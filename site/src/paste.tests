@@ -1,3 +1,6 @@
+import ./exports { Entry, Style, date_on }
+import ./week { Hour }
+
 const headings = "Day,Hour,Clicks,Cost,Sales\n"
 
 fn refusal(text: Str) -> Text {
@@ -32,6 +35,15 @@ test "tabs or semicolons, with decimal commas" {
   report = read(text.replace(";", each(";", "\t"))).report
   expect report.hours[0] == Tally { clicks: 1200, cost: 350, sales: 100_000 }
   expect report.currency == :euro
+}
+
+test "1.250 isn't taken for one and a quarter, unless another figure says so" {
+  text = "Day\tHour\tClicks\tCost\tSales\nMon\t0\t90\t80 €\t1.250 €\n"
+  expect refusal(text)
+    == "Line 2: “1.250 €” isn't clearly thousands or decimals, so give the amounts two decimals."
+  expect read(text.replace("80", "80,00")).report.hours[0].sales == 125_000
+  expect read(text.replace("80", "80.00")).report.hours[0].sales == 125
+  expect read(text.replace("1.250", "1,250")).report.hours[0].sales == 125_000
 }
 
 test "dates say how often each weekday is covered, in whatever order they come" {
@@ -74,4 +86,78 @@ test "no cells make the reader panic" (rows: List<List<Text>>) {
 test "a file may be UTF-8 or UTF-16" {
   expect decode_file("5 €".bytes) == "5 €"
   expect decode_file([0xff, 0xfe, '5', 0, 0xac, 0x20]) == "5€"
+}
+
+data Drawn { days_in: u8, hour: Hour, clicks: u16, cost: u32, sales: u16, is_repeated: Bool }
+type Rows = List<Drawn> where 1 <= it.size <= 40
+
+fn entries_from(rows: Rows, first_day: Int, is_rounded: Bool) -> List<Entry> {
+  rows.flat_map(row => {
+    unit = if is_rounded { 100 } else { 1 }
+    entry = Entry {
+      day: first_day + row.days_in,
+      hour: row.hour,
+      clicks: row.clicks,
+      cost: Int(row.cost) / unit * unit,
+      sales: Int(row.sales) * unit,
+    }
+
+    List.filled(if row.is_repeated { 2 } else { 1 }, entry)
+  })
+}
+
+// Thousands are grouped by the separator's usual decimal mark, and no figure gives that away by
+// having decimals or a second mark.
+fn is_unclear(entries: [Entry], style: Style) -> Bool {
+  figures = entries.flat_map(entry => [entry.clicks * 100, entry.cost, entry.sales])
+  style.grouping == :marks
+    and (style.separator == :semicolon) == (style.notation == :decimal_point)
+    and style.decimals == :when_needed
+    and figures.all(hundredths => hundredths % 100 == 0 and hundredths / 100 < 1_000_000)
+    and figures.any(hundredths => hundredths / 100 >= 1000)
+}
+
+test "every figure comes out in its own hour, however the report is written" (
+  rows: Rows,
+  first_day: u16,
+  is_rounded: Bool,
+  style: Style,
+  sale_value: u16?,
+) {
+  entries = entries_from(rows, first_day, is_rounded)
+  options = Options { sale_value: sale_value.map(value => Figure(value)) }
+  if is_unclear(entries, style) {
+    expect refusal(style.write(entries)).contains("isn't clearly thousands or decimals")
+    return
+  }
+
+  reading = read(style.write(entries), options)
+  expect reading.row_count == entries.size and reading.report.currency == style.currency
+  for slot, tally in reading.report.hours {
+    own = entries.filter(entry => entry.day % 7 * 24 + entry.hour == slot)
+    expect tally.clicks == own.sum(entry => entry.clicks)
+    expect tally.cost == own.sum(entry => entry.cost)
+    expect tally.sales == own.sum(entry => entry.sales * (options.sale_value else 100) / 100)
+  }
+}
+
+test "each weekday counts as often as the calendar has it, or else for the weeks given" (
+  rows: Rows,
+  first_day: u16,
+  style: Style,
+  weeks: Occurrences,
+) {
+  entries = entries_from(rows, first_day, false).map(entry => Entry { ..entry, cost: 150 })
+  reading = read(style.write(entries), Options { weeks })
+  if style.day_form != :date {
+    expect reading.dates is none and reading.report.days_covered == List.filled(7, weeks)
+    return
+  }
+
+  days = entries.map(entry => entry.day).sorted()
+  (from, to) = (days[0], days[days.size - 1])
+  var counts = List.filled(7, 0)
+  for day in from..=to { counts[day % 7] += 1 }
+  expect reading.dates == (date_on(from), date_on(to))
+  for weekday, count in counts { expect reading.report.days_covered[weekday] == max(1, count) }
 }
