@@ -83,6 +83,8 @@ pub type Outlook { pub readonly days: List<DayForecast>, pub readonly good_hours
   claim is_in_time_order(@good_hours)
 
 pub fn Campaign.outlook(self, schedule: Schedule) -> Outlook {
+  claim never panics
+
   // Forecast spending never exceeds a day's budget by a cent.
   claim every day: Day { result.on(day).total().cost <= @budgets[Int(day)] }
 
