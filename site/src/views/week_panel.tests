@@ -50,3 +50,20 @@ test "a bid painted over another layer shows as a tag" {
   paint(tab, "+40%", 20, 20)
   expect tab.texts(css("#hour-20 span")) == ["+40", "5.4"]
 }
+
+test "night falls at the dry minute, and the star is on the good hour that's missed" {
+  tab = open_small_week()
+  expect tab.texts(css(".ending"))[..2] == ["Dry 09:57", "Lasts"]
+  expect (tab.attribute(css("#hour-9.dusk .night"), "style") else "").contains("--dusk: 95%")
+  expect tab.count(css(".cell.unreached")) == 14 and tab.is_visible(css("#hour-10.unreached"))
+  expect tab.attribute(css(".cell.missed"), "id") == "hour-20"
+
+  // $4 runs out in the thin hour at 03:00, which no suggestion may touch.
+  tab.type("Monday's budget", "4")
+  tab.press("enter")
+  tab.click("Suggested")
+  expect tab.texts(css(".ending"))[0] == "Dry 03:48"
+  expect (tab.attribute(css("#hour-3.dusk .night"), "style") else "").contains("--dusk: 80%")
+  expect tab.count(css(".cell.unreached")) == 20
+  expect tab.attribute(css(".cell.missed"), "id") == "hour-20"
+}
