@@ -65,3 +65,13 @@ test "an hour that only equals the week's return isn't good, and one that beats 
   campaign.report.hours[40] = Tally { clicks: 100, cost: size - 1, sales: size }
   expect campaign.good_hours() == [40]
 }
+
+test "every changed bid on a thin hour counts as unfounded, and no other does" (seed: u32) {
+  (campaign, schedule) = varied_week(seed)
+  var count = 0
+  for slot, bid in schedule.bids {
+    if bid != 0 and campaign.is_thin(slot) { count += 1 }
+  }
+
+  expect campaign.unfounded_count(schedule) == count
+}

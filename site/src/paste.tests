@@ -79,6 +79,14 @@ test "a bad row refuses the report, and its line is named" {
   expect refusal("{headings}Mon,0,1,1,1\n\n{row}") == reason
 }
 
+test "a figure that's too large is refused, by itself or times the value of a sale" {
+  (sales, sale_value) =
+    each((10_000_000_001, 1), (10_000_000_000, 101), (10_000_000_000, 1_000_000_000_000))
+  expect read("{headings}Mon,0,1,1,{sales}", Options { sale_value }) fails Problem {
+    reason: "Line 2 makes an hour's figures too large to forecast.",
+  }
+}
+
 test "no cells make the reader panic" (rows: List<List<Text>>) {
   _ = refusal(headings + rows.map(row => row.join(",")).join("\n"))
 }

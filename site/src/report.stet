@@ -55,3 +55,12 @@ pub fn Report.average_daily_cost(self) -> Figure {
 pub fn return_on(cost: Int, sales: Int) -> F64? {
   if cost > 0 { F64(sales) / F64(cost) } else { none }
 }
+
+test "an average day's cost allows for how often each weekday comes" {
+  var report = Report.empty(weeks: 4)
+  report.days_covered[1] = 5
+  report.hours[9].cost = 4000
+  report.hours[33].cost = 15_000
+  expect report.average_daily_cost() == 2000
+  expect Report.empty().average_daily_cost() == 0
+}

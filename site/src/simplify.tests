@@ -18,6 +18,13 @@ test "the two most alike ranges are merged, nearer to the busier one's bid" {
     == monday_of([-80, 80, -45, -45, 60, -70])
 }
 
+test "quiet hours are merged before busy ones that are more alike" {
+  var campaign = busy_campaign()
+  for slot in [2, 3] { campaign.report.hours[slot].clicks = 10_000 }
+  expect simplified(campaign, monday_of([40, 80, -60, -40, 60, -70]))
+    == monday_of([60, 60, -60, -40, 60, -70])
+}
+
 test "thin hours, and hours that are off, keep their ranges" {
   thin = monday_of([10, 20, 30, 40, 50, 60, 70])
   expect simplified(small_campaign(0), thin) == thin
