@@ -80,7 +80,16 @@ pub fn of_week(schedule: Schedule) -> List<TimeRange> {
   }
 
   var ranges = List<TimeRange>()
-  for day in Day.all { ranges.append(of_day(schedule, day)) }
+  for done, day in Day.all {
+    invariant every earlier: Day {
+      every hour in 0..hours_in_day {
+        Int(earlier) >= done or any range in ranges { range.covers(earlier, hour) }
+      }
+    }
+
+    ranges.append(of_day(schedule, day))
+  }
+
   ranges
 }
 
