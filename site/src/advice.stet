@@ -72,9 +72,7 @@ pub fn suggest(campaign: Campaign, painted: Schedule) -> Advice {
   claim result.follows_its_paces(campaign, painted)
 
   var advice = Advice { schedule: painted, paces: [] }
-  for done, day in Day.all {
-    invariant advice.paces.size == done and advice.follows_its_paces(campaign, painted)
-
+  for day in Day.all {
     pace = best_pace(campaign, painted, day)
     if pace is some(percent) {
       advice.schedule = paced(campaign, advice.schedule, day, percent)

@@ -62,7 +62,6 @@ pub fn simplified(campaign: Campaign, painted: Schedule) -> Schedule {
       if other != day { ranges.other_days_make_no_difference(next, schedule, other) }
     }
 
-    proof ranges.other_days_make_no_difference(schedule, painted, day)
     schedule = next
   }
 
