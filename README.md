@@ -20,28 +20,44 @@ It's written in Stet, whose pages are experimental. It has only been tried in Ch
 
 ## The rules, and what's proved
 
-These are proved for every input.
+These are proved for every input, of the functions that the page calls. The brief has three rules.
 
-- **Forecast spending never exceeds a day's budget by a cent.** Each hour spends what it wants out of what the earlier hours left, so no money is held back either. (`campaign.stet`, `forecast.stet`)
-- **No change is recommended where even the pooled clicks fall below the minimum.** Neither the suggestions nor the merging alter such an hour, or one that you turned off. An hour counts as thin exactly when its widest allowed pool is below the minimum. (`advice.stet`, `simplify.stet`, `evidence.stet`)
+- **Forecast spending never exceeds a day's budget by a cent.** (`campaign.stet`, `forecast.stet`)
+- **No change is recommended where even the pooled clicks fall below the minimum.** Neither the suggestions nor the merging alter such an hour, or one that you turned off, and neither turns an hour off. (`advice.stet`, `simplify.stet`)
 - **Exported ranges never overlap, and they reproduce the painted grid exactly.** Every hour is in a range, and has that range's bid. Writing the ranges as CSV is only tested, by reading back generated schedules. (`ranges.stet`)
-- A higher bid never gets fewer clicks on the curve, however you drag it. Before the budget is applied, an hour that's off gets nothing, and an unchanged one has the report's average cost and sales, rounded down to the cent. (`curve.stet`, `forecast.stet`)
 
-The rest is only tested: reading a report, the forecast's figures at other bids and in an hour that's cut short, the minute when a day runs dry, which hours are good, which bids are suggested or merged where there's enough evidence, and all that the page draws, saves and does with a pointer or a key.
+The page's other answers are proved this far.
+
+- **Each day spends its own budget on its own figures and bids, in time order.** An hour gets all that it wants, or the share of its clicks and sales that the money left buys, or nothing. No money is held back, the totals add up, and no report can make an hour's figures overflow. (`campaign.stet`, `forecast.stet`)
+- **What an hour wants** is its average in the report, moved along the curve and rounded down. An hour that's off wants nothing, and an unchanged one its average. However you drag the curve, it goes through its points, and a higher bid never wants fewer clicks or less money. The exact clicks between two points, and the price of a click at a changed bid, are only tested. (`forecast.stet`, `curve.stet`)
+- **A day runs dry** exactly when its hours want more than its budget, at the first minute that it can't pay for in full. Any money at all buys an hour's first minute, though. (`forecast.stet`)
+- **A pool** is the narrowest that has the minimum, and its clicks, cost and sales come from the same hours. An hour is thin exactly when its widest allowed pool falls short. “Reset to 0%” clears the thin hours and no others. (`evidence.stet`, `campaign.stet`)
+- **The good hours** are exactly those that have clicks of their own, and a pool that isn't thin, cost something and beats the week's return. **The missed ones** are exactly the good hours that want something and come after the money is gone, each counted once. Adding up their sales is only tested. (`campaign.stet`)
+- **The suggested bids** are those that the rule below gives. A day that's changed does better by that rule, and lasts until midnight if any pace would let it. A day that its fastest lasting pace would improve isn't left alone. That doesn't make them the best bids there are. (`advice.stet`)
+- **Merging** leaves a day alone if it fits. Any other day fits afterward, unless each pair of neighboring ranges has one that's off, or a thin hour in both. Judging whether a day fits in six ranges, and choosing which to merge and at what bid, are only tested. (`simplify.stet`)
+
+A proof is about a call that returns. That suggesting, merging and adding up totals always finish, with no overflow, is only tested. An overflow would be caught at run time, and so is saved work that's damaged, which gives way to the sample.
+
+The rest is only tested.
+
+- **Reading a report.** Generated rows are written with each separator, notation, currency and form of day and hour, and read back. Each figure has to land in its own hour, and each weekday has to count as often as the calendar has it. Other headings and refusals have examples. No real platform's export has been tried.
+- **The default budget,** and the count of bids that rest on too little evidence.
+- **The page itself,** in Chromium: which values it passes to the rules, and all that it draws, saves and does with a pointer or a key.
 
 ## Where the brief was silent
 
 - **Sales are money.** If your report counts them, give the value of one sale.
 - **A report** may be separated by commas, semicolons or tabs, and have decimal points or commas, in $, €, £ or ₹. Headings and weekdays are in English, dates are like 2027-01-31, and digits are grouped in threes or not at all. Titles and totals are skipped, rows for the same hour are added up, and missing hours are zero. One bad row refuses the report, and its line is named.
-- **The forecast is for an average week,** from each hour's own figures. Spending is even within an hour. It can't see demand in hours when the ads weren't running.
+- **A figure such as 1.250** is read as the report's other figures show. If none does, it's thousands where that's usual: 1.250 between semicolons, and 1,250 between commas or tabs. Otherwise it's refused, since a guess could be a thousand times out.
+- **The forecast is for an average week,** from each hour's own figures. Spending is even within an hour. The ads stop when they first want money that isn't there, so a budget that's exactly enough lasts. It can't see demand in hours when the ads weren't running.
 - **Pooling** adds an hour on each side at a time, across midnight and round the week, and stops at the minimum. It counts clicks over the whole report.
-- **A suggested bid** is the hour's pooled return divided by the week's, to the nearest 10%, from −90% to +100%. A day's bids are then scaled down until its budget lasts. A day is left alone unless that sells more, or spends less without lowering its return.
+- **A suggested bid** is the hour's pooled return divided by the week's, to the nearest 10%, from −90% to +100%. A tie takes the larger change, and an hour whose pool cost nothing keeps its bid, as all do in a week with no sales. A day's bids are scaled to the fastest pace, from 100% down to 5%, at which its budget lasts, or else to 5%. A day is left alone unless that sells more, or spends less without lowering its return. Spending nothing only counts if it loses no sales.
 - **You may paint a thin hour.** It's flagged in the grid and in the list of ranges.
 - **The export** has every hour, with unchanged ones at 0% and Off at −100%. Leave the Off ranges out when you enter them in Google Ads. No range crosses midnight.
 - **Undo** covers bids, budgets and the report, until you reload or another tab changes those. It doesn't cover the curve or the evidence settings.
 
 ## The code
 
-In site/src, `plan`, `brush` and `results` hold the state, and `app` and `views/` draw it. The other files are the rules and the wording, and have no vars or views.
+In site/src, `plan`, `brush` and `results` hold the state, and `app` and `views/` draw it. The other files are the rules and the wording, and have no vars or views. `proofs/` there has the lemmas on pacing, and proofs/found, at the top, is written by `stet prove`.
 
 The page uses Stet's look, data tables, dialogs, tabs, toasts, tooltips, shortcuts, uploads, icons and undo. It leaves out `extra/data_table/grid` for the bid grid, because that edits a list of records by typing, while this is painted with a live preview and turns on its side on a phone. This copy of Stet has no part for charts, so the two here are plain SVG.
