@@ -58,3 +58,9 @@ test "a merged bid is never beyond those that its day had" (seed: u32) {
 
   expect simplified(campaign, schedule) == schedule
 }
+
+test "a day that can't be made to fit keeps its bids" {
+  // The hours that are off cut the day into seven, whatever is done to the evening.
+  painted = monday_of([0, -100, 0, -100, 0, -100, 0, -100, 0, -100, 0, -100, -60, 50, 30])
+  expect simplified(busy_campaign(), painted) == painted
+}
