@@ -45,6 +45,9 @@ pub fn simplified(campaign: Campaign, painted: Schedule) -> Schedule {
     not is_crowded(result, day) or is_stuck(campaign, result, day)
   }
 
+  // Nobody gives up their bids for a day that the platform still won't take.
+  claim every day: Day { not is_crowded(result, day) or result.agrees_on(day, painted) }
+
   var schedule = painted
   for done, day in Day.all {
     invariant every other: Day {
