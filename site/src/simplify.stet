@@ -34,44 +34,49 @@ spec fn is_stuck(campaign: Campaign, schedule: Schedule, day: Day) -> Bool {
   every i in 1..found.size { are_kept_apart(campaign, found[i - 1], found[i]) }
 }
 
+spec fn gets_stuck(campaign: Campaign, painted: Schedule, day: Day) -> Bool {
+  attempt = merged_down(campaign, painted, day)
+  is_crowded(attempt, day) and is_stuck(campaign, attempt, day)
+}
+
 // A day can stay crowded, if its thin hours and the hours that are off keep its ranges apart.
 pub fn simplified(campaign: Campaign, painted: Schedule) -> Schedule {
   claim is_cautious(campaign, painted, result)
 
-  // No hour is turned off, a day that fits is left alone, and any other fits unless it's stuck.
+  // No hour is turned off, and a day that fits is left alone.
   claim every slot, bid in result.bids { bid != paused or painted.bids[slot] == paused }
   claim every day: Day { is_crowded(painted, day) or result.agrees_on(day, painted) }
+
+  // Any other day fits afterward, unless merging it gets stuck first.
   claim every day: Day {
-    not is_crowded(result, day) or is_stuck(campaign, result, day)
+    not is_crowded(result, day) or gets_stuck(campaign, painted, day)
   }
 
   // Nobody gives up their bids for a day that the platform still won't take.
-  claim every day: Day { not is_crowded(result, day) or result.agrees_on(day, painted) }
+  claim every day: Day {
+    not is_crowded(result, day) or result.agrees_on(day, painted)
+  }
 
-  var schedule = painted
-  for done, day in Day.all {
-    invariant every other: Day {
-      if Int(other) < done and is_crowded(painted, other) {
-        not is_crowded(schedule, other) or is_stuck(campaign, schedule, other)
-      } else {
-        schedule.agrees_on(other, painted)
-      }
-    }
+  by_day = Day.all.map(day => simplified_day(campaign, painted, day))
+  schedule = Schedule {
+    bids: List.filled_by(hours_in_week, slot => by_day[Int(day_of(slot))].bids[slot]),
+  }
 
-    next = simplified_day(campaign, schedule, day)
-    prove every other: Day {
-      other == day or ranges.of_day(next, other) == ranges.of_day(schedule, other)
-    } by {
-      if other != day { ranges.other_days_make_no_difference(next, schedule, other) }
-    }
-
-    schedule = next
+  prove every day: Day {
+    ranges.of_day(schedule, day) == ranges.of_day(by_day[Int(day)], day)
+  } by {
+    ranges.other_days_make_no_difference(schedule, by_day[Int(day)], day)
   }
 
   schedule
 }
 
 fn simplified_day(campaign: Campaign, painted: Schedule, day: Day) -> Schedule {
+  attempt = merged_down(campaign, painted, day)
+  if is_crowded(attempt, day) { painted } else { attempt }
+}
+
+fn merged_down(campaign: Campaign, painted: Schedule, day: Day) -> Schedule {
   claim is_cautious(campaign, painted, result)
   claim every slot, bid in result.bids {
     bid == painted.bids[slot] or (bid != paused and day_of(slot) == day)
