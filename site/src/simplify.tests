@@ -64,3 +64,8 @@ test "a day that can't be made to fit keeps its bids" {
   painted = monday_of([0, -100, 0, -100, 0, -100, 0, -100, 0, -100, 0, -100, -60, 50, 30])
   expect simplified(busy_campaign(), painted) == painted
 }
+
+test "six ranges fit, even with the night turned off" {
+  painted = monday_of([-100, -60, -40, -20, 20, 40])
+  expect not is_crowded(painted, :monday) and simplified(busy_campaign(), painted) == painted
+}
