@@ -69,3 +69,12 @@ test "six ranges fit, even with the night turned off" {
   painted = monday_of([-100, -60, -40, -20, 20, 40])
   expect not is_crowded(painted, :monday) and simplified(busy_campaign(), painted) == painted
 }
+
+test "a day is crowded when its export has over six rows to enter" (seed: u32) {
+  (_, painted) = varied_week(seed)
+  rows = ranges.to_csv(ranges.of_week(painted), ',').lines().map(row => "{row}")
+  for day in Day.all {
+    to_enter = rows.count(row => row.starts_with(day.title) and not row.ends_with("-100%"))
+    expect is_crowded(painted, day) == (to_enter > 6)
+  }
+}
