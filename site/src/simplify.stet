@@ -12,8 +12,9 @@ pub const max_ranges_a_day = 6
 // One bid for the hours of two ranges that are next to each other.
 data Merger { first: Slot, last: Slot, bid: Bid }
 
+// An hour is turned off by leaving it out of the platform's schedule, so it uses up no range.
 pub fn is_crowded(schedule: Schedule, day: Day) -> Bool {
-  ranges.of_day(schedule, day).size > max_ranges_a_day
+  ranges.of_day(schedule, day).count(range => range.bid != paused) > max_ranges_a_day
 }
 
 spec fn has_thin_hour(campaign: Campaign, range: TimeRange) -> Bool {

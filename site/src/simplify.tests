@@ -28,8 +28,8 @@ test "quiet hours are merged before busy ones that are more alike" {
 test "thin hours, and hours that are off, keep their ranges" {
   thin = monday_of([10, 20, 30, 40, 50, 60, 70])
   expect simplified(small_campaign(0), thin) == thin
-  off = monday_of([10, -100, 10, -100, 10, -100])
-  expect simplified(busy_campaign(), off) == off
+  off = monday_of([10, -100, 10, -100, 10, -100, 10, -100, 10, -100, 10, -100])
+  expect is_crowded(off, :monday) and simplified(busy_campaign(), off) == off
 }
 
 test "any schedule fits, if none of its hours is thin or off" (bids: List<Bid>) {

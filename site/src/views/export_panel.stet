@@ -52,7 +52,8 @@ pub view ExportPanel() {
       <h2>"Your schedule, in {@exported.size} ranges"</h2>
       <p class="muted">
         "Every hour is in exactly one range. Unchanged hours are listed at 0%, since ad platforms "
-        "don't show ads in hours that a schedule leaves out. Off is exported as −100%."
+        "don't show ads in hours that a schedule leaves out. Off is exported as −100%, so leave "
+        "those ranges out in Google Ads."
       </p>
       <div class="row">
         <button on.click={download_schedule()}><Icon name={icons.download}/>"Download CSV"</button>
