@@ -27,12 +27,13 @@ test "the table, the file and the clipboard all have the painted ranges" {
   expect tab.copied() == file.replace(",", "\t") and tab.is_visible("The schedule is copied.")
 }
 
-test "the suggestions can be merged down to six ranges a day" {
+test "the suggestions can be merged down to six ranges a day, and still last" {
   tab = open_tab("/")
   tab.click("Apply suggestions")
   expect tab.has_text(css("#crowded"), "7 days have more than the 6 ranges")
   tab.click("Merge similar hours")
   expect not tab.is_visible(css("#crowded")) and tab.count(css(".cell.unfounded")) == 0
+  expect tab.texts(css(".ending")) == List.filled(7, "Lasts")
   tab.click("Download CSV")
   lines = tab.downloads()[0].text().lines().map(line => "{line}")
   expect Day.all.all(day => 1 <= lines.count(line => line.starts_with(day.title)) <= 6)
