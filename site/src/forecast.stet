@@ -211,6 +211,8 @@ pub fn DayForecast.dry_minute(self) -> Int? {
   hour * 60 + @hours[hour].minutes_live
 }
 
+pub fn DayForecast.minutes_funded(self) -> Int { @dry_minute() else hours_in_day * 60 }
+
 // What has been spent at midnight, at the end of the first hour, and so on.
 pub fn DayForecast.running_spend(self) -> List<Int> {
   claim result.size == @hours.size + 1 and result[0] == 0

@@ -17,6 +17,10 @@ pub fn is_crowded(schedule: Schedule, day: Day) -> Bool {
   ranges.of_day(schedule, day).count(range => range.bid != paused) > max_ranges_a_day
 }
 
+fn lasts_as_long(campaign: Campaign, after: Schedule, before: Schedule, day: Day) -> Bool {
+  campaign.forecast(after, day).minutes_funded() >= campaign.forecast(before, day).minutes_funded()
+}
+
 spec fn has_thin_hour(campaign: Campaign, range: TimeRange) -> Bool {
   any hour in range.from..range.to {
     is_below_minimum(campaign.report, campaign.pooling, slot_at(range.day, hour))
@@ -57,6 +61,9 @@ pub fn simplified(campaign: Campaign, painted: Schedule) -> Schedule {
   claim every day: Day {
     not is_crowded(result, day) or result.agrees_on(day, painted)
   }
+
+  // No day runs dry any earlier, so one that lasted still does.
+  claim every day: Day { lasts_as_long(campaign, result, painted, day) }
 
   by_day = Day.all.map(day => simplified_day(campaign, painted, day))
   schedule = Schedule {

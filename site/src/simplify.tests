@@ -78,3 +78,12 @@ test "a day is crowded when its export has over six rows to enter" (seed: u32) {
     expect is_crowded(painted, day) == (to_enter > 6)
   }
 }
+
+test "every minute that was reached still is after merging" (seed: u32) {
+  (campaign, painted) = varied_week(seed)
+  suggested = advice.suggest(campaign, painted).schedule
+  (before, after) = (campaign.outlook(suggested), campaign.outlook(simplified(campaign, suggested)))
+  for slot in 0..hours_in_week {
+    expect after.at(slot).minutes_live >= before.at(slot).minutes_live
+  }
+}
