@@ -4,7 +4,7 @@ import ./evidence { Pool, Pooling, is_below_minimum }
 import ./forecast { DayForecast, HourForecast, Traffic, wanted_cost }
 import ./report { Figure, Report }
 import ./schedule { Schedule }
-import ./week { Day, Slot, day_of, days_in_week, hour_of, hours_in_day, hours_in_week }
+import ./week { Day, Slot, day_of, days_in_week, hour_of, hours_in_day, hours_in_week, slot_at }
 
 pub type Budgets = List<Figure> where it.size == days_in_week
 
@@ -18,6 +18,28 @@ pub fn Campaign.forecast(self, schedule: Schedule, day: Day) -> DayForecast {
   claim result.budget == @budgets[Int(day)] and result.is_for(@report, @curve, schedule, day)
 
   forecast.of_day(@report, @curve, schedule, day, @budgets[Int(day)])
+}
+
+pub proof fn lower_bids_last_as_long(campaign: Campaign, low: Schedule, high: Schedule, day: Day) {
+  require every hour in 0..hours_in_day { low.at(day, hour) <= high.at(day, hour) }
+
+  spec cheap = campaign.forecast(low, day)
+  spec dear = campaign.forecast(high, day)
+  claim cheap.minutes_funded() >= dear.minutes_funded()
+
+  prove every hour in 0..hours_in_day {
+    cheap.hours[hour].wanted.cost <= dear.hours[hour].wanted.cost
+  } by {
+    forecast.a_higher_bid_never_costs_less(
+      campaign.report,
+      campaign.curve,
+      slot_at(day, hour),
+      low.at(day, hour),
+      high.at(day, hour),
+    )
+  }
+
+  forecast.cheaper_hours_last_as_long(cheap, dear)
 }
 
 // A good hour returns more than the week does on average, and has the pooled clicks to show it.

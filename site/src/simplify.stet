@@ -1,16 +1,22 @@
 // Merges a day's most alike ranges until there are few enough for an ad platform to take.
 import ./advice { is_cautious, may_change }
-import ./campaign { Campaign }
+import ./campaign { Campaign, lower_bids_last_as_long }
 import ./evidence { is_below_minimum }
 import ./ranges { TimeRange }
 import ./schedule { Bid, Schedule, highest_bid, paused }
 import ./week { Day, Slot, day_of, hours_in_week, slot_at }
+
+part proofs/simplify
 
 // This is the limit in Google Ads.
 pub const max_ranges_a_day = 6
 
 // One bid for the hours of two ranges that are next to each other.
 data Merger { first: Slot, last: Slot, bid: Bid }
+
+fn joining(earlier: TimeRange, later: TimeRange, bid: Bid) -> Merger {
+  Merger { first: slot_at(earlier.day, earlier.from), last: slot_at(later.day, later.to - 1), bid }
+}
 
 // An hour is turned off by leaving it out of the platform's schedule, so it uses up no range.
 pub fn is_crowded(schedule: Schedule, day: Day) -> Bool {
@@ -27,16 +33,26 @@ spec fn has_thin_hour(campaign: Campaign, range: TimeRange) -> Bool {
   }
 }
 
-spec fn are_kept_apart(campaign: Campaign, one: TimeRange, other: TimeRange) -> Bool {
-  one.bid == paused
-    or other.bid == paused
-    or (has_thin_hour(campaign, one) and has_thin_hour(campaign, other))
+// The lower of two bids never costs more, so the budget only stands in the way if the higher one
+// is on a thin hour and can't come down.
+spec fn are_kept_apart(
+  campaign: Campaign,
+  schedule: Schedule,
+  earlier: TimeRange,
+  later: TimeRange,
+) -> Bool {
+  (low, high) = if earlier.bid < later.bid { (earlier, later) } else { (later, earlier) }
+  raised = merged(schedule, joining(earlier, later, high.bid))
+  low.bid == paused
+    or (has_thin_hour(campaign, high) and has_thin_hour(campaign, low))
+    or (has_thin_hour(campaign, high) and not lasts_as_long(campaign, raised, schedule, low.day))
 }
 
-// No two of the day's ranges can merge without changing a thin hour, or which hours are off.
+// No two of the day's ranges can merge without changing a thin hour or which hours are off, or
+// running dry earlier.
 spec fn is_stuck(campaign: Campaign, schedule: Schedule, day: Day) -> Bool {
   found = ranges.of_day(schedule, day)
-  every i in 1..found.size { are_kept_apart(campaign, found[i - 1], found[i]) }
+  every i in 1..found.size { are_kept_apart(campaign, schedule, found[i - 1], found[i]) }
 }
 
 spec fn gets_stuck(campaign: Campaign, painted: Schedule, day: Day) -> Bool {
@@ -44,7 +60,7 @@ spec fn gets_stuck(campaign: Campaign, painted: Schedule, day: Day) -> Bool {
   is_crowded(attempt, day) and is_stuck(campaign, attempt, day)
 }
 
-// A day can stay crowded, if its thin hours and the hours that are off keep its ranges apart.
+// A day stays as it's painted if its thin hours, and those that are off, keep its ranges apart.
 pub fn simplified(campaign: Campaign, painted: Schedule) -> Schedule {
   claim is_cautious(campaign, painted, result)
 
@@ -76,6 +92,10 @@ pub fn simplified(campaign: Campaign, painted: Schedule) -> Schedule {
     ranges.other_days_make_no_difference(schedule, by_day[Int(day)], day)
   }
 
+  prove every day: Day { lasts_as_long(campaign, schedule, by_day[Int(day)], day) } by {
+    lower_bids_last_as_long(campaign, schedule, by_day[Int(day)], day)
+  }
+
   schedule
 }
 
@@ -92,6 +112,7 @@ fn merged_down(campaign: Campaign, painted: Schedule, day: Day) -> Schedule {
 
   claim is_crowded(painted, day) or result == painted
   claim not is_crowded(result, day) or is_stuck(campaign, result, day)
+  claim lasts_as_long(campaign, result, painted, day)
 
   var schedule = painted
   while is_crowded(schedule, day) {
@@ -107,13 +128,28 @@ fn gentlest_merger(campaign: Campaign, schedule: Schedule, day: Day) -> Merger? 
     is_allowed(campaign, schedule, merger)
       and day_of(merger.first) == day
       and day_of(merger.last) == day
+      and lasts_as_long(campaign, merged(schedule, merger), schedule, day)
   }
 
   claim if result is none { is_stuck(campaign, schedule, day) }
 
-  mergers(campaign, schedule, day)
-    .filter(candidate => is_allowed(campaign, schedule, candidate))
-    .min_by(candidate => distortion(campaign, schedule, candidate))
+  found = mergers(campaign, schedule, day)
+    .sorted_by(candidate => distortion(campaign, schedule, candidate))
+    .first_where(candidate => is_safe(campaign, schedule, day, candidate))
+
+  spec all = ranges.of_day(schedule, day)
+  prove every i in 1..all.size {
+    found is not none or are_kept_apart(campaign, schedule, all[i - 1], all[i])
+  } by {
+    neighbors_merge_unless_kept_apart(campaign, schedule, day, all[i - 1], all[i])
+  }
+
+  found
+}
+
+fn is_safe(campaign: Campaign, schedule: Schedule, day: Day, merger: Merger) -> Bool {
+  is_allowed(campaign, schedule, merger)
+    and lasts_as_long(campaign, merged(schedule, merger), schedule, day)
 }
 
 // Each pair can take its average bid, or the bid of either range, in case that one can't change.
@@ -140,9 +176,7 @@ fn mergers(campaign: Campaign, schedule: Schedule, day: Day) -> List<Merger> {
 }
 
 spec fn offers_both_bids(found: [Merger], earlier: TimeRange, later: TimeRange) -> Bool {
-  (first, last) = (slot_at(earlier.day, earlier.from), slot_at(later.day, later.to - 1))
-  found.has(Merger { first, last, bid: earlier.bid })
-    and found.has(Merger { first, last, bid: later.bid })
+  found.has(joining(earlier, later, earlier.bid)) and found.has(joining(earlier, later, later.bid))
 }
 
 fn is_allowed(campaign: Campaign, schedule: Schedule, merger: Merger) -> Bool {

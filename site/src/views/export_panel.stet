@@ -76,7 +76,10 @@ view CrowdingWarning() {
       "that Google Ads takes in a day."
     </p>
     if @simpler == plan.saved_schedule {
-      <p>"Merging never changes an hour that's thin or off, so repaint some of those."</p>
+      <p>
+        "Merging never changes an hour that's thin or off, or makes a day run dry earlier, so "
+        "repaint some of those hours."
+      </p>
     } else {
       <button on.click={plan.set_schedule(@simpler)}>"Merge similar hours"</button>
     }

@@ -21,7 +21,7 @@ fn y_of(spent: Int, budget: Int) -> F64 {
 
 // The line reaches the budget at the minute when the money runs out, and is level from there on.
 fn line_of(day: DayForecast) -> Text {
-  last_hour = F64(day.dry_minute() else hours_in_day * 60) / 60.0
+  last_hour = F64(day.minutes_funded()) / 60.0
   var points = List<Text>()
   for hour, spent in day.running_spend() {
     points.push(
