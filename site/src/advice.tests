@@ -1,3 +1,4 @@
+import ./curve { Curve }
 import ./evidence { Pooling }
 import ./fixtures { Sketch, small_campaign, varied_week }
 import ./report { Report, Tally, max_figure }
@@ -131,4 +132,15 @@ test "a day gets the fastest pace that lasts, unless that's no better" (seed: u3
   } else {
     expect advice.paces[Int(day)] is none and after == before
   }
+}
+
+test "a day isn't told to spend $2,033 more to sell $1,325 more" {
+  // Monday returns twice what the other days do, which calls for +80%, but that buys few clicks.
+  var campaign = small_campaign(1_000_000)
+  campaign.curve = Curve(:gentle)
+  for slot, edit hour in campaign.report.hours {
+    hour = Tally { clicks: 100, cost: 10_000, sales: if slot < 24 { 30_000 } else { 15_000 } }
+  }
+
+  expect suggest(campaign, Schedule.unchanged()).schedule.bids[..24] == List.filled(24, 0)
 }
