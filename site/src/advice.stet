@@ -92,6 +92,10 @@ pub proof fn a_changed_day_does_better(campaign: Campaign, painted: Schedule, da
   spec after = campaign.forecast(suggested, day)
   claim if is_changed { improves(after.total(), before.total()) }
 
+  // Any extra spending comes back in extra sales, or it would be a loss whatever the margin.
+  spec extra_cost = after.total().cost - before.total().cost
+  claim if extra_cost > 0 { after.total().sales - before.total().sales > extra_cost }
+
   // It lasts, if any pace would let it.
   claim every pace: Pace {
     if is_changed and forecast_at(campaign, painted, day, pace).lasts() { after.lasts() }
