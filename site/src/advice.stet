@@ -36,9 +36,10 @@ pub spec fn is_cautious(campaign: Campaign, before: Schedule, after: Schedule) -
   }
 }
 
-// It sells more, or sells the same for less, or still spends, but less and at no lower a return.
+// It sells more, by more than any extra cost, or sells the same for less, or still spends, but less
+// and at no lower a return.
 spec fn improves(after: Traffic, before: Traffic) -> Bool {
-  after.sales > before.sales
+  after.sales - before.sales > max(0, after.cost - before.cost)
     or (after.sales == before.sales and after.cost < before.cost)
     or (0 < after.cost < before.cost and after.sales * before.cost >= before.sales * after.cost)
 }
@@ -145,7 +146,7 @@ fn forecast_at(campaign: Campaign, painted: Schedule, day: Day, pace: Pace) -> D
   campaign.forecast(paced(campaign, painted, day, pace), day)
 }
 
-// It's better to sell more, or to spend less without lowering the return.
+// It's better to gain more in sales than in cost, or to spend less without lowering the return.
 fn is_better(suggested: Traffic, current: Traffic) -> Bool {
   claim result == improves(suggested, current)
 
@@ -153,7 +154,8 @@ fn is_better(suggested: Traffic, current: Traffic) -> Bool {
   if suggested.cost == 0 and suggested.sales < current.sales { return false }
 
   keeps_return = i128(suggested.sales) * current.cost >= i128(current.sales) * suggested.cost
-  suggested.sales > current.sales or (suggested.cost < current.cost and keeps_return)
+  pays_its_way = suggested.sales - current.sales > max(0, suggested.cost - current.cost)
+  pays_its_way or (suggested.cost < current.cost and keeps_return)
 }
 
 // An hour's pooled return as a share of the week's, scaled to the pace. The painted bid stays if it

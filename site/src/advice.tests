@@ -58,7 +58,10 @@ test "a day that's changed sells more or spends less, and needs no more advice" 
 fn selling(sales: Int, cost: Int) -> Traffic { Traffic { sales, cost } }
 
 test is_better {
-  selling(301, 900), selling(300, 100) => true
+  selling(301, 900), selling(300, 100) => false
+  selling(400, 200), selling(300, 100) => false
+  selling(401, 200), selling(300, 100) => true
+  selling(301, 100), selling(300, 100) => true
   selling(300, 100), selling(300, 100) => false
   selling(300, 99), selling(300, 100)  => true
   selling(150, 50), selling(300, 100)  => true
