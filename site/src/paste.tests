@@ -169,3 +169,9 @@ test "each weekday counts as often as the calendar has it, or else for the weeks
   expect reading.dates == (date_on(from), date_on(to))
   for weekday, count in counts { expect reading.report.days_covered[weekday] == max(1, count) }
 }
+
+test "a campaign's start date isn't taken for the day of its clicks" {
+  text = "Start date,{headings}2026-03-04,2027-01-04,9,10,1,2\n2026-03-04,2027-01-05,9,20,1,2"
+  report = read(text).report
+  expect [9, 33].map(slot => report.hours[slot].clicks) == [10, 20]
+}
