@@ -175,3 +175,14 @@ test "a campaign's start date isn't taken for the day of its clicks" {
   report = read(text).report
   expect [9, 33].map(slot => report.hours[slot].clicks) == [10, 20]
 }
+
+test "a start date or time only counts if no other column says when" {
+  day = each("Date", "Day", "Day of the week", "Day of week", "Weekday")
+  hour = each("Hour", "Hour of the day", "Hour of day", "Time")
+  (start_headings, start) = ("Start date,Start time,Clicks,Cost,Sales", "2026-03-04,00:00,7,1,2")
+  expect read("{start_headings}\n{start}").report.hours[slot_at(:wednesday, 0)].clicks == 7
+
+  both = "{start_headings},{day},{hour}\n{start}"
+  expect read("{both},Friday,9").report.hours[slot_at(:friday, 9)].clicks == 7
+  expect refusal("{both},1/8/2027,9").starts_with("Line 2: “1/8/2027” isn't a weekday")
+}
