@@ -22,8 +22,8 @@ data Row { line: Int, cells: List<Text> }
 data Columns { day: Size, hour: Size, clicks: Size, cost: Size, sales: Size }
 
 // The headings that each column may have, with the most fitting first.
-const day_names = ["date", "start date", "day", "day of the week", "day of week", "weekday"]
-const hour_names = ["hour", "hour of the day", "hour of day", "start time", "time"]
+const day_names = ["date", "day", "day of the week", "day of week", "weekday"]
+const hour_names = ["hour", "hour of the day", "hour of day", "time", "start time"]
 const cost_names = ["cost", "costs", "spend", "amount spent"]
 const revenue_names = ["conv. value", "conversion value", "revenue", "total sales", "sales"]
 const count_names = ["conversions", "conv.", "orders", "purchases", "sales"]
@@ -89,12 +89,14 @@ fn Row.is_total(self) -> Bool {
 }
 
 fn find_columns(header: Row, first: Row, options: Options) -> Columns {
-  // If the dates are in a form that can't be read, a column of weekdays beside them will do.
+  // If the dates are in a form that can't be read, a column of weekdays beside them will do. A
+  // start date is the last resort, since beside another day it's the campaign's and not the row's.
   readable_day = header.columns_named(day_names)
     .first_where(at => day_in(first.cells.get(at) else "") is not none)
+  own_day = readable_day else header.columns_named(day_names).first()
 
   Columns {
-    day: readable_day else header.column(day_names, "Day or Date"),
+    day: own_day else header.column(["start date"], "Day or Date"),
     hour: header.column(hour_names, "Hour"),
     clicks: header.column(["clicks"], "Clicks"),
     cost: header.column(cost_names, "Cost or Spend"),
