@@ -186,3 +186,13 @@ test "a start date or time only counts if no other column says when" {
   expect read("{both},Friday,9").report.hours[slot_at(:friday, 9)].clicks == 7
   expect refusal("{both},1/8/2027,9").starts_with("Line 2: “1/8/2027” isn't a weekday")
 }
+
+test "an hour's row of totals isn't added to the rows that it totals" {
+  text = """
+    Day,Hour,Campaign,Clicks,Cost,Sales
+    Mon,9,Shoes,60,30,90
+    Mon,9,Total: Account,60,30,90
+    """
+
+  expect read(text).report.hours[9].clicks == 60
+}

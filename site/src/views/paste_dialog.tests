@@ -92,3 +92,19 @@ test "a dropped file is read, unless it isn't text" {
   tab.drop_files("Report", ["hours.xlsx"])
   expect tab.has_text(css(".toast"), "isn't text") and tab.value("Report") == small_report
 }
+
+test "the dialog names the rows that it took for totals" {
+  tab = open_tab("/")
+  tab.click("Paste a report")
+  tab.paste(
+    "Report",
+    """
+      Campaign,Day,Hour,Clicks,Cost,Sales
+      Shoes,Mon,9,1,1,1
+      Total: Gym,Mon,9,5,5,5
+      Total: Gym,Mon,10,5,5,5
+      Total,,,11,11,11
+      """,
+  )
+  expect tab.has_text(css("#reading"), "Skipped 3 rows as totals: “Total: Gym”, “Total”.")
+}
