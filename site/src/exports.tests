@@ -27,6 +27,7 @@ pub data Style {
   day_form: DayForm,
   hour_form: HourForm,
   has_title_and_total: Bool,
+  has_hourly_totals: Bool,
   // Excel begins a file with a byte order mark, and ends its lines with CR LF.
   is_from_excel: Bool,
   column_order: u16,
@@ -44,15 +45,8 @@ pub fn Style.write(self, entries: [Entry]) -> Text {
   if @has_title_and_total { lines.push(@quoted("Hourly report, all campaigns")) }
   lines.push(@line(["Day", "Hour", "Clicks", "Cost", "Sales", "Currency code", "Campaign"]))
   for entry in entries {
-    lines.push(@line([
-      @day(entry.day),
-      @hour(entry.hour),
-      @whole(entry.clicks),
-      @money(entry.cost),
-      @money(entry.sales),
-      if @symbol == :in_a_column { @currency.code } else { "" },
-      "Shoes; boots, \"new\"",
-    ]))
+    lines.push(@row(entry, "Shoes; boots, \"new\""))
+    if @has_hourly_totals { lines.push(@row(entry, "Total: Campaigns")) }
   }
 
   if @has_title_and_total {
@@ -60,6 +54,18 @@ pub fn Style.write(self, entries: [Entry]) -> Text {
   }
 
   if @is_from_excel { "\u{feff}{lines.join("\r\n")}\r\n" } else { lines.join("\n") }
+}
+
+fn Style.row(self, entry: Entry, campaign: Str) -> Text {
+  @line([
+    @day(entry.day),
+    @hour(entry.hour),
+    @whole(entry.clicks),
+    @money(entry.cost),
+    @money(entry.sales),
+    if @symbol == :in_a_column { @currency.code } else { "" },
+    campaign,
+  ])
 }
 
 fn Style.line(self, texts: [Text]) -> Text {
