@@ -13,7 +13,9 @@ pub data Options {
   sale_value: Figure? = none,
 }
 
-pub data Reading { report: Report, row_count: Int, dates: (Date, Date)? }
+// `totals` has the label of each row that was skipped as a total. A campaign's name may look like
+// one, so the person has to be told.
+pub data Reading { report: Report, row_count: Int, dates: (Date, Date)?, totals: List<Text> }
 
 // `reason` is a sentence for the person who pasted the text.
 pub data Problem { reason: Text }
@@ -35,8 +37,12 @@ pub fn read(text: Str, options: Options = Options {}) -> Reading fails Problem {
   // A platform's export has a title above its headings, and totals below its rows.
   header_at = lines.find_where(row => not row.columns_named(["clicks"]).is_empty())
     else fail Problem { reason: "Start with a row of headings: Day, Hour, Clicks, Cost and Sales." }
-  rows = lines[header_at + 1..].filter(row => not row.is_total())
-  first = rows.first() else fail Problem { reason: "There are no rows under the headings." }
+  rows = lines[header_at + 1..].filter(row => row.total_label() is none)
+  totals = lines[header_at + 1..].filter_map(row => row.total_label())
+  first = rows.first() else fail Problem {
+    reason: "There are {if totals.is_empty() { "no rows" } else { "only totals" }} under the headings.",
+  }
+
   columns = find_columns(lines[header_at], first, options)
   for row in rows { row.check_width(lines[header_at]) }
 
@@ -54,7 +60,7 @@ pub fn read(text: Str, options: Options = Options {}) -> Reading fails Problem {
     total = added(total, row.tally(columns, notation, options)) else fail row.too_large()
   }
 
-  Reading { report, row_count: rows.size, dates }
+  Reading { report, row_count: rows.size, dates, totals }
 }
 
 // Google Ads writes its "CSV for Excel" in UTF-16.
@@ -83,9 +89,11 @@ fn Row.columns_named(self, names: [Str]) -> List<Size> {
   names.filter_map(name => @cells.find_where(cell => cell.equals_no_case_ascii(name)))
 }
 
-fn Row.is_total(self) -> Bool {
-  label = @cells[0].lower_ascii()
-  label.starts_with("total:") or label is "total" | "totals" | "grand total"
+fn Row.total_label(self) -> Text? {
+  @cells.first_where(cell => {
+    label = cell.lower_ascii()
+    label.starts_with("total:") or label is "total" | "totals" | "grand total"
+  })
 }
 
 fn find_columns(header: Row, first: Row, options: Options) -> Columns {

@@ -60,6 +60,7 @@ test "a missing part is named" {
   expect refusal("Mon,0,1,1,1")
     == "Start with a row of headings: Day, Hour, Clicks, Cost and Sales."
   expect refusal(headings) == "There are no rows under the headings."
+  expect refusal("{headings}Total,,1,1,1") == "There are only totals under the headings."
   expect refusal("Day,Hour,Clicks,Sales\nMon,0,1,1") == "There's no column headed Cost or Spend."
   expect refusal("Day,Hour,Clicks,Cost,Orders\nMon,0,1,1,1").contains("enter the value of one sale")
 }

@@ -65,6 +65,12 @@ pub fn reading(found: Reading) -> Text {
     text.add(" {quiet.with_noun("hour", "hours")} had no clicks.")
   }
 
+  if not found.totals.is_empty() {
+    var labels = List<Text>()
+    for label in Set.of(found.totals) { labels.push("“{label}”") }
+    text.add(" Skipped {found.totals.size.with_noun("row", "rows")} as totals: {labels.join(", ")}.")
+  }
+
   text
 }
 
