@@ -197,3 +197,8 @@ test "an hour's row of totals isn't added to the rows that it totals" {
 
   expect read(text).report.hours[9].clicks == 60
 }
+
+test "rupees aren't added to dollars" {
+  expect refusal("Currency code,{headings}USD,Mon,9,10,1,2\nINR,Mon,9,10,800,2000")
+    == "Line 3 has INR after USD, but a report has to be in one currency."
+}
