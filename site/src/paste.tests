@@ -202,3 +202,12 @@ test "rupees aren't added to dollars" {
   expect refusal("Currency code,{headings}USD,Mon,9,10,1,2\nINR,Mon,9,10,800,2000")
     == "Line 3 has INR after USD, but a report has to be in one currency."
 }
+
+test "a report is accepted just when its rows share a currency" (style: Style, other: Currency) {
+  plain = Style { ..style, has_title_and_total: false, is_from_excel: false }
+  entry = Entry { day: 0, hour: 9, clicks: 1, cost: 150, sales: 250 }
+  other_report = Style { ..plain, currency: other }.write([entry])
+  other_rows = other_report.cut('\n').1 else ""
+  outcome = refusal("{plain.write([entry])}\n{other_rows}")
+  expect outcome.ends_with(if other == style.currency { "accepted." } else { "one currency." })
+}
