@@ -29,6 +29,7 @@ const hour_names = ["hour", "hour of the day", "hour of day", "time", "start tim
 const cost_names = ["cost", "costs", "spend", "amount spent"]
 const revenue_names = ["conv. value", "conversion value", "revenue", "total sales", "sales"]
 const count_names = ["conversions", "conv.", "orders", "purchases", "sales"]
+const currency_names = ["currency code", "currency"]
 
 pub fn read(text: Str, options: Options = Options {}) -> Reading fails Problem {
   separator = csv.guess_separator(text)
@@ -46,10 +47,10 @@ pub fn read(text: Str, options: Options = Options {}) -> Reading fails Problem {
   columns = find_columns(lines[header_at], first, options)
   for row in rows { row.check_width(lines[header_at]) }
 
-  figures =
-    rows.flat_map(row => [columns.clicks, columns.cost, columns.sales].map(at => row.cells[at]))
+  figures = rows.flat_map(row => row.figures(columns))
   notation = cells.guess_notation(figures) else usual_notation(separator, rows, columns)
   dates = date_span(rows, columns.day)
+  check_one_currency(rows, lines[header_at], columns)
 
   var report = Report { ..Report.empty(options.weeks), currency: currency_of(first, figures) }
   if dates is some((from, to)) { report.days_covered = count_weekdays(from, to) }
@@ -157,6 +158,10 @@ fn Row.day(self, column: Size) -> Day {
   day_in(@cells[column]) else fail @misread(column, "a weekday, or a date such as 2027-01-31")
 }
 
+fn Row.figures(self, columns: Columns) -> List<Text> {
+  [columns.clicks, columns.cost, columns.sales].map(at => @cells[at])
+}
+
 fn Row.tally(self, columns: Columns, notation: Notation, options: Options) -> Tally {
   clicks = @figure(columns.clicks, notation)
   if clicks % 100 != 0 { fail @misread(columns.clicks, "a whole number of clicks") }
@@ -219,4 +224,30 @@ fn currency_of(first: Row, figures: [Text]) -> Currency {
   })
 
   found else :dollar
+}
+
+// Codes are compared with codes, and symbols with symbols, since many currencies are written with
+// $.
+fn check_one_currency(rows: [Row], header: Row, columns: Columns) {
+  if header.columns_named(currency_names).first() is some(column) {
+    check_marks_agree(rows, row => [row.cells[column]].filter(code => not code.is_empty()))
+  }
+
+  check_marks_agree(rows, row => {
+    written = row.figures(columns).join("")
+    Currency.all.map(currency => "{currency.symbol}").filter(symbol => written.contains(symbol))
+  })
+}
+
+fn check_marks_agree(rows: [Row], marks_in: fn(Row) -> List<Text>) {
+  var expected = ""
+  for row in rows {
+    for mark in marks_in(row) {
+      if expected.is_empty() { expected = mark }
+      if mark == expected { continue }
+      fail Problem {
+        reason: "Line {row.line} has {mark} after {expected}, but a report has to be in one currency.",
+      }
+    }
+  }
 }
