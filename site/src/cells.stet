@@ -92,7 +92,7 @@ test "figures" {
 }
 
 test "a figure that's negative, malformed or too large isn't guessed at" {
-  cell = each("-5", "(5)", "1,23", "0,125", "1.2.3", "1e3", "n/a", "999999999999999999")
+  cell = each("-5", "(5)", "1,23", "0,125", "1.2.3", "1e3", "12€50", "n/a", "999999999999999999")
   expect read_hundredths(cell, :decimal_point) is none
 }
 
