@@ -96,6 +96,19 @@ test "a figure that's negative, malformed or too large isn't guessed at" {
   expect read_hundredths(cell, :decimal_point) is none
 }
 
+test "the only thing that's ignored between digits is a space that groups thousands" {
+  (before, after) = ("1".repeat(each(1..5)), "2".repeat(each(1..5)))
+  gap = each(" ", "\u{a0}", "\u{202f}", "$", "€", "£", "₹")
+  is_grouped = gap is " " | "\u{a0}" | "\u{202f}" and before.size <= 3 and after.size == 3
+  cell = "{before}{gap}{after}"
+  for notation in Notation.all {
+    expect read_hundredths(cell, notation)
+      == if is_grouped { "{before}{after}00".to_int() } else { none }
+  }
+
+  expect read_hour(cell) is none
+}
+
 test "the notation comes from the cells that show it" {
   expect guess_notation(["1,234", "5,20"]) == :decimal_comma
   expect guess_notation(["1,234", "5.20"]) == :decimal_point
