@@ -11,14 +11,14 @@ pub fn read_day(cell: Str) -> Day? {
 
 // Takes "14", "14:00" and "2 PM", but no time that's partway through an hour.
 pub fn read_hour(cell: Str) -> Hour? {
-  text = without_spaces(cell).lower_ascii()
+  text = with_plain_spaces(cell).lower_ascii()
   if text.strip_suffix("am") is some(time) { return hour_of_half_day(time) }
   if text.strip_suffix("pm") is some(time) { return Hour.of(12 + try hour_of_half_day(time)) }
   Hour.of(try whole_hour(text))
 }
 
 fn hour_of_half_day(time: Str) -> Hour? {
-  hour = try whole_hour(time)
+  hour = try whole_hour(time.trim())
   if 1 <= hour <= 12 { Hour.of(hour % 12) } else { none }
 }
 
@@ -28,8 +28,8 @@ fn whole_hour(time: Str) -> Int? {
   hour.parse_digits(10)
 }
 
-fn without_spaces(cell: Str) -> Text {
-  cell.trim().replace(" ", "").replace("\u{a0}", "").replace("\u{202f}", "")
+fn with_plain_spaces(cell: Str) -> Text {
+  cell.replace("\u{a0}", " ").replace("\u{202f}", " ").trim()
 }
 
 pub table Notation | decimal_mark: Ascii | group_mark: Ascii {
@@ -51,15 +51,18 @@ pub fn fits_both_notations(cell: Str) -> Bool {
 
 // Reads a figure such as "$1,234.50", to the nearest hundredth. A blank or a dash is zero.
 pub fn read_hundredths(cell: Str, notation: Notation) -> Int? {
-  var text = without_spaces(cell)
-  for currency in Currency.all { text = text.replace(currency.symbol, "") }
+  var text = with_plain_spaces(cell)
+  for currency in Currency.all {
+    text = text.trim_prefix(currency.symbol).trim_suffix(currency.symbol).trim()
+  }
+
   if text is "" | "-" | "--" | "–" | "—" { return 0 }
 
   (whole, fraction) = text.cut(notation.decimal_mark)
   decimals = (fraction else "").pad_end(3, '0')
   if not decimals.bytes.all(byte => byte.is_digit()) { return none }
   thousandths = try decimals.first_bytes(3).parse_digits(10)
-  units = try read_grouped(whole, notation.group_mark)
+  units = try read_grouped(whole, if whole.has(' ') { ' ' } else { notation.group_mark })
   (try units.checked_mul(100)).checked_add((thousandths + 5) / 10)
 }
 
@@ -88,7 +91,7 @@ test "hours" {
 test "figures" {
   expect read_hundredths(each("$1,234.50", "1234.5", "1234.495"), :decimal_point) == 123_450
   expect read_hundredths(each("1.234,50 €", "1\u{a0}234,5"), :decimal_comma) == 123_450
-  expect read_hundredths(each("", " --", "0"), :decimal_point) == 0
+  expect read_hundredths(each("", " --", "0", " $ - "), :decimal_point) == 0
 }
 
 test "a figure that's negative, malformed or too large isn't guessed at" {
