@@ -211,3 +211,9 @@ test "a report is accepted just when its rows share a currency" (style: Style, o
   outcome = refusal("{plain.write([entry])}\n{other_rows}")
   expect outcome.ends_with(if other == style.currency { "accepted." } else { "one currency." })
 }
+
+test "a campaign's name may have quotation marks, which a spreadsheet copies as they are" {
+  name = each(`27" monitors`, `"Chef" knives`)
+  text = "Campaign,{headings}{name},Mon,9,10,1,2".replace(",", "\t")
+  expect read(text).report.hours[9] == Tally { clicks: 10, cost: 100, sales: 200 }
+}

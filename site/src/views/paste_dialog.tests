@@ -108,3 +108,17 @@ test "the dialog names the rows that it took for totals" {
   )
   expect tab.has_text(css("#reading"), "Skipped 3 rows as totals: “Total: Gym”, “Total”.")
 }
+
+test "a CSV file that isn't UTF-8 gets advice that works" {
+  tab = open_tab("/")
+  tab.click("Paste a report")
+
+  // This is how Excel's plain CSV writes £.
+  tab.add_file("hours.csv", "text/csv", concat([
+    "Day,Hour,Clicks,Cost,Sales\nMon,1,1,",
+    [0xa3],
+    "5,6",
+  ]))
+  tab.drop_files("Report", ["hours.csv"])
+  expect tab.has_text(css(".toast"), "Save it as “CSV UTF-8”")
+}
