@@ -71,7 +71,8 @@ pub fn decode_file(bytes: [u8]) -> Text? {
 }
 
 fn split_rows(text: Str, separator: csv.Separator) -> List<Row> {
-  repaired = csv.repair(text, separator, csv.Leniency { trim_around_quotes: true })
+  leniency = csv.Leniency { quotes: :allow_stray, trim_around_quotes: true }
+  repaired = csv.repair(text, separator, leniency)
   var reader = csv.reader(repaired, separator), rows = List<Row>()
   loop {
     has_row = reader.next() catch error {

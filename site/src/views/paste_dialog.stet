@@ -41,7 +41,10 @@ pub view PasteDialog(on.close) {
     if contents is some(decoded) {
       @text = decoded
     } else {
-      toasts.show("That file isn't text. Save it as CSV, and try again.", kind: :error)
+      toasts.show(
+        "That file isn't text that this page can read. Save it as “CSV UTF-8”, and try again.",
+        kind: :error,
+      )
     }
   }
 
