@@ -67,3 +67,11 @@ test "night falls at the dry minute, and the star is on the good hour that's mis
   expect tab.count(css(".cell.unreached")) == 20
   expect tab.attribute(css(".cell.missed"), "id") == "hour-20"
 }
+
+test "a bid that's painted on a thin hour isn't shown as a suggestion" {
+  tab = open_small_week()
+  paint(tab, "+60%", 3, 3)
+  tab.click("Suggested")
+  expect tab.attribute(css("#hour-3"), "aria-description") is none
+  expect tab.texts(css("#hour-3")) == ["+60"] and tab.texts(css("#hour-3 .tag")) == ["+60"]
+}
