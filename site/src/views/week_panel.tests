@@ -1,4 +1,6 @@
 import test_tabs { css, open_tab, role }
+import ../evidence { Pooling }
+import ../sample
 import ./steps { open_small_week, paint, painted_hours }
 
 with test_tabs
@@ -74,4 +76,20 @@ test "a bid that's painted on a thin hour isn't shown as a suggestion" {
   tab.click("Suggested")
   expect tab.attribute(css("#hour-3"), "aria-description") is none
   expect tab.texts(css("#hour-3")) == ["+60"] and tab.texts(css("#hour-3 .tag")) == ["+60"]
+}
+
+test "as the minimum rises, the hours that fall below it lose their suggestions" {
+  set_time_limit(120s)
+  tab = open_tab("/")
+  tab.click("Apply suggestions")
+  tab.click("Suggested")
+  for minimum_clicks in [100, 300, 600, 100_000] {
+    tab.type("Minimum clicks", "{minimum_clicks}")
+    tab.press("enter")
+    for slot in 0..168 {
+      pool = evidence.pool_for(sample.history, Pooling { minimum_clicks }, slot)
+      if pool.clicks >= minimum_clicks { continue }
+      expect tab.count(css("#hour-{slot}[aria-description], #hour-{slot} .figure:not(:empty)")) == 0
+    }
+  }
 }
