@@ -16,9 +16,14 @@ pub table Layer | label: Str {
 
 pub view Cell(slot: Slot, layer: Layer) {
   live painted = brush.preview.bids[slot]
-  live bid = if layer == :suggested { results.suggestion.schedule.bids[slot] } else { @painted }
   live pool = plan.campaign.pool(slot)
   live is_thin = @pool.strength == :thin
+
+  // The suggested schedule keeps what's painted on a thin hour, which isn't to recommend it.
+  live bid: Bid = match layer {
+    :suggested => if @is_thin { 0 } else { results.suggestion.schedule.bids[slot] }
+    :bids | :returns | :evidence => @painted
+  }
 
   // Night would hide the colors of the layers that describe the report.
   live minutes_live = match layer {
