@@ -1,5 +1,5 @@
 import test_tabs { css, open_tab, role }
-import ./views/steps { paint, painted_hours }
+import ./views/steps { open_small_week, paint, painted_hours }
 
 with test_tabs
 
@@ -42,4 +42,12 @@ test "saved work that's damaged gives way to the sample" {
 test "no run of clicks and keys breaks the page" {
   set_time_limit(120s)
   open_tab("/").run_random_steps(60)
+}
+
+test "a stray click on the sample, or on a shape, loses nothing" {
+  tab = open_small_week()
+  tab.press_in("Clicks at −50%", "down")
+  tab.click(each("Back to the sample", "Steep"))
+  tab.reload()
+  expect not tab.is_visible("Sample data") and tab.texts(css(".handle"))[1] == "56"
 }
