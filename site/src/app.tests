@@ -44,10 +44,18 @@ test "no run of clicks and keys breaks the page" {
   open_tab("/").run_random_steps(60)
 }
 
-test "a stray click on the sample, or on a shape, loses nothing" {
+test "no stray click on a button loses the report or a hand-drawn curve" {
+  set_time_limit(120s)
   tab = open_small_week()
   tab.press_in("Clicks at −50%", "down")
-  tab.click(each("Back to the sample", "Steep"))
+  buttons = "button:not(th button)"
+  for label in tab.texts(css(buttons)) {
+    button = css(buttons, text: label)
+    if label.is_empty() or tab.is_disabled(button) { continue }
+    tab.click(button)
+    tab.press("escape")
+  }
+
   tab.reload()
   expect not tab.is_visible("Sample data") and tab.texts(css(".handle"))[1] == "56"
 }
