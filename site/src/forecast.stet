@@ -214,12 +214,22 @@ pub fn DayForecast.dry_minute(self) -> Int? {
 pub fn DayForecast.minutes_funded(self) -> Int { @dry_minute() else hours_in_day * 60 }
 
 pub proof fn cheaper_hours_last_as_long(cheap: DayForecast, dear: DayForecast) {
-  require cheap.budget == dear.budget and cheap.hours.size == hours_in_day and dear.hours.size == hours_in_day
-  require every hour in 0..hours_in_day { cheap.hours[hour].wanted.cost <= dear.hours[hour].wanted.cost }
+  require cheap.budget == dear.budget
+    and cheap.hours.size == hours_in_day
+    and dear.hours.size == hours_in_day
+  require every hour in 0..hours_in_day {
+    cheap.hours[hour].wanted.cost <= dear.hours[hour].wanted.cost
+  }
+
   claim cheap.minutes_funded() >= dear.minutes_funded()
 
-  prove every hour in 0..hours_in_day { wanted_cost(cheap.hours[..hour]) <= wanted_cost(dear.hours[..hour]) }
-  prove every hour in 0..hours_in_day { cheap.hours[hour].minutes_live >= dear.hours[hour].minutes_live }
+  prove every hour in 0..hours_in_day {
+    wanted_cost(cheap.hours[..hour]) <= wanted_cost(dear.hours[..hour])
+  }
+
+  prove every hour in 0..hours_in_day {
+    cheap.hours[hour].minutes_live >= dear.hours[hour].minutes_live
+  }
 }
 
 // What has been spent at midnight, at the end of the first hour, and so on.

@@ -68,7 +68,9 @@ pub fn reading(found: Reading) -> Text {
   if not found.totals.is_empty() {
     var labels = List<Text>()
     for label in Set.of(found.totals) { labels.push("“{label}”") }
-    text.add(" Skipped {found.totals.size.with_noun("row", "rows")} as totals: {labels.join(", ")}.")
+    text.add(
+      " Skipped {found.totals.size.with_noun("row", "rows")} as totals: {labels.join(", ")}."
+    )
   }
 
   text
