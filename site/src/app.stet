@@ -1,4 +1,5 @@
 import icons { Icon }
+import widgets/dialog
 import widgets/shortcuts
 import widgets/toasts
 import widgets/tooltips
@@ -44,12 +45,23 @@ view Page() {
     </div>
     <ExportPanel/>
     if @shows_help { <Help on.close={@shows_help = false}/> }
+    <dialog.ConfirmDialog/>
     <toasts.ToastList/>
     <tooltips.Tooltips/>
   </main>
 }
 
-fn return_to_sample() {
+action return_to_sample() {
+  skip if running
+
+  is_sure = await dialog.confirm(
+    "Remove your report, bids and budgets?",
+    detail: "The sample will take their place.",
+    accept: "Remove them",
+    is_destructive: true,
+  )
+
+  if not is_sure { return }
   plan.use_sample()
   toasts.show("Your report was removed. Undo brings it back, until you leave this page.")
 }

@@ -1,4 +1,5 @@
 // The response curve, with points to drag.
+import widgets/dialog
 import ../curve { Curve, Point, Shape, bid_at, is_movable, max_level, point_count }
 import ../plan
 import ../wording
@@ -21,6 +22,23 @@ fn level_under(event: PointerEvent) -> Int {
 
 live levels = plan.campaign.curve.levels
 
+action choose_shape(shape: Shape) {
+  skip if running
+
+  if Shape.all.all(preset => @levels != Curve(preset).levels) {
+    is_sure = await dialog.confirm(
+      "Replace the curve that you drew?",
+      detail: "Undo won't bring it back.",
+      accept: "Replace it",
+      is_destructive: true,
+    )
+
+    if not is_sure { return }
+  }
+
+  plan.set_shape(shape)
+}
+
 pub view CurveEditor() {
   live share = plan.campaign.curve.price_share
 
@@ -28,7 +46,7 @@ pub view CurveEditor() {
     <h2>"How clicks follow bids"</h2>
     <div class="segmented" role="group" aria-label="Shape">
       for shape in Shape.all {
-        <button aria-pressed={@levels == Curve(shape).levels} on.click={plan.set_shape(shape)}>
+        <button aria-pressed={@levels == Curve(shape).levels} on.click={choose_shape(shape)}>
           {shape.label}
         </button>
       }

@@ -38,3 +38,11 @@ test "the arrow keys move a point off its preset" {
   expect tab.texts(css(".handle"))[1] == "56"
     and tab.attribute("Typical", "aria-pressed") == "false"
 }
+
+test "a shape replaces a hand-drawn curve once that's agreed to" {
+  tab = open_tab("/")
+  tab.press_in("Clicks at −50%", "down")
+  tab.click("Steep")
+  tab.click("Replace it")
+  expect tab.attribute("Steep", "aria-pressed") == "true"
+}

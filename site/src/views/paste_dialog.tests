@@ -60,6 +60,7 @@ test "going back to the sample forgets the report" {
   tab = open_small_week()
   expect (tab.stored(:local, "work") else "").contains("108000")
   tab.click("Back to the sample")
+  tab.click("Remove them")
   expect tab.is_visible("Sample data")
     and not (tab.stored(:local, "work") else "").contains("108000")
   tab.click("Undo")
