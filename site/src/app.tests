@@ -59,3 +59,12 @@ test "no stray click on a button loses the report or a hand-drawn curve" {
   tab.reload()
   expect not tab.is_visible("Sample data") and tab.texts(css(".handle"))[1] == "56"
 }
+
+test "a tab that was frozen doesn't paint over what another saved meanwhile" {
+  tab = open_small_week()
+  with_report = tab.stored(:local, "work")
+  tab.click("Undo")
+  tab.store(:local, "work", with_report, is_heard: false)
+  paint(tab, "Off", 2, 2)
+  expect tab.value("Monday's budget") == "100.00" and painted_hours(tab) == "2:Off"
+}
