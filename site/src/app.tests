@@ -68,3 +68,43 @@ test "a tab that was frozen doesn't paint over what another saved meanwhile" {
   paint(tab, "Off", 2, 2)
   expect tab.value("Monday's budget") == "100.00" and painted_hours(tab) == "2:Off"
 }
+
+test "every change saves the same thing in a tab that was frozen as in one that wasn't" {
+  set_time_limit(120s)
+  tab = open_small_week()
+  paint(tab, "+20%", 0, 0)
+  newer = tab.stored(:local, "work")
+  for _ in 0..2 { tab.click("Undo") }
+
+  // This older work has something for each of the buttons to do.
+  tab.click("Apply suggestions")
+  paint(tab, "+20%", 3, 3)
+  older = tab.stored(:local, "work")
+  for control in [
+    css("#hour-5"),
+    "Sunday's budget",
+    "Give every day Monday's budget",
+    "Apply suggestions",
+    "Merge similar hours",
+    "Reset to 0%",
+    "Clear bids",
+    "Undo",
+  ] {
+    outcomes = [true, false].map(is_heard => {
+      tab.store(:local, "work", older)
+      tab.type("Monday's budget", "9")
+      tab.press("enter")
+      tab.store(:local, "work", newer, is_heard: is_heard)
+      if control == "Sunday's budget" {
+        tab.type(control, "7")
+        tab.press("enter")
+      } else if tab.is_visible(control) and tab.is_enabled(control) {
+        tab.click(control)
+      }
+
+      tab.stored(:local, "work")
+    })
+
+    expect outcomes[0] == outcomes[1]
+  }
+}
