@@ -92,13 +92,13 @@ test "every change saves the same thing in a tab that was frozen as in one that 
   ] {
     outcomes = [true, false].map(is_heard => {
       tab.store(:local, "work", older)
-      tab.type("Monday's budget", "9")
+      tab.type("Monday's budget", "300")
       tab.press("enter")
       tab.store(:local, "work", newer, is_heard: is_heard)
       if control == "Sunday's budget" {
         tab.type(control, "7")
         tab.press("enter")
-      } else if tab.is_visible(control) and tab.is_enabled(control) {
+      } else if not is_heard or (tab.is_visible(control) and tab.is_enabled(control)) {
         tab.click(control)
       }
 
@@ -107,4 +107,12 @@ test "every change saves the same thing in a tab that was frozen as in one that 
 
     expect outcomes[0] == outcomes[1]
   }
+}
+
+test "work goes on when the browser's storage is full, and the page says so" {
+  tab = open_small_week()
+  tab.set_storage_full(true)
+  for hour in [0, 1, 2] { paint(tab, "Off", hour, hour) }
+  tab.click("Undo")
+  expect painted_hours(tab) == "0:Off 1:Off" and tab.has_text(role(:alert), "couldn't be saved")
 }

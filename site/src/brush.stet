@@ -1,7 +1,7 @@
 // The brush, the hour that it's on, and the stroke that's under way.
 import ./advice { deepest_cut }
 import ./plan
-import ./schedule { Bid, Block, highest_bid, paused }
+import ./schedule { Bid, Block, Schedule, highest_bid, paused }
 import ./week { Slot, slot_at }
 
 pub const step = 5
@@ -19,10 +19,10 @@ pub live inspected = @hovered else @cursor
 pub live stroke = @anchor.map(start => Block { anchor: start, corner: @cursor })
 
 // A stroke shows in the forecast at once, but isn't saved until it's finished.
-pub live preview = if @stroke is some(block) and @bid is some(bid) {
-  plan.saved_schedule.painted(block, bid)
-} else {
-  plan.saved_schedule
+pub live preview = with_stroke(plan.saved_schedule)
+
+fn with_stroke(saved: Schedule) -> Schedule {
+  if @stroke is some(block) and @bid is some(bid) { saved.painted(block, bid) } else { saved }
 }
 
 pub fn choose(choice: Bid?) { @bid = choice }
@@ -50,6 +50,6 @@ pub fn begin_stroke() {
 pub fn cancel_stroke() { @anchor = none }
 
 pub fn finish_stroke() {
-  plan.set_schedule(@preview)
+  plan.change_schedule(saved => with_stroke(saved))
   @anchor = none
 }

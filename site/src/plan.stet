@@ -42,46 +42,58 @@ pub live can_redo = @history.can_redo()
 
 pub fn money(cents: Int) -> Text { wording.money(cents, @campaign.report.currency) }
 
-pub fn set_schedule(schedule: Schedule) { save(Work { ..@work.value, schedule }) }
-
-pub fn set_budget(day: Day, cents: Figure) {
-  var next = copy @work.value
-  next.budgets[Int(day)] = cents
-  save(next)
+pub fn change_schedule(make: fn(Schedule) -> Schedule) {
+  change(latest => Work { ..latest, schedule: make(latest.schedule) })
 }
 
-pub fn set_every_budget(cents: Figure) {
-  save(Work { ..@work.value, budgets: List.filled(days_in_week, cents) })
+pub fn set_budget(day: Day, cents: Figure) {
+  change(latest => {
+    var next = copy latest
+    next.budgets[Int(day)] = cents
+    next
+  })
+}
+
+pub fn repeat_mondays_budget() {
+  change(latest => Work { ..latest, budgets: List.filled(days_in_week, latest.budgets[0]) })
 }
 
 // Bids and budgets carry over to a newer report, unless they were only meant for the sample.
 pub fn use_report(report: Report, daily_budget: Figure?) {
-  budget = if @is_sample { daily_budget else report.average_daily_cost() } else { daily_budget }
-  save(Work {
-    report,
-    budgets: if budget is some(cents) {
-      List.filled(days_in_week, cents)
-    } else {
-      @campaign.budgets
-    },
-    schedule: if @is_sample { Schedule.unchanged() } else { @saved_schedule },
+  change(latest => {
+    is_first = latest.report is none
+    budget = if is_first { daily_budget else report.average_daily_cost() } else { daily_budget }
+    Work {
+      report,
+      budgets: if budget is some(cents) {
+        List.filled(days_in_week, cents)
+      } else {
+        latest.budgets
+      },
+      schedule: if is_first { Schedule.unchanged() } else { latest.schedule },
+    }
   })
 }
 
-pub fn use_sample() { save(sample_work()) }
+pub fn use_sample() { change(_ => sample_work()) }
 
-fn save(next: Work) {
+// A tab that was frozen has missed any other's saves, so each change starts by catching up.
+fn change(make: fn(Work) -> Work) {
+  @work.read_again()
+  next = make(@work.value)
   if next == @work.value { return }
   @history.record(@work.value)
   @work.set(next)
 }
 
 pub fn step_back() {
+  @work.read_again()
   var restored = copy @work.value
   if @history.undo(edit restored) { @work.set(restored) }
 }
 
 pub fn step_forward() {
+  @work.read_again()
   var restored = copy @work.value
   if @history.redo(edit restored) { @work.set(restored) }
 }

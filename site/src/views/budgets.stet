@@ -16,7 +16,7 @@ pub view BudgetsHeading(...div) {
       aria-label="Give every day Monday's budget"
       data-tip="Give every day Monday's budget"
       disabled={plan.campaign.budgets.all(budget => budget == @monday)}
-      on.click={plan.set_every_budget(@monday)}
+      on.click={plan.repeat_mondays_budget()}
     >
       <Icon name={icons.copy_icon}/>
     </button>

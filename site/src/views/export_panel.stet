@@ -81,7 +81,9 @@ view CrowdingWarning() {
         "repaint some of those hours."
       </p>
     } else {
-      <button on.click={plan.set_schedule(@simpler)}>"Merge similar hours"</button>
+      <button on.click={plan.change_schedule(saved => simplified(plan.campaign, saved))}>
+        "Merge similar hours"
+      </button>
     }
   </div>
 }

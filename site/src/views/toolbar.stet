@@ -71,7 +71,7 @@ pub view Toolbar() {
       <button
         class="ghost"
         disabled={plan.saved_schedule == Schedule.unchanged()}
-        on.click={plan.set_schedule(Schedule.unchanged())}
+        on.click={plan.change_schedule(_ => Schedule.unchanged())}
       >
         "Clear bids"
       </button>

@@ -1,6 +1,7 @@
 // The grid, with its layers above it and its legend below.
 import icons { Icon }
 import widgets/tabs
+import ../advice
 import ../plan
 import ../results
 import ./cell { Layer }
@@ -12,7 +13,7 @@ pub view WeekPanel() {
   var layer = Layer.bids
 
   fn apply_suggestions() {
-    plan.set_schedule(results.suggestion.schedule)
+    plan.change_schedule(saved => advice.suggest(plan.campaign, saved).schedule)
     @layer = :bids
   }
 
@@ -88,7 +89,7 @@ view UnfoundedWarning() {
       </span>
       <button
         class="small"
-        on.click={plan.set_schedule(plan.campaign.without_unfounded(plan.saved_schedule))}
+        on.click={plan.change_schedule(saved => plan.campaign.without_unfounded(saved))}
       >
         "Reset to 0%"
       </button>
