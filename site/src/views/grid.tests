@@ -109,3 +109,10 @@ test "a second finger doesn't take over a stroke" {
   tab.finger_up()
   expect painted_hours(tab) == "9:−40"
 }
+
+test "the keys keep the cursor in sight" {
+  tab = open_tab("/")
+  tab.resize(700, 450)
+  for _ in 0..3 { tab.press_in(css("#hours"), "down") }
+  expect tab.bounding_box(css(".cell.current")).y < 450.0
+}
