@@ -111,8 +111,14 @@ test "a second finger doesn't take over a stroke" {
 }
 
 test "the keys keep the cursor in sight" {
+  set_time_limit(120s)
+  (width, height) = each((700, 450), (1000, 250))
   tab = open_tab("/")
-  tab.resize(700, 450)
-  for _ in 0..3 { tab.press_in(css("#hours"), "down") }
-  expect tab.bounding_box(css(".cell.current")).y < 450.0
+  tab.resize(width, height)
+  for key in ["home", "end", "up", "down", "left", "right"] {
+    for _ in 0..7 { tab.press_in(css("#hours"), key) }
+    cursor = tab.bounding_box(css(".cell.current"))
+    expect 0.0 <= cursor.y and cursor.y + cursor.height <= F64(height)
+    expect not cursor.overlaps(tab.bounding_box(css(".day-labels")))
+  }
 }
