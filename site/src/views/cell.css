@@ -10,6 +10,9 @@
   font-size: min(0.75rem, 1.55cqw);
   font-weight: 600;
   letter-spacing: -0.03em;
+
+  /* This keeps the cursor clear of the day labels, which stick to the top of a phone's screen. */
+  scroll-margin-block: 2rem;
 }
 
 .night {

@@ -105,6 +105,7 @@ fn press_key(event: KeyEvent) {
       (days, hours) = if is_upright() { (across, down) } else { (down, across) }
       if event.shift { brush.begin_stroke() } else { brush.cancel_stroke() }
       brush.move_to(nearest_slot(Int(day_of(brush.cursor)) + days, hour_of(brush.cursor) + hours))
+      Window.scroll_into_view("hour-{brush.cursor}")
     }
   }
 
