@@ -30,6 +30,8 @@ test "the totals and the table show a loss too" {
   expect tab.texts(css(".summary .badge.danger")) == ["−35.0%"]
   expect tab.texts(css(".was"))[1..5] == ["was $150.00", "was 160", "was 2.72×", "was 1"]
 
+  // The ads are off from 04:00, so it's only the budget that lasts until 24:00.
+  expect tab.texts(css("#days th"))[1] == "Budget lasts until"
   cells = tab.texts(css("#days tbody td"))
   expect cells[..5]
     == ["Monday", "09:57 → 24:00", "$100.00 → $5.00", "100 → 5", "$257.50 → $115.00"]
