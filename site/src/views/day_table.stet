@@ -25,7 +25,7 @@ fn row_for(day: Day) -> DayRow {
 pub view DayTable() {
   live columns = [
     data_table.column("day", "Day"),
-    data_table.column("ends", "Ads run until", numeric: true),
+    data_table.column("ends", "Budget lasts until", numeric: true),
     data_table.column("spend", "Spend", numeric: true),
     data_table.column("clicks", "Clicks", numeric: true),
     data_table.column("sales", "Sales", numeric: true),
