@@ -65,6 +65,14 @@ pub fn Curve.clicks_per_mille(self, bid: Bid) -> Int {
   claim if bid == 0 { result == 1000 }
   claim every point: Point { bid != bid_at(point) or result == 10 * @levels[point] }
 
+  // Between two points it's on the straight line that joins them, rounded down.
+  claim every right in 1..point_count {
+    past = bid - bid_at(right - 1)
+    if 0 <= past <= 25 {
+      result == 10 * (@levels[right - 1] * (25 - past) + @levels[right] * past) / 25
+    }
+  }
+
   point = min((bid - paused) / point_spacing, point_count - 2)
   rise = @levels[point + 1] - @levels[point]
   @levels[point] * 10 + rise * 10 * (bid - bid_at(point)) / point_spacing
@@ -73,6 +81,9 @@ pub fn Curve.clicks_per_mille(self, bid: Bid) -> Int {
 // The price of a click, in thousandths of its usual price.
 pub fn Curve.price_per_mille(self, bid: Bid) -> Int {
   claim 0 <= result <= 2000
+
+  // It moves by its share of the bid's change, to within a thousandth of the usual price.
+  claim -10 < 10 * (result - 1000) - bid * @price_share < 10
 
   1000 + bid * @price_share / 10
 }
