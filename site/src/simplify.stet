@@ -99,6 +99,23 @@ pub fn simplified(campaign: Campaign, painted: Schedule) -> Schedule {
   schedule
 }
 
+pub proof fn a_day_with_no_thin_or_paused_hour_fits(
+  campaign: Campaign,
+  painted: Schedule,
+  day: Day,
+) {
+  require every slot: Slot { day_of(slot) != day or may_change(campaign, painted, slot) }
+  claim not is_crowded(simplified(campaign, painted), day)
+
+  attempt = merged_down(campaign, painted, day)
+  prove every range in ranges.of_day(attempt, day) {
+    range.bid != paused and not has_thin_hour(campaign, range)
+  } by {
+    prove every hour in range.from..range.to { may_change(campaign, painted, slot_at(day, hour)) }
+    prove attempt.at(day, range.from) == range.bid
+  }
+}
+
 fn simplified_day(campaign: Campaign, painted: Schedule, day: Day) -> Schedule {
   attempt = merged_down(campaign, painted, day)
   if is_crowded(attempt, day) { painted } else { attempt }
