@@ -9,6 +9,18 @@ It's written in Stet, whose pages are experimental. It has only been tried in Ch
     stet test           # runs its tests, which need Node 22.15 or later, and Chromium
     stet release        # writes the site to site/dist
 
+## Questions for the owner
+
+The brief doesn't settle these, and each can cost a user something.
+
+1. **Should a suggestion ever sell less?** It may, if it spends less at no lower a return. Take a day of equal hours that return 4×, whose $2,390 runs out at 23:54. It's told to bid −10%, which lasts, but gives up $728 of sales to save $337. That only pays on a margin under 46%. Extra spending likewise only has to be covered by sales, and not by profit. The page could ask for a margin, or only ever suggest what sells more.
+2. **Is a date with no rows a quiet day, or one that's missing?** It's taken as quiet. So two periods pasted together are averaged over the gap between them, and a last day that isn't over makes its evening look weaker. The page could count only the dates that appear, which would overstate a quiet campaign.
+3. **Should “Reset to 0%” leave hours that are off?** It turns thin ones back on, and a night that's been off for weeks has few clicks. Suggesting and merging both leave them off.
+4. **Should an hour that gets the day's last cent have a star?** It counts as reached, so its lost sales aren't in the missed total. The total could include the part of it that's cut off.
+5. **Should Undo cover the curve and the evidence settings?** It doesn't, and a dragged point doesn't put back the neighbors that it pushed.
+6. **Which other reports matter?** ₹1,25,000, `.5`, and dates like 1/8/2027 with no weekday are refused. A currency such as JPY is shown as $. No real platform's export has been tried.
+7. **Should damaged saved work be announced?** The page just opens on the sample.
+
 ## Using it
 
 1. **Paste a report,** or play with the sample. It needs columns for a day or date, an hour, clicks, cost and sales.
@@ -23,18 +35,18 @@ It's written in Stet, whose pages are experimental. It has only been tried in Ch
 These are proved for every input, of the functions that the page calls. The brief has three rules.
 
 - **Forecast spending never exceeds a day's budget by a cent.** (`campaign.stet`, `forecast.stet`)
-- **No change is recommended where even the pooled clicks fall below the minimum.** Neither the suggestions nor the merging alter such an hour, or one that you turned off, and neither turns an hour off. (`advice.stet`, `simplify.stet`)
+- **No change is recommended where even the pooled clicks fall below the minimum.** Neither the suggestions nor the merging alter such an hour, or one that you turned off, and neither turns an hour off. That the Suggested tab shows no bid there is only tested. (`advice.stet`, `simplify.stet`)
 - **Exported ranges never overlap, and they reproduce the painted grid exactly.** Every hour is in a range, and has that range's bid. Writing the ranges as CSV is only tested, by reading back generated schedules. (`ranges.stet`)
 
 The page's other answers are proved this far.
 
 - **Each day spends its own budget on its own figures and bids, in time order.** An hour gets all that it wants, or the share of its clicks and sales that the money left buys, or nothing. No money is held back, the totals add up, and no report can make an hour's figures overflow. (`campaign.stet`, `forecast.stet`)
-- **What an hour wants** is its average in the report, moved along the curve and rounded down. An hour that's off wants nothing, and an unchanged one its average. However you drag the curve, it goes through its points, and a higher bid never wants fewer clicks or less money. The exact clicks between two points, and the price of a click at a changed bid, are only tested. (`forecast.stet`, `curve.stet`)
+- **What an hour wants** is its average in the report, moved along the curve and rounded down. An hour that's off wants nothing, and an unchanged one its average. However you drag the curve, it goes through its points, and a higher bid never wants fewer clicks or less money. Between two points it's a straight line, and the price of a click moves by its share of the bid. (`forecast.stet`, `curve.stet`)
 - **A day runs dry** exactly when its hours want more than its budget, at the first minute that it can't pay for in full. Any money at all buys an hour's first minute, though. (`forecast.stet`)
 - **A pool** is the narrowest that has the minimum, and its clicks, cost and sales come from the same hours. An hour is thin exactly when its widest allowed pool falls short. “Reset to 0%” clears the thin hours and no others. (`evidence.stet`, `campaign.stet`)
 - **The good hours** are exactly those that have clicks of their own, and a pool that isn't thin, cost something and beats the week's return. **The missed ones** are exactly the good hours that want something and come after the money is gone, each counted once. Adding up their sales is only tested. (`campaign.stet`)
-- **The suggested bids** are those that the rule below gives. A day that's changed does better by that rule, and lasts until midnight if any pace would let it. A day that its fastest lasting pace would improve isn't left alone. That doesn't make them the best bids there are. (`advice.stet`)
-- **Merging** leaves a day alone if it fits. Any other day fits afterward, unless each pair of neighboring ranges has one that's off, or a thin hour in both. Judging whether a day fits in six ranges, and choosing which to merge and at what bid, are only tested. (`simplify.stet`)
+- **The suggested bids** are those that the rule below gives. A day that's changed does better by that rule, and lasts until midnight if any pace would let it. If it spends more, its sales rise by more than that. A day that its fastest lasting pace would improve isn't left alone. That doesn't make them the best bids there are. (`advice.stet`)
+- **Merging** only changes a day that has too many ranges and then fits, and never makes a day run dry earlier. A day with no hour that's thin or off always fits. It only gives up once each pair of neighboring ranges has one that's off, or a thin hour in both, or a thin hour whose higher bid would run the day dry earlier. Judging whether a day fits in six ranges, and choosing which to merge and at what bid, are only tested. A merged day may sell less. (`simplify.stet`)
 
 A proof is about a call that returns. That suggesting, merging and adding up totals always finish, with no overflow, is only tested. An overflow would be caught at run time, and so is saved work that's damaged, which gives way to the sample.
 
@@ -47,14 +59,15 @@ The rest is only tested.
 ## Where the brief was silent
 
 - **Sales are money.** If your report counts them, give the value of one sale.
-- **A report** may be separated by commas, semicolons or tabs, and have decimal points or commas, in $, €, £ or ₹. Headings and weekdays are in English, dates are like 2027-01-31, and digits are grouped in threes or not at all. Titles and totals are skipped, rows for the same hour are added up, and missing hours are zero. One bad row refuses the report, and its line is named.
+- **A report** may be separated by commas, semicolons or tabs, and have decimal points or commas, in $, €, £ or ₹. Headings and weekdays are in English, dates are like 2027-01-31, and digits are grouped in threes or not at all. Titles are skipped, rows for the same hour are added up, and missing hours are zero. A start date or time is only used if no other column gives the day or the hour. One bad row, or a second currency, refuses the report, and its line is named.
+- **A row of totals** has a cell that says “Total”, “Totals” or “Grand total”, or begins with “Total:”. It's skipped, and the dialog names it, in case that was a campaign's name.
 - **A figure such as 1.250** is read as the report's other figures show. If none does, it's thousands where that's usual: 1.250 between semicolons, and 1,250 between commas or tabs. Otherwise it's refused, since a guess could be a thousand times out.
 - **The forecast is for an average week,** from each hour's own figures. Spending is even within an hour. The ads stop when they first want money that isn't there, so a budget that's exactly enough lasts. It can't see demand in hours when the ads weren't running.
 - **Pooling** adds an hour on each side at a time, across midnight and round the week, and stops at the minimum. It counts clicks over the whole report.
-- **A suggested bid** is the hour's pooled return divided by the week's, to the nearest 10%, from −90% to +100%. A tie takes the larger change, and an hour whose pool cost nothing keeps its bid, as all do in a week with no sales. A day's bids are scaled to the fastest pace, from 100% down to 5%, at which its budget lasts, or else to 5%. A day is left alone unless that sells more, or spends less without lowering its return. Spending nothing only counts if it loses no sales.
+- **A suggested bid** is the hour's pooled return divided by the week's, to the nearest 10%, from −90% to +100%. A tie takes the larger change, and an hour whose pool cost nothing keeps its bid, as all do in a week with no sales. A day's bids are scaled to the fastest pace, from 100% down to 5%, at which its budget lasts, or else to 5%. A day is left alone unless that sells more, by more than any extra cost, or spends less without lowering its return. Spending nothing only counts if it loses no sales.
 - **You may paint a thin hour.** It's flagged in the grid and in the list of ranges.
-- **The export** has every hour, with unchanged ones at 0% and Off at −100%. Leave the Off ranges out when you enter them in Google Ads. No range crosses midnight.
-- **Undo** covers bids, budgets and the report, until you reload or another tab changes those. It doesn't cover the curve or the evidence settings.
+- **The export** has every hour, with unchanged ones at 0% and Off at −100%. Leave the Off ranges out when you enter them in Google Ads, so they don't count toward its six. No range crosses midnight.
+- **Undo** covers bids, budgets and the report, until you reload or another tab changes those. It doesn't cover the curve or the evidence settings. The page asks before it goes back to the sample, or replaces a curve that you drew.
 
 ## The code
 

@@ -31,7 +31,8 @@ pub view Help(on.close) {
       <p>
         <b>"Suggestions"</b>
         " set each bid in proportion to its pooled return, and then scale a day's bids down until "
-        "its budget lasts. Hours that you've turned off stay off."
+        "its budget lasts. Hours that you've turned off stay off. They don't know your margin, and "
+        "may give up some sales to save money, so compare both figures before you apply them."
       </p>
       <p>
         <b>"What it can't know."</b>
