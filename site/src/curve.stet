@@ -65,14 +65,6 @@ pub fn Curve.clicks_per_mille(self, bid: Bid) -> Int {
   claim if bid == 0 { result == 1000 }
   claim every point: Point { bid != bid_at(point) or result == 10 * @levels[point] }
 
-  // Between two points it's on the straight line that joins them, rounded down.
-  claim every right in 1..point_count {
-    past = bid - bid_at(right - 1)
-    if 0 <= past <= 25 {
-      result == 10 * (@levels[right - 1] * (25 - past) + @levels[right] * past) / 25
-    }
-  }
-
   point = min((bid - paused) / point_spacing, point_count - 2)
   rise = @levels[point + 1] - @levels[point]
   @levels[point] * 10 + rise * 10 * (bid - bid_at(point)) / point_spacing
@@ -86,6 +78,13 @@ pub fn Curve.price_per_mille(self, bid: Bid) -> Int {
   claim -10 < 10 * (result - 1000) - bid * @price_share < 10
 
   1000 + bid * @price_share / 10
+}
+
+// Between two points, the clicks are on the straight line that joins them, rounded down.
+pub proof fn points_are_joined_by_lines(curve: Curve, left: Point, past: Int) {
+  require left < point_count - 1 and 0 <= past <= 25
+  claim curve.clicks_per_mille(bid_at(left) + past)
+    == 10 * (curve.levels[left] * (25 - past) + curve.levels[left + 1] * past) / 25
 }
 
 pub proof fn a_higher_bid_never_loses_clicks(curve: Curve, low: Bid, high: Bid) {
