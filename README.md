@@ -9,22 +9,10 @@ It's written in Stet, whose pages are experimental. It has only been tried in Ch
     stet test           # runs its tests, which need Node 22.15 or later, and Chromium
     stet release        # writes the site to site/dist
 
-## Questions for the owner
-
-The brief doesn't settle these, and each can cost a user something.
-
-1. **Should a suggestion ever sell less?** It may, if it spends less at no lower a return. Take a day of equal hours that return 4×, whose $2,390 runs out at 23:54. It's told to bid −10%, which lasts, but gives up $728 of sales to save $337. That only pays on a margin under 46%. Extra spending likewise only has to be covered by sales, and not by profit. The page could ask for a margin, or only ever suggest what sells more.
-2. **Is a date with no rows a quiet day, or one that's missing?** It's taken as quiet. So two periods pasted together are averaged over the gap between them, and a last day that isn't over makes its evening look weaker. The page could count only the dates that appear, which would overstate a quiet campaign.
-3. **Should “Reset to 0%” leave hours that are off?** It turns thin ones back on, and a night that's been off for weeks has few clicks. Suggesting and merging both leave them off.
-4. **Should an hour that gets the day's last cent have a star?** It counts as reached, so its lost sales aren't in the missed total. The total could include the part of it that's cut off.
-5. **Should Undo cover the curve and the evidence settings?** It doesn't, and a dragged point doesn't put back the neighbors that it pushed.
-6. **Which other reports matter?** ₹1,25,000, `.5`, and dates like 1/8/2027 with no weekday are refused. A currency such as JPY is shown as $. No real platform's export has been tried.
-7. **Should damaged saved work be announced?** The page just opens on the sample.
-
 ## Using it
 
 1. **Paste a report,** or play with the sample. It needs columns for a day or date, an hour, clicks, cost and sales.
-2. **Set each day's budget,** and drag the curve to match how your clicks follow bids.
+2. **Set each day's budget and your profit margin,** and drag the curve to match how your clicks follow bids.
 3. **Pick a brush, and drag across the hours.** The forecast moves as you drag. The tabs show each hour's return, the evidence behind it and the suggested bids, which one button applies.
 4. **Download or copy the schedule.** If a day has more than the six ranges that Google Ads takes, the page offers to merge similar hours.
 
@@ -59,15 +47,22 @@ The rest is only tested.
 ## Where the brief was silent
 
 - **Sales are money.** If your report counts them, give the value of one sale.
-- **A report** may be separated by commas, semicolons or tabs, and have decimal points or commas, in $, €, £ or ₹. Headings and weekdays are in English, dates are like 2027-01-31, and digits are grouped in threes or not at all. Titles are skipped, rows for the same hour are added up, and missing hours are zero. A start date or time is only used if no other column gives the day or the hour. One bad row, or a second currency, refuses the report, and its line is named.
+- **A report** may be separated by commas, semicolons or tabs, and have decimal points or commas, in $, €, £ or ₹. Headings, weekdays and months are in English. Digits are grouped in threes or not at all, so ₹1,25,000 is refused, as is a negative figure. .50 needs no zero. Titles are skipped, rows for the same hour are added up, and missing hours are zero. A start date or time is only used if no other column gives the day or the hour. One bad row, or a second currency, refuses the report, and its line is named.
+- **Dates** are like 2027-01-31, Jan 31, 2027, 31 January 2027 or 1/31/2027. A year has four digits, and a month's name is in full or in three letters. A date with no rows is a quiet day.
+- **Dates with slashes have to show their order.** If one's first number is over 12, all are day first, and if one's second is, all are month first. If neither or both happen, a column of weekdays is used, or else the report is refused. So a report that stays within a month's first twelve days needs weekdays, or another form of date.
+- **The currency** is the three-letter code after a cost or sales heading, as in “Cost (USD)”, or in a column headed Currency code, Currency or Account currency. Two different codes refuse the report. With no code, it's the amounts' symbol, or else dollars. USD, EUR, GBP and INR are shown as their symbols, and any other as in JPY 400.00. In a heading, those others have to be in capitals, so that “Cost (net)” isn't taken for one.
+- **A line with just one filled cell** after the last row of figures, such as a copyright notice, is skipped, and the dialog names it. It may come before or after the totals. Between rows of figures, it refuses the report.
 - **A row of totals** has a cell that says “Total”, “Totals” or “Grand total”, or begins with “Total:”. It's skipped, and the dialog names it, in case that was a campaign's name.
 - **A figure such as 1.250** is read as the report's other figures show. If none does, it's thousands where that's usual: 1.250 between semicolons, and 1,250 between commas or tabs. Otherwise it's refused, since a guess could be a thousand times out.
-- **The forecast is for an average week,** from each hour's own figures. Spending is even within an hour. The ads stop when they first want money that isn't there, so a budget that's exactly enough lasts. It can't see demand in hours when the ads weren't running.
+- **The forecast is for an average week,** from each hour's own figures. Spending is even within an hour. The ads stop when they first want money that isn't there, so a budget that's exactly enough lasts. An hour that gets the last cent counts as reached, and has no star. It can't see demand in hours when the ads weren't running.
 - **Pooling** adds an hour on each side at a time, across midnight and round the week, and stops at the minimum. It counts clicks over the whole report.
-- **A suggested bid** is the hour's pooled return divided by the week's, to the nearest 10%, from −90% to +100%. A tie takes the larger change, and an hour whose pool cost nothing keeps its bid, as all do in a week with no sales. A day's bids are scaled to the fastest pace, from 100% down to 5%, at which its budget lasts, or else to 5%. A day is left alone unless that sells more, by more than any extra cost, or spends less without lowering its return. Spending nothing only counts if it loses no sales.
-- **You may paint a thin hour.** It's flagged in the grid and in the list of ranges.
+- **A suggested bid** is the hour's pooled return divided by the week's, to the nearest 10%, from −90% to +100%. A tie takes the larger change, and an hour whose pool cost nothing keeps its bid, as all do in a week with no sales. A day's bids are scaled to the fastest pace, from 100% down to 5%, at which its budget lasts, or else to 5%.
+- **A day's bids are offered** exactly when their profit is higher than the painted bids', except that spending nothing only counts if it loses no sales. Profit is the forecast sales times the margin, less the forecast spend, with no rounding. A tie leaves the day alone, and an hour's details say why its day was left.
+- **The profit margin** is the share of sales that you keep before paying for ads. It's a whole percentage from 1 to 100, and starts at 100. Forecasts, good hours and merging don't depend on it.
+- **You may paint a thin hour.** It's flagged in the grid and in the list of ranges, even if it's Off. “Reset to 0%” leaves hours that are off, and is only offered when it would change something.
 - **The export** has every hour, with unchanged ones at 0% and Off at −100%. Leave the Off ranges out when you enter them in Google Ads, so they don't count toward its six. No range crosses midnight.
-- **Undo** covers bids, budgets and the report, until you reload or another tab changes those. It doesn't cover the curve or the evidence settings. The page asks before it goes back to the sample, or replaces a curve that you drew.
+- **Undo** covers bids, budgets and the report, until you reload or another tab changes those. It doesn't cover the settings, which are the curve, the evidence and the margin. The page asks before it goes back to the sample, or replaces a curve that you drew.
+- **Damaged saved work** gives way to the sample, and damaged settings to the starting ones. Whichever of the two is sound is kept. A notice says which couldn't be read, and stays while you work, until you dismiss it. After a reload, it's shown if what's saved is still damaged.
 
 ## The code
 
