@@ -1,7 +1,7 @@
 import ./curve { Curve }
 import ./evidence { Pooling }
 import ./fixtures { Sketch, small_campaign, varied_week }
-import ./report { Report, Tally, max_figure }
+import ./report { Figure, Report, Tally, max_figure }
 import ./schedule { Block }
 
 test "with money to spare, a bid follows its hour's return, and a thin hour is left alone" {
@@ -146,4 +146,18 @@ test "a day isn't told to spend $2,033 more to sell $1,325 more" {
   }
 
   expect suggest(campaign, Schedule.unchanged()).schedule.bids[..24] == List.filled(24, 0)
+}
+
+// Each of Monday's hours costs $100 and sells $400, and the other days have nothing.
+fn even_monday(budget: Figure) -> Campaign {
+  var campaign = small_campaign(budget)
+  for slot in 0..24 {
+    campaign.report.hours[slot] = Tally { clicks: 100, cost: 10_000, sales: 40_000 }
+  }
+
+  campaign
+}
+
+test "a day isn't told to give up $728.00 of sales to save $336.56" {
+  expect suggest(even_monday(239_000), Schedule.unchanged()).schedule.change_count() == 0
 }
