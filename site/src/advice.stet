@@ -97,6 +97,9 @@ pub proof fn a_changed_day_does_better(campaign: Campaign, painted: Schedule, da
   spec extra_cost = after.total().cost - before.total().cost
   claim if extra_cost > 0 { after.total().sales - before.total().sales > extra_cost }
 
+  // Whichever way the spending goes, the change leaves more money once the ads are paid for.
+  claim if is_changed { after.total().sales - before.total().sales > extra_cost }
+
   // It lasts, if any pace would let it.
   claim every pace: Pace {
     if is_changed and forecast_at(campaign, painted, day, pace).lasts() { after.lasts() }
