@@ -36,12 +36,11 @@ pub spec fn is_cautious(campaign: Campaign, before: Schedule, after: Schedule) -
   }
 }
 
-// It sells more, by more than any extra cost, or sells the same for less, or still spends, but less
-// and at no lower a return.
+spec fn profit(traffic: Traffic) -> Int { traffic.sales - traffic.cost }
+
+// The profit is higher, though spending nothing only counts if it loses no sales.
 spec fn improves(after: Traffic, before: Traffic) -> Bool {
-  after.sales - before.sales > max(0, after.cost - before.cost)
-    or (after.sales == before.sales and after.cost < before.cost)
-    or (0 < after.cost < before.cost and after.sales * before.cost >= before.sales * after.cost)
+  profit(after) > profit(before) and (after.cost > 0 or after.sales >= before.sales)
 }
 
 // `paces` has the percentage that each day's bids were scaled to, or none if the day was left
@@ -149,16 +148,13 @@ fn forecast_at(campaign: Campaign, painted: Schedule, day: Day, pace: Pace) -> D
   campaign.forecast(paced(campaign, painted, day, pace), day)
 }
 
-// It's better to gain more in sales than in cost, or to spend less without lowering the return.
 fn is_better(suggested: Traffic, current: Traffic) -> Bool {
   claim result == improves(suggested, current)
 
-  // Spending nothing has no return to compare, and mustn't pass for a saving if it loses sales.
+  // Spending nothing mustn't pass for a saving if it loses sales.
   if suggested.cost == 0 and suggested.sales < current.sales { return false }
 
-  keeps_return = i128(suggested.sales) * current.cost >= i128(current.sales) * suggested.cost
-  pays_its_way = suggested.sales - current.sales > max(0, suggested.cost - current.cost)
-  pays_its_way or (suggested.cost < current.cost and keeps_return)
+  suggested.sales - current.sales > suggested.cost - current.cost
 }
 
 // An hour's pooled return as a share of the week's, scaled to the pace. The painted bid stays if it

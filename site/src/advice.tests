@@ -64,7 +64,9 @@ test is_better {
   selling(301, 100), selling(300, 100) => true
   selling(300, 100), selling(300, 100) => false
   selling(300, 99), selling(300, 100)  => true
-  selling(150, 50), selling(300, 100)  => true
+  selling(251, 50), selling(300, 100)  => true
+  selling(250, 50), selling(300, 100)  => false
+  selling(150, 50), selling(300, 100)  => false
   selling(149, 50), selling(300, 100)  => false
   selling(300, 0), selling(300, 100)   => true
   selling(1, 0), selling(300, 100)     => false
@@ -81,7 +83,7 @@ test "a day that sells isn't talked into selling nothing" {
   expect suggest(campaign, Schedule.unchanged()).schedule == Schedule.unchanged()
 }
 
-test "a day only sells less if it spends less, and returns as much on it" (seed: u32) {
+test "a day only sells less if it saves more than it loses, and still spends" (seed: u32) {
   (campaign, painted) = varied_week(seed)
   suggested = suggest(campaign, painted).schedule
   for day in Day.all {
@@ -91,7 +93,7 @@ test "a day only sells less if it spends less, and returns as much on it" (seed:
     expect after.cost < before.cost
     if after.sales == before.sales { continue }
     expect after.cost > 0
-    expect F64(after.sales) / F64(after.cost) >= F64(before.sales) / F64(before.cost)
+    expect before.cost - after.cost > before.sales - after.sales
   }
 }
 
