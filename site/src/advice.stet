@@ -1,5 +1,5 @@
 // Suggests bids. An hour's bid follows its pooled return, and then a whole day's bids are scaled
-// down together until its budget lasts.
+// down together until its budget lasts. They're only offered if they raise the day's profit.
 import ./campaign { Campaign }
 import ./evidence { is_below_minimum }
 import ./forecast { DayForecast, Traffic }
@@ -19,6 +19,10 @@ pub type Pace = Int where slowest_pace <= it <= 100
 // Every pace, with the fastest first.
 const paces: List<Pace> = List.filled_by(96, slowdown => Pace(100 - slowdown))
 
+// The percentage of sales that's kept before paying for ads. It's no part of a Campaign, so that
+// forecasts, good hours and merging can't depend on it.
+pub type Margin = Int where 1 <= it <= 100, "Enter a whole percentage from 1 to 100."
+
 // Whether the page may propose a new bid here. An hour that someone turned off stays off.
 pub fn may_change(campaign: Campaign, schedule: Schedule, slot: Slot) -> Bool {
   spec is_thin = is_below_minimum(campaign.report, campaign.pooling, slot)
@@ -36,11 +40,14 @@ pub spec fn is_cautious(campaign: Campaign, before: Schedule, after: Schedule) -
   }
 }
 
-spec fn profit(traffic: Traffic) -> Int { traffic.sales - traffic.cost }
+// It's in hundredths of a cent, so nothing is rounded.
+spec fn profit(traffic: Traffic, margin: Margin) -> Int {
+  traffic.sales * margin - traffic.cost * 100
+}
 
 // The profit is higher, though spending nothing only counts if it loses no sales.
-spec fn improves(after: Traffic, before: Traffic) -> Bool {
-  profit(after) > profit(before) and (after.cost > 0 or after.sales >= before.sales)
+spec fn improves(after: Traffic, before: Traffic, margin: Margin) -> Bool {
+  profit(after, margin) > profit(before, margin) and (after.cost > 0 or after.sales >= before.sales)
 }
 
 // `paces` has the percentage that each day's bids were scaled to, or none if the day was left
@@ -59,7 +66,7 @@ spec fn Advice.follows_its_paces(self, campaign: Campaign, painted: Schedule) ->
   }
 }
 
-pub fn suggest(campaign: Campaign, painted: Schedule) -> Advice {
+pub fn suggest(campaign: Campaign, painted: Schedule, margin: Margin) -> Advice {
   claim is_cautious(campaign, painted, result.schedule)
 
   // A new bid is one that a platform takes, and never turns the ads off.
@@ -68,12 +75,15 @@ pub fn suggest(campaign: Campaign, painted: Schedule) -> Advice {
   }
 
   claim result.paces.size == days_in_week
-  claim every day: Day { result.paces[Int(day)] == best_pace(campaign, painted, day) }
+  claim every day: Day {
+    result.paces[Int(day)] == best_pace(campaign, painted, day, margin)
+  }
+
   claim result.follows_its_paces(campaign, painted)
 
   var advice = Advice { schedule: painted, paces: [] }
   for day in Day.all {
-    pace = best_pace(campaign, painted, day)
+    pace = best_pace(campaign, painted, day, margin)
     if pace is some(percent) {
       advice.schedule = paced(campaign, advice.schedule, day, percent)
     }
@@ -85,19 +95,26 @@ pub fn suggest(campaign: Campaign, painted: Schedule) -> Advice {
 }
 
 // What the suggestions do for a day, in terms of the forecasts that the page shows.
-pub proof fn a_changed_day_does_better(campaign: Campaign, painted: Schedule, day: Day) {
-  spec suggested = suggest(campaign, painted).schedule
+pub proof fn a_changed_day_does_better(
+  campaign: Campaign,
+  painted: Schedule,
+  day: Day,
+  margin: Margin,
+) {
+  spec suggested = suggest(campaign, painted, margin).schedule
   spec is_changed = not suggested.agrees_on(day, painted)
   spec before = campaign.forecast(painted, day)
   spec after = campaign.forecast(suggested, day)
-  claim if is_changed { improves(after.total(), before.total()) }
+  claim if is_changed { improves(after.total(), before.total(), margin) }
 
   // Any extra spending comes back in extra sales, or it would be a loss whatever the margin.
   spec extra_cost = after.total().cost - before.total().cost
   claim if extra_cost > 0 { after.total().sales - before.total().sales > extra_cost }
 
   // Whichever way the spending goes, the change leaves more money once the ads are paid for.
-  claim if is_changed { after.total().sales - before.total().sales > extra_cost }
+  claim if is_changed {
+    (after.total().sales - before.total().sales) * margin > extra_cost * 100
+  }
 
   // It lasts, if any pace would let it.
   claim every pace: Pace {
@@ -106,18 +123,19 @@ pub proof fn a_changed_day_does_better(campaign: Campaign, painted: Schedule, da
 
   // A day that its lasting pace would improve isn't left alone.
   spec offer = forecast_at(campaign, painted, day, lasting_pace(campaign, painted, day))
-  claim if improves(offer.total(), before.total()) { after == offer }
+  claim if improves(offer.total(), before.total(), margin) { after == offer }
 
-  if best_pace(campaign, painted, day) is some(pace) {
+  if best_pace(campaign, painted, day, margin) is some(pace) {
     a_day_has_only_its_own_bids(campaign, suggested, paced(campaign, painted, day, pace), day)
   }
 }
 
 // It's none if the day's lasting pace does no better than the painted bids.
-fn best_pace(campaign: Campaign, painted: Schedule, day: Day) -> Pace? {
+fn best_pace(campaign: Campaign, painted: Schedule, day: Day, margin: Margin) -> Pace? {
   pace = lasting_pace(campaign, painted, day)
   suggested = forecast_at(campaign, painted, day, pace).total()
-  if is_better(suggested, campaign.forecast(painted, day).total()) { pace } else { none }
+  current = campaign.forecast(painted, day).total()
+  if is_better(suggested, current, margin) { pace } else { none }
 }
 
 // The fastest pace at which the budget lasts until midnight, or else the slowest.
@@ -148,13 +166,13 @@ fn forecast_at(campaign: Campaign, painted: Schedule, day: Day, pace: Pace) -> D
   campaign.forecast(paced(campaign, painted, day, pace), day)
 }
 
-fn is_better(suggested: Traffic, current: Traffic) -> Bool {
-  claim result == improves(suggested, current)
+fn is_better(suggested: Traffic, current: Traffic, margin: Margin) -> Bool {
+  claim result == improves(suggested, current, margin)
 
   // Spending nothing mustn't pass for a saving if it loses sales.
   if suggested.cost == 0 and suggested.sales < current.sales { return false }
 
-  suggested.sales - current.sales > suggested.cost - current.cost
+  (suggested.sales - current.sales) * margin > (suggested.cost - current.cost) * 100
 }
 
 // An hour's pooled return as a share of the week's, scaled to the pace. The painted bid stays if it

@@ -5,7 +5,7 @@ import ./report { Figure, Report, Tally, max_figure }
 import ./schedule { Block }
 
 test "with money to spare, a bid follows its hour's return, and a thin hour is left alone" {
-  advice = suggest(small_campaign(100_000), Schedule.unchanged())
+  advice = suggest(small_campaign(100_000), Schedule.unchanged(), 100)
   expect [3, 9, 20, 22].map(slot => advice.schedule.bids[slot]) == [0, -50, 80, -60]
   expect advice.schedule.bids.count(bid => bid != 0) == 3
   expect advice.paces[0] == 100 and advice.paces[1] is none
@@ -16,14 +16,14 @@ test "a tight budget is paced so that it reaches the evening" {
   expect campaign.outlook(Schedule.unchanged()).missed_hours() == [20]
 
   // At 47%, the day costs $5 + $10.56 + $72.24 + $10.56. At 48%, 20:00 would take $85.56.
-  advice = suggest(campaign, Schedule.unchanged())
+  advice = suggest(campaign, Schedule.unchanged(), 100)
   expect advice.paces[0] == 47
   expect advice.schedule.bids[9] == -80 and advice.schedule.bids[20] == -20
   expect campaign.outlook(advice.schedule).total().cost == 9836
 }
 
 test "a day is left alone if no pace can help it" {
-  expect suggest(small_campaign(each(0, 400)), Schedule.unchanged()).paces[0] is none
+  expect suggest(small_campaign(each(0, 400)), Schedule.unchanged(), 100).paces[0] is none
 }
 
 test "what's painted on a thin hour is kept, and an hour that's off stays off" {
@@ -31,61 +31,74 @@ test "what's painted on a thin hour is kept, and an hour that's off stays off" {
     .painted(Block { anchor: 3, corner: 3 }, 35)
     .painted(Block { anchor: 9, corner: 9 }, -100)
 
-  bids = suggest(small_campaign(100_000), painted).schedule.bids
+  bids = suggest(small_campaign(100_000), painted, 100).schedule.bids
   expect [3, 9, 20].map(slot => bids[slot]) == [35, -100, 80]
 }
 
 test "nothing is suggested without sales, or without spending" {
   var campaign = small_campaign(1000)
   for edit hour in campaign.report.hours { hour.sales = 0 }
-  expect suggest(campaign, Schedule.unchanged()).schedule == Schedule.unchanged()
+  expect suggest(campaign, Schedule.unchanged(), 100).schedule == Schedule.unchanged()
   campaign.report = Report.empty()
-  expect suggest(campaign, Schedule.unchanged()).schedule == Schedule.unchanged()
+  expect suggest(campaign, Schedule.unchanged(), 100).schedule == Schedule.unchanged()
 }
 
-test "a day that's changed sells more or spends less, and needs no more advice" (sketch: Sketch) {
+test "a day that's changed sells more or spends less, and needs no more advice" (
+  sketch: Sketch,
+  margin: Margin,
+) {
   (campaign, painted) = (sketch.campaign(), sketch.schedule())
-  suggested = suggest(campaign, painted).schedule
+  suggested = suggest(campaign, painted, margin).schedule
   for day in Day.all {
     before = campaign.forecast(painted, day).total()
     after = campaign.forecast(suggested, day).total()
     expect after == before or after.sales > before.sales or after.cost < before.cost
   }
 
-  expect suggest(campaign, suggested).schedule == suggested
+  expect suggest(campaign, suggested, margin).schedule == suggested
 }
 
 fn selling(sales: Int, cost: Int) -> Traffic { Traffic { sales, cost } }
 
 test is_better {
-  selling(301, 900), selling(300, 100) => false
-  selling(400, 200), selling(300, 100) => false
-  selling(401, 200), selling(300, 100) => true
-  selling(301, 100), selling(300, 100) => true
-  selling(300, 100), selling(300, 100) => false
-  selling(300, 99), selling(300, 100)  => true
-  selling(251, 50), selling(300, 100)  => true
-  selling(250, 50), selling(300, 100)  => false
-  selling(150, 50), selling(300, 100)  => false
-  selling(149, 50), selling(300, 100)  => false
-  selling(300, 0), selling(300, 100)   => true
-  selling(1, 0), selling(300, 100)     => false
-  selling(0, 0), selling(300, 100)     => false
-  selling(0, 0), selling(0, 100)       => true
+  selling(301, 900), selling(300, 100), 100 => false
+  selling(400, 200), selling(300, 100), 100 => false
+  selling(401, 200), selling(300, 100), 100 => true
+  selling(301, 100), selling(300, 100), 100 => true
+  selling(300, 100), selling(300, 100), 100 => false
+  selling(300, 99), selling(300, 100), 100  => true
+  selling(251, 50), selling(300, 100), 100  => true
+  selling(250, 50), selling(300, 100), 100  => false
+  selling(150, 50), selling(300, 100), 100  => false
+  selling(149, 50), selling(300, 100), 100  => false
+  selling(300, 0), selling(300, 100), 100   => true
+  selling(1, 0), selling(300, 100), 100     => false
+  selling(0, 0), selling(300, 100), 100     => false
+  selling(0, 0), selling(0, 100), 100       => true
+  selling(0, 0), selling(300, 100), 10      => false
+  selling(0, 1), selling(300, 100), 10      => true
+  selling(200, 50), selling(300, 100), 50   => false
+  selling(200, 50), selling(300, 100), 49   => true
+  selling(500, 200), selling(300, 100), 50  => false
+  selling(500, 200), selling(300, 100), 51  => true
+  selling(301, 100), selling(300, 100), 1   => true
 }
 
-test "a day that sells isn't talked into selling nothing" {
+test "a day that sells isn't talked into selling nothing" (margin: Margin) {
   // No bid under −50% gets a click, and no bid that gets one lets $6 last.
   var campaign = small_campaign(600)
   campaign.report.hours[3] = Tally {}
   campaign.curve.move_point(2, 0)
   expect campaign.forecast(Schedule.unchanged(), :monday).total().sales == 900
-  expect suggest(campaign, Schedule.unchanged()).schedule == Schedule.unchanged()
+  expect suggest(campaign, Schedule.unchanged(), margin).schedule == Schedule.unchanged()
 }
 
-test "a day only sells less if it saves more than it loses, and still spends" (seed: u32) {
+test "a day only sells less if it saves more than it loses, and still spends" (
+  seed: u32,
+  margin: Margin,
+) {
   (campaign, painted) = varied_week(seed)
-  suggested = suggest(campaign, painted).schedule
+  suggested = suggest(campaign, painted, margin).schedule
   for day in Day.all {
     before = campaign.forecast(painted, day).total()
     after = campaign.forecast(suggested, day).total()
@@ -93,7 +106,7 @@ test "a day only sells less if it saves more than it loses, and still spends" (s
     expect after.cost < before.cost
     if after.sales == before.sales { continue }
     expect after.cost > 0
-    expect before.cost - after.cost > before.sales - after.sales
+    expect (before.cost - after.cost) * 100 > (before.sales - after.sales) * margin
   }
 }
 
@@ -118,20 +131,24 @@ test "the largest figures can be advised on" {
   var campaign = small_campaign(max_figure)
   campaign.pooling = Pooling { minimum_clicks: 7 * max_figure, reach: 3 }
   campaign.report.hours.fill(Tally { clicks: max_figure, cost: max_figure, sales: max_figure })
-  expect suggest(campaign, Schedule.unchanged()).schedule.bids == List.filled(168, -90)
+  expect suggest(campaign, Schedule.unchanged(), 100).schedule.bids == List.filled(168, -90)
 }
 
-test "a day gets the fastest pace that lasts, unless that's no better" (seed: u32, day: Day) {
+test "a day gets the fastest pace that lasts, unless that's no better" (
+  seed: u32,
+  margin: Margin,
+  day: Day,
+) {
   (campaign, painted) = varied_week(seed)
   var fastest: Pace? = none
   for pace in 5..=100 {
     if forecast_at(campaign, painted, day, pace).dry_minute() is none { fastest = pace }
   }
 
-  advice = suggest(campaign, painted)
+  advice = suggest(campaign, painted, margin)
   (before, after) = (campaign.forecast(painted, day), campaign.forecast(advice.schedule, day))
   offer = forecast_at(campaign, painted, day, fastest else 5)
-  if is_better(offer.total(), before.total()) {
+  if is_better(offer.total(), before.total(), margin) {
     expect advice.paces[Int(day)] == (fastest else 5) and after == offer
     if fastest is not none { expect after.dry_minute() is none }
   } else {
@@ -147,7 +164,7 @@ test "a day isn't told to spend $2,033 more to sell $1,325 more" {
     hour = Tally { clicks: 100, cost: 10_000, sales: if slot < 24 { 30_000 } else { 15_000 } }
   }
 
-  expect suggest(campaign, Schedule.unchanged()).schedule.bids[..24] == List.filled(24, 0)
+  expect suggest(campaign, Schedule.unchanged(), 100).schedule.bids[..24] == List.filled(24, 0)
 }
 
 // Each of Monday's hours costs $100 and sells $400, and the other days have nothing.
@@ -161,5 +178,5 @@ fn even_monday(budget: Figure) -> Campaign {
 }
 
 test "a day isn't told to give up $728.00 of sales to save $336.56" {
-  expect suggest(even_monday(239_000), Schedule.unchanged()).schedule.change_count() == 0
+  expect suggest(even_monday(239_000), Schedule.unchanged(), 100).schedule.change_count() == 0
 }

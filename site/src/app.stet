@@ -8,6 +8,7 @@ import ./views/help { Help, Shortcut, commands }
 import ./plan
 import ./views/curve_editor { CurveEditor }
 import ./views/pooling_panel { PoolingPanel }
+import ./views/margin_panel { MarginPanel }
 import ./views/day_table { DayTable }
 import ./views/spend_chart { SpendChart }
 import ./views/export_panel { ExportPanel }
@@ -39,6 +40,7 @@ view Page() {
         <PoolingPanel/>
       </div>
     </div>
+    <MarginPanel/>
     <div class="outcomes">
       <SpendChart/>
       <DayTable/>

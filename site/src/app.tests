@@ -116,3 +116,36 @@ test "work goes on when the browser's storage is full, and the page says so" {
   tab.click("Undo")
   expect painted_hours(tab) == "0:Off 1:Off" and tab.has_text(role(:alert), "couldn't be saved")
 }
+
+// These two are written as the page saved them before it had a margin, or codes such as JPY.
+fn earlier_work(currency: Str) -> Text {
+  hours = `{"clicks":9,"cost":20000,"sales":30000}` + `,{"clicks":0,"cost":0,"sales":0}`.repeat(167)
+  [
+    `{"report":{"hours":[`,
+    hours,
+    `],"days_covered":[2,2,2,2,2,2,2],"currency":"`,
+    currency,
+    `"},"budgets":[12300,1,2,3,4,5,6],"schedule":{"bids":[0,-100,20`,
+    ",0".repeat(165),
+    `]}}`,
+  ].join("")
+}
+
+const earlier_settings = `{"curve":{"levels":[0,12,36,66,100,134,166,195,220],"price_share":55},`
+  + `"pooling":{"minimum_clicks":40,"reach":1}}`
+
+test "work and settings that were saved earlier open whole, with a margin of 100" {
+  set_time_limit(120s)
+  tab = open_tab("/")
+  tab.store(:local, "assumptions", earlier_settings)
+  for (currency, symbol) in [("dollar", "$"), ("euro", "€"), ("pound", "£"), ("rupee", "₹")] {
+    tab.store(:local, "work", earlier_work(currency))
+    tab.reload()
+    expect tab.texts(css(".now"))[..2] == ["{symbol}150.00", "{symbol}100.00"]
+  }
+
+  expect tab.value("Monday's budget") == "123.00" and painted_hours(tab) == "1:Off 2:+20"
+  expect tab.attribute("Steep", "aria-pressed") == "true" and tab.value(css("#price-share")) == "55"
+  expect tab.value("Minimum clicks") == "40" and tab.value(css("#reach")) == "1"
+  expect tab.value("Profit margin") == "100"
+}

@@ -2,6 +2,7 @@
 import json { Json }
 import storage
 import extra/undo
+import ./advice { Margin }
 import ./campaign { Budgets, Campaign }
 import ./curve { Curve, Percent, Point, Shape }
 import ./evidence { Pooling }
@@ -13,7 +14,7 @@ import ./wording
 
 // `report` is none until one has been pasted, and the sample stands in for it.
 data Work is Json { report: Report?, budgets: Budgets, schedule: Schedule }
-data Assumptions is Json { curve: Curve, pooling: Pooling }
+data Assumptions is Json { curve: Curve, pooling: Pooling, margin: Margin = 100 }
 
 fn sample_work() -> Work {
   Work { report: none, budgets: sample.budgets, schedule: Schedule.unchanged() }
@@ -29,6 +30,7 @@ live assumptions =
 
 pub live is_sample = @work.value.report is none
 pub live saved_schedule = @work.value.schedule
+pub live margin = @assumptions.value.margin
 
 pub live campaign = Campaign {
   report: @work.value.report else sample.history,
@@ -109,3 +111,5 @@ pub fn move_curve_point(point: Point, level: Int) {
 pub fn set_price_share(share: Percent) { @assumptions.change(it => it.curve.price_share = share) }
 
 pub fn set_pooling(pooling: Pooling) { @assumptions.change(it => it.pooling = pooling) }
+
+pub fn set_margin(percent: Margin) { @assumptions.change(it => it.margin = percent) }

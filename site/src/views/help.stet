@@ -31,8 +31,10 @@ pub view Help(on.close) {
       <p>
         <b>"Suggestions"</b>
         " set each bid in proportion to its pooled return, and then scale a day's bids down until "
-        "its budget lasts. Hours that you've turned off stay off. They don't know your margin, and "
-        "may give up some sales to save money, so compare both figures before you apply them."
+        "its budget lasts. Hours that you've turned off stay off. A day is only changed if that "
+        "raises its profit, which is its sales times your profit margin, less its spend. So it may "
+        "sell less, if the saving is worth more to you, but spending nothing only counts if it "
+        "loses no sales. The margin doesn't affect forecasts, good hours or merging."
       </p>
       <p>
         <b>"What it can't know."</b>

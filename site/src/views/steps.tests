@@ -38,12 +38,15 @@ pub const small_report = """
   """
 
 // Opens the page on that report, with a budget of $100 a day.
-pub fn open_small_week() -> BrowserTab {
+pub fn open_small_week() -> BrowserTab { open_report(small_report, 100, weeks: 2) }
+
+// A report that has dates needs no weeks.
+pub fn open_report(report: Str, daily_budget: Int, weeks: Int? = none) -> BrowserTab {
   tab = open_tab("/")
   tab.click("Paste a report")
-  tab.type("Report", small_report)
-  tab.type(css("#weeks"), "2")
-  tab.type(css("#daily-budget"), "100")
+  tab.type("Report", report)
+  if weeks is some(count) { tab.type(css("#weeks"), "{count}") }
+  tab.type(css("#daily-budget"), "{daily_budget}")
   tab.click("Use this report")
   tab
 }

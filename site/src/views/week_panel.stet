@@ -13,7 +13,7 @@ pub view WeekPanel() {
   var layer = Layer.bids
 
   fn apply_suggestions() {
-    plan.change_schedule(saved => advice.suggest(plan.campaign, saved).schedule)
+    plan.change_schedule(saved => advice.suggest(plan.campaign, saved, plan.margin).schedule)
     @layer = :bids
   }
 
