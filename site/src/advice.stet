@@ -50,15 +50,18 @@ spec fn improves(after: Traffic, before: Traffic, margin: Margin) -> Bool {
   profit(after, margin) > profit(before, margin) and (after.cost > 0 or after.sales >= before.sales)
 }
 
-// `paces` has the percentage that each day's bids were scaled to, or none if the day was left
-// alone.
-pub data Advice { schedule: Schedule, paces: List<Pace?> }
+// A day gets its bids at a pace, or is left alone. Either they wouldn't raise its profit, or they'd
+// only do so by spending nothing and losing sales.
+pub type Verdict = paced(Pace) | no_more_profit | stops_spending
+
+// There's a verdict for each day.
+pub data Advice { schedule: Schedule, verdicts: List<Verdict> }
 
 // Each day that has a pace has that pace's bids, and the others have the painted ones.
 spec fn Advice.follows_its_paces(self, campaign: Campaign, painted: Schedule) -> Bool {
   every slot, bid in painted.bids {
     @schedule.bids[slot]
-      == if slot / 24 < @paces.size and @paces[slot / 24] is some(pace) {
+      == if slot / 24 < @verdicts.size and @verdicts[slot / 24] is :paced(pace) {
         bid_at_pace(campaign, slot, bid, pace)
       } else {
         bid
@@ -74,21 +77,21 @@ pub fn suggest(campaign: Campaign, painted: Schedule, margin: Margin) -> Advice 
     bid == painted.bids[slot] or (bid >= deepest_cut and bid % 10 == 0)
   }
 
-  claim result.paces.size == days_in_week
+  claim result.verdicts.size == days_in_week
   claim every day: Day {
-    result.paces[Int(day)] == best_pace(campaign, painted, day, margin)
+    result.verdicts[Int(day)] == verdict_on(campaign, painted, day, margin)
   }
 
   claim result.follows_its_paces(campaign, painted)
 
-  var advice = Advice { schedule: painted, paces: [] }
+  var advice = Advice { schedule: painted, verdicts: [] }
   for day in Day.all {
-    pace = best_pace(campaign, painted, day, margin)
-    if pace is some(percent) {
-      advice.schedule = paced(campaign, advice.schedule, day, percent)
+    verdict = verdict_on(campaign, painted, day, margin)
+    if verdict is :paced(pace) {
+      advice.schedule = paced(campaign, advice.schedule, day, pace)
     }
 
-    advice.paces.push(pace)
+    advice.verdicts.push(verdict)
   }
 
   advice
@@ -125,17 +128,22 @@ pub proof fn a_changed_day_does_better(
   spec offer = forecast_at(campaign, painted, day, lasting_pace(campaign, painted, day))
   claim if improves(offer.total(), before.total(), margin) { after == offer }
 
-  if best_pace(campaign, painted, day, margin) is some(pace) {
+  if verdict_on(campaign, painted, day, margin) is :paced(pace) {
     a_day_has_only_its_own_bids(campaign, suggested, paced(campaign, painted, day, pace), day)
   }
 }
 
-// It's none if the day's lasting pace does no better than the painted bids.
-fn best_pace(campaign: Campaign, painted: Schedule, day: Day, margin: Margin) -> Pace? {
+fn verdict_on(campaign: Campaign, painted: Schedule, day: Day, margin: Margin) -> Verdict {
+  spec offer = forecast_at(campaign, painted, day, lasting_pace(campaign, painted, day)).total()
+  spec before = campaign.forecast(painted, day).total()
+  claim (result is :paced(_)) == improves(offer, before, margin)
+  claim (result == :no_more_profit) == (profit(offer, margin) <= profit(before, margin))
+
   pace = lasting_pace(campaign, painted, day)
   suggested = forecast_at(campaign, painted, day, pace).total()
   current = campaign.forecast(painted, day).total()
-  if is_better(suggested, current, margin) { pace } else { none }
+  if is_better(suggested, current, margin) { return :paced(pace) }
+  if raises_profit(suggested, current, margin) { :stops_spending } else { :no_more_profit }
 }
 
 // The fastest pace at which the budget lasts until midnight, or else the slowest.
@@ -171,7 +179,10 @@ fn is_better(suggested: Traffic, current: Traffic, margin: Margin) -> Bool {
 
   // Spending nothing mustn't pass for a saving if it loses sales.
   if suggested.cost == 0 and suggested.sales < current.sales { return false }
+  raises_profit(suggested, current, margin)
+}
 
+fn raises_profit(suggested: Traffic, current: Traffic, margin: Margin) -> Bool {
   (suggested.sales - current.sales) * margin > (suggested.cost - current.cost) * 100
 }
 

@@ -8,7 +8,7 @@ test "with money to spare, a bid follows its hour's return, and a thin hour is l
   advice = suggest(small_campaign(100_000), Schedule.unchanged(), 100)
   expect [3, 9, 20, 22].map(slot => advice.schedule.bids[slot]) == [0, -50, 80, -60]
   expect advice.schedule.bids.count(bid => bid != 0) == 3
-  expect advice.paces[0] == 100 and advice.paces[1] is none
+  expect advice.verdicts[0] == :paced(100) and advice.verdicts[1] == :no_more_profit
 }
 
 test "a tight budget is paced so that it reaches the evening" {
@@ -17,13 +17,14 @@ test "a tight budget is paced so that it reaches the evening" {
 
   // At 47%, the day costs $5 + $10.56 + $72.24 + $10.56. At 48%, 20:00 would take $85.56.
   advice = suggest(campaign, Schedule.unchanged(), 100)
-  expect advice.paces[0] == 47
+  expect advice.verdicts[0] == :paced(47)
   expect advice.schedule.bids[9] == -80 and advice.schedule.bids[20] == -20
   expect campaign.outlook(advice.schedule).total().cost == 9836
 }
 
 test "a day is left alone if no pace can help it" {
-  expect suggest(small_campaign(each(0, 400)), Schedule.unchanged(), 100).paces[0] is none
+  expect suggest(small_campaign(each(0, 400)), Schedule.unchanged(), 100).verdicts[0]
+    == :no_more_profit
 }
 
 test "what's painted on a thin hour is kept, and an hour that's off stays off" {
@@ -149,10 +150,10 @@ test "a day gets the fastest pace that lasts, unless that's no better" (
   (before, after) = (campaign.forecast(painted, day), campaign.forecast(advice.schedule, day))
   offer = forecast_at(campaign, painted, day, fastest else 5)
   if is_better(offer.total(), before.total(), margin) {
-    expect advice.paces[Int(day)] == (fastest else 5) and after == offer
+    expect advice.verdicts[Int(day)] == :paced(fastest else 5) and after == offer
     if fastest is not none { expect after.dry_minute() is none }
   } else {
-    expect advice.paces[Int(day)] is none and after == before
+    expect advice.verdicts[Int(day)] is not :paced(_) and after == before
   }
 }
 

@@ -58,8 +58,12 @@ fn suggestion_for(slot: Slot) -> Text {
   if plan.campaign.pool(slot).cost == 0 { return "None, since its clicks cost nothing." }
 
   day = day_of(slot)
-  pace = results.suggestion.paces[Int(day)] else return "None that would improve {day.title}."
   bid = wording.bid(results.suggestion.schedule.bids[slot])
-  if pace == 100 { return "{bid}, in line with its return." }
-  "{bid}, from its return, with {day.title}'s bids scaled to {pace}% to stretch the budget."
+  match results.suggestion.verdicts[Int(day)] {
+    :paced(100) => "{bid}, in line with its return."
+    :paced(pace) =>
+      "{bid}, from its return, with {day.title}'s bids scaled to {pace}% to stretch the budget."
+    :no_more_profit => "None that would raise {day.title}'s profit at your {plan.margin}% margin."
+    :stops_spending => "None, since {day.title} would spend nothing and lose sales."
+  }
 }

@@ -1,5 +1,5 @@
 import test_tabs { css }
-import ./steps { go_to, open_small_week, paint }
+import ./steps { go_to, open_report, open_small_week, paint }
 
 with test_tabs
 
@@ -35,10 +35,29 @@ test "the hour that runs dry, and then is turned off" {
 test "the pointer shows an hour only while it's there" {
   tab = open_small_week()
   tab.hover(css("#hour-34"))
-  expect tab.is_visible("Tuesday 10:00") and tab.is_visible("None that would improve Tuesday.")
+  expect tab.is_visible("Tuesday 10:00")
+    and tab.is_visible("None that would raise Tuesday's profit at your 100% margin.")
   expect tab.is_visible(
     "Pooled. The 120 clicks within 1 hour returned 3.00×, against the week's 3.00×."
   )
   tab.hover(css("h1"))
   expect tab.texts(css("#inspector .title")) == ["Monday 20:00"]
+}
+
+test "a day that's left alone is told the reason that applies" {
+  set_time_limit(120s)
+  tab = open_report("Day,Hour,Clicks,Cost,Sales\nMon,20,100,100,200", 5, weeks: 1)
+
+  // Now no bid under −50% gets a click, and no bid that gets one lets $5 last.
+  curve = `{"levels":[0,0,0,80,100,117,131,142,150],"price_share":70}`
+  tab.store(:local, "assumptions", "\{\"curve\":{curve},\"pooling\":\{}}")
+  for (margin, reason) in [
+    ("50", "None that would raise Monday's profit at your 50% margin."),
+    ("49", "None, since Monday would spend nothing and lose sales."),
+  ] {
+    tab.type("Profit margin", margin)
+    tab.press("enter")
+    tab.hover(css("#hour-20"))
+    expect tab.texts(css("#inspector dd"))[3] == reason and tab.is_visible("Nothing to suggest")
+  }
 }
