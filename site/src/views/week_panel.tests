@@ -93,3 +93,15 @@ test "as the minimum rises, the hours that fall below it lose their suggestions"
     }
   }
 }
+
+test "Reset to 0% leaves the hours that are off, which stay flagged" {
+  tab = open_tab("/")
+  paint(tab, "Off", 2, 3)
+  paint(tab, "+20%", 4, 4)
+  expect tab.texts(css("#unfounded")) == ["3 painted hours rest on too little evidence."]
+  tab.click("Reset to 0%")
+  expect tab.texts(css("#export tbody td"))[..12].chunks(4).map(row => row.join("|"))
+    == ["Mon|00:00–02:00|0%|", "Mon|02:00–04:00|Off|2 thin hours", "Mon|04:00–24:00|0%|"]
+  expect tab.texts(css("#unfounded")) == ["2 painted hours rest on too little evidence."]
+  expect tab.count(css(".cell.unfounded")) == 2 and not tab.is_visible("Reset to 0%")
+}
