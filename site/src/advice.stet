@@ -71,6 +71,7 @@ spec fn Advice.follows_its_paces(self, campaign: Campaign, painted: Schedule) ->
 
 pub fn suggest(campaign: Campaign, painted: Schedule, margin: Margin) -> Advice {
   claim is_cautious(campaign, painted, result.schedule)
+  claim result.schedule.stays_off(painted)
 
   // A new bid is one that a platform takes, and never turns the ads off.
   claim every slot, bid in result.schedule.bids {

@@ -82,6 +82,7 @@ pub spec fn is_in_time_order(slots: [Slot]) -> Bool {
 
 // The schedule with no changes in the hours that have too little evidence for one.
 pub fn Campaign.without_unfounded(self, schedule: Schedule) -> Schedule {
+  claim result.stays_off(schedule)
   claim every slot, bid in result.bids {
     bid == if is_below_minimum(@report, @pooling, slot) { 0 } else { schedule.bids[slot] }
   }

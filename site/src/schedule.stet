@@ -29,6 +29,11 @@ pub spec fn Schedule.agrees_on(self, day: Day, other: Schedule) -> Bool {
   every slot in 0..hours_in_week { day_of(slot) != day or @bids[slot] == other.bids[slot] }
 }
 
+// Each hour that was turned off still is.
+pub spec fn Schedule.stays_off(self, before: Schedule) -> Bool {
+  every slot in 0..hours_in_week { before.bids[slot] != paused or @bids[slot] == paused }
+}
+
 pub fn Schedule.change_count(self) -> Int { @bids.count(bid => bid != 0) }
 
 // The rectangle of days and hours that has these two corners, in either order.

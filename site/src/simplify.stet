@@ -63,6 +63,7 @@ spec fn gets_stuck(campaign: Campaign, painted: Schedule, day: Day) -> Bool {
 // A day stays as it's painted if its thin hours, and those that are off, keep its ranges apart.
 pub fn simplified(campaign: Campaign, painted: Schedule) -> Schedule {
   claim is_cautious(campaign, painted, result)
+  claim result.stays_off(painted)
 
   // No hour is turned off, and a day that fits is left alone.
   claim every slot, bid in result.bids { bid != paused or painted.bids[slot] == paused }
