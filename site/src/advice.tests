@@ -179,5 +179,5 @@ fn even_monday(budget: Figure) -> Campaign {
 }
 
 test "a day isn't told to give up $728.00 of sales to save $336.56" {
-  expect suggest(even_monday(239_000), Schedule.unchanged(), 100).schedule.change_count() == 0
+  expect suggest(even_monday(239_000), Schedule.unchanged(), 100).schedule == Schedule.unchanged()
 }

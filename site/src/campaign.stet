@@ -3,7 +3,7 @@ import ./curve { Curve }
 import ./evidence { Pool, Pooling, is_below_minimum }
 import ./forecast { DayForecast, HourForecast, Traffic, wanted_cost }
 import ./report { Figure, Report }
-import ./schedule { Schedule }
+import ./schedule { Schedule, paused }
 import ./week { Day, Slot, day_of, days_in_week, hour_of, hours_in_day, hours_in_week, slot_at }
 
 pub type Budgets = List<Figure> where it.size == days_in_week
@@ -80,24 +80,35 @@ pub spec fn is_in_time_order(slots: [Slot]) -> Bool {
   }
 }
 
-// The schedule with no changes in the hours that have too little evidence for one.
+// The schedule with no changes in the hours that have too little evidence for one, apart from
+// those that were turned off.
 pub fn Campaign.without_unfounded(self, schedule: Schedule) -> Schedule {
   claim result.stays_off(schedule)
   claim every slot, bid in result.bids {
-    bid == if is_below_minimum(@report, @pooling, slot) { 0 } else { schedule.bids[slot] }
+    bid
+      == if is_below_minimum(@report, @pooling, slot) and schedule.bids[slot] != paused {
+        0
+      } else {
+        schedule.bids[slot]
+      }
   }
 
   Schedule {
-    bids: List.filled_by(hours_in_week, slot => if @is_thin(slot) {
-      0
-    } else {
-      schedule.bids[slot]
-    }),
+    bids: List.filled_by(
+      hours_in_week,
+      slot => if @is_thin(slot) and schedule.bids[slot] != paused {
+        0
+      } else {
+        schedule.bids[slot]
+      },
+    ),
   }
 }
 
 pub fn Campaign.unfounded_count(self, schedule: Schedule) -> Int {
-  schedule.change_count() - @without_unfounded(schedule).change_count()
+  List
+    .filled_by(hours_in_week, slot => slot)
+    .count(slot => schedule.bids[slot] != 0 and @is_thin(slot))
 }
 
 pub type Outlook { pub readonly days: List<DayForecast>, pub readonly good_hours: List<Slot> }

@@ -34,8 +34,6 @@ pub spec fn Schedule.stays_off(self, before: Schedule) -> Bool {
   every slot in 0..hours_in_week { before.bids[slot] != paused or @bids[slot] == paused }
 }
 
-pub fn Schedule.change_count(self) -> Int { @bids.count(bid => bid != 0) }
-
 // The rectangle of days and hours that has these two corners, in either order.
 pub data Block { anchor: Slot, corner: Slot }
 

@@ -26,7 +26,8 @@ pub view Help(on.close) {
         <b>"Evidence."</b>
         " An hour with too few clicks is pooled with the hours on each side, until it has the "
         "minimum. If it still falls short, it's hatched and gets no suggestion. A good hour is one "
-        "whose pooled return beats the week's."
+        "whose pooled return beats the week's. A bid that you paint on a hatched hour is flagged, "
+        "and “Reset to 0%” clears it, unless it's Off."
       </p>
       <p>
         <b>"Suggestions"</b>

@@ -81,18 +81,21 @@ view Legend(layer: Layer) {
 
 view UnfoundedWarning() {
   live count = plan.campaign.unfounded_count(plan.saved_schedule)
+  live can_reset = plan.campaign.without_unfounded(plan.saved_schedule) != plan.saved_schedule
 
   if @count > 0 {
     <div class="alert warning unfounded" role="status">
       <span id="unfounded">
         "{@count.with_noun("painted hour rests", "painted hours rest")} on too little evidence."
       </span>
-      <button
-        class="small"
-        on.click={plan.change_schedule(saved => plan.campaign.without_unfounded(saved))}
-      >
-        "Reset to 0%"
-      </button>
+      if @can_reset {
+        <button
+          class="small"
+          on.click={plan.change_schedule(saved => plan.campaign.without_unfounded(saved))}
+        >
+          "Reset to 0%"
+        </button>
+      }
     </div>
   }
 }
