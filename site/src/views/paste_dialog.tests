@@ -1,6 +1,6 @@
 import test_tabs { css, open_tab }
 import time
-import ./steps { open_small_week, paint, painted_hours, small_report }
+import ./steps { open_report, open_small_week, paint, painted_hours, small_report }
 
 with test_tabs
 
@@ -122,4 +122,13 @@ test "a CSV file that isn't UTF-8 gets advice that works" {
   ]))
   tab.drop_files("Report", ["hours.csv"])
   expect tab.has_text(css(".toast"), "Save it as “CSV UTF-8”")
+}
+
+test "yen are shown as yen, before and after a reload" {
+  report = "Day,Hour,Currency code,Clicks,Cost,Sales\nMon,3,JPY,5,400,2000"
+  tab = open_report(report, 1000, weeks: 1)
+  expect tab.texts(css(".now"))[..2] == ["JPY 2,000.00", "JPY 400.00"]
+  tab.reload()
+  expect tab.texts(css(".now"))[..2] == ["JPY 2,000.00", "JPY 400.00"]
+  expect tab.screen().contains("Daily budget (JPY)") and not tab.screen().contains("$")
 }
