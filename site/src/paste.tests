@@ -1,5 +1,6 @@
 import ./exports { Entry, Style, date_on }
 import ./week { Hour }
+import ./wording
 
 const headings = "Day,Hour,Clicks,Cost,Sales\n"
 
@@ -216,4 +217,31 @@ test "a campaign's name may have quotation marks, which a spreadsheet copies as 
   name = each(`27" monitors`, `"Chef" knives`)
   text = "Campaign,{headings}{name},Mon,9,10,1,2".replace(",", "\t")
   expect read(text).report.hours[9] == Tally { clicks: 10, cost: 100, sales: 200 }
+}
+
+type Capital = u8 where 'A' <= it <= 'Z'
+
+test "amounts are shown in the currency that the report names, whichever row names it" (
+  letters: (Capital, Capital, Capital),
+  is_lowercase: Bool,
+  is_on_first_row: Bool,
+  has_dollar_signs: Bool,
+) {
+  code = "{Char(letters.0)}{Char(letters.1)}{Char(letters.2)}"
+  prefix = match code {
+    "USD" => "$"
+    "EUR" => "€"
+    "GBP" => "£"
+    "INR" => "₹"
+    else => "{code} "
+  }
+
+  cell = if is_lowercase { code.lower_ascii() } else { code }
+  sign = if has_dollar_signs { "$" } else { "" }
+  row = "SEO,MON,3,5,{sign}2,{sign}10"
+  for heading in ["Currency code", "Currency", "Account currency"] {
+    text =
+      "{heading},Campaign,{headings}{if is_on_first_row { cell } else { "" }},{row}\n{cell},{row}"
+    expect wording.reading(read(text)).contains(", {prefix}4.00 of cost and {prefix}20.00 of sales")
+  }
 }
