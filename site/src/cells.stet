@@ -1,5 +1,5 @@
 // Reads single cells of a pasted report, as ad platforms and spreadsheets write them.
-import ./report { Currency }
+import ./report { currencies_with_symbols }
 import ./week { Day, Hour }
 
 // Takes a day's name in English, or its first three letters or more.
@@ -52,8 +52,8 @@ pub fn fits_both_notations(cell: Str) -> Bool {
 // Reads a figure such as "$1,234.50", to the nearest hundredth. A blank or a dash is zero.
 pub fn read_hundredths(cell: Str, notation: Notation) -> Int? {
   var text = with_plain_spaces(cell)
-  for currency in Currency.all {
-    text = text.trim_prefix(currency.symbol).trim_suffix(currency.symbol).trim()
+  for currency in currencies_with_symbols {
+    text = text.trim_prefix(currency.symbol()).trim_suffix(currency.symbol()).trim()
   }
 
   if text is "" | "-" | "--" | "–" | "—" { return 0 }

@@ -63,7 +63,7 @@ fn Style.row(self, entry: Entry, campaign: Str) -> Text {
     @whole(entry.clicks),
     @money(entry.cost),
     @money(entry.sales),
-    if @symbol == :in_a_column { @currency.code } else { "" },
+    if @symbol == :in_a_column or @currency is :other(_) { @code() } else { "" },
     campaign,
   ])
 }
@@ -111,9 +111,20 @@ fn Style.money(self, hundredths: Int) -> Text {
     figure.add((hundredths % 100).zero_pad(2))
   }
 
+  if @currency is :other(_) { return figure }
   match @symbol {
-    :before => "{@currency.symbol}{figure}"
-    :after => "{figure}\u{a0}{@currency.symbol}"
+    :before => "{@currency.symbol()}{figure}"
+    :after => "{figure}\u{a0}{@currency.symbol()}"
     :in_a_column => figure
+  }
+}
+
+fn Style.code(self) -> Text {
+  match @currency {
+    :dollar => "USD"
+    :euro => "EUR"
+    :pound => "GBP"
+    :rupee => "INR"
+    :other(code) => code
   }
 }

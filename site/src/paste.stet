@@ -3,7 +3,7 @@
 import csv
 import time { Date }
 import ./cells { Notation }
-import ./report { Currency, Figure, Occurrences, Report, Tally }
+import ./report { Currency, Figure, Occurrences, Report, Tally, currencies_with_symbols }
 import ./week { Day, days_in_week, slot_at }
 
 pub data Options {
@@ -29,7 +29,7 @@ const hour_names = ["hour", "hour of the day", "hour of day", "time", "start tim
 const cost_names = ["cost", "costs", "spend", "amount spent"]
 const revenue_names = ["conv. value", "conversion value", "revenue", "total sales", "sales"]
 const count_names = ["conversions", "conv.", "orders", "purchases", "sales"]
-const currency_names = ["currency code", "currency"]
+const currency_names = ["currency code", "currency", "account currency"]
 
 pub fn read(text: Str, options: Options = Options {}) -> Reading fails Problem {
   separator = csv.guess_separator(text)
@@ -50,9 +50,9 @@ pub fn read(text: Str, options: Options = Options {}) -> Reading fails Problem {
   figures = rows.flat_map(row => row.figures(columns))
   notation = cells.guess_notation(figures) else usual_notation(separator, rows, columns)
   dates = date_span(rows, columns.day)
-  check_one_currency(rows, lines[header_at], columns)
+  currency = currency_of(rows, lines[header_at], columns)
 
-  var report = Report { ..Report.empty(options.weeks), currency: currency_of(first, figures) }
+  var report = Report { ..Report.empty(options.weeks), currency }
   if dates is some((from, to)) { report.days_covered = count_weekdays(from, to) }
   for row in rows {
     hour = cells.read_hour(row.cells[columns.hour])
@@ -218,26 +218,53 @@ fn count_weekdays(from: Date, to: Date) -> List<Occurrences> {
   })
 }
 
-// Some reports put a symbol on each amount, and others have a column for the currency's code.
-fn currency_of(first: Row, figures: [Text]) -> Currency {
-  found = Currency.all.first_where(currency => {
-    first.cells.has(currency.code) or figures.any(figure => figure.contains(currency.symbol))
+// Some reports put a symbol on each amount, and others name the currency by its code.
+fn currency_of(rows: [Row], header: Row, columns: Columns) -> Currency {
+  named = currency_in_column(rows, header)
+  check_marks_agree(rows, row => row.symbols(columns))
+
+  // The symbols agree, so one row that has any stands for them all.
+  marked = rows.first_where(row => not row.symbols(columns).is_empty()) else rows[0]
+  currency = named else return implied_currency(rows[0], marked.symbols(columns))
+  marked.check_symbols_fit(currency, columns)
+  currency
+}
+
+fn currency_in_column(rows: [Row], header: Row) -> Currency? {
+  column = try header.columns_named(currency_names).first()
+  check_marks_agree(
+    rows,
+    row => [row.cells[column].upper_ascii()].filter(code => not code.is_empty()),
+  )
+  filled = try rows.first_where(row => not row.cells[column].is_empty())
+  Currency.from_code(filled.cells[column].upper_ascii())
+}
+
+// Under any other heading, only a well-known code counts, since SEO or MON is no currency.
+fn implied_currency(first: Row, symbols: [Text]) -> Currency {
+  found = currencies_with_symbols.first_where(currency => {
+    first.cells.any(cell => Currency.from_code(cell) == currency) or symbols.has(currency.symbol())
   })
 
   found else :dollar
 }
 
-// Codes are compared with codes, and symbols with symbols, since many currencies are written with
-// $.
-fn check_one_currency(rows: [Row], header: Row, columns: Columns) {
-  if header.columns_named(currency_names).first() is some(column) {
-    check_marks_agree(rows, row => [row.cells[column]].filter(code => not code.is_empty()))
+// Many currencies are written with $, and some with £, so those say little against a code.
+fn Row.check_symbols_fit(self, currency: Currency, columns: Columns) {
+  for symbol in @symbols(columns) {
+    is_shared = symbol == "$" or (symbol == "£" and currency is :other(_))
+    if is_shared or symbol == currency.symbol() { continue }
+    fail Problem {
+      reason: "Line {@line} has {symbol}, unlike the currency code, but a report has to be in one currency.",
+    }
   }
+}
 
-  check_marks_agree(rows, row => {
-    written = row.figures(columns).join("")
-    Currency.all.map(currency => "{currency.symbol}").filter(symbol => written.contains(symbol))
-  })
+fn Row.symbols(self, columns: Columns) -> List<Text> {
+  written = @figures(columns).join("")
+  currencies_with_symbols
+    .map(currency => "{currency.symbol()}")
+    .filter(symbol => written.contains(symbol))
 }
 
 fn check_marks_agree(rows: [Row], marks_in: fn(Row) -> List<Text>) {

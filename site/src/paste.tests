@@ -210,7 +210,19 @@ test "a report is accepted just when its rows share a currency" (style: Style, o
   other_report = Style { ..plain, currency: other }.write([entry])
   other_rows = other_report.cut('\n').1 else ""
   outcome = refusal("{plain.write([entry])}\n{other_rows}")
-  expect outcome.ends_with(if other == style.currency { "accepted." } else { "one currency." })
+
+  // Rows with $ or £ and no code can't be told from those of a currency such as CAD or EGP.
+  pair = [style.currency, other]
+  look_alike = style.symbol != :in_a_column
+    and pair.any(one => one is :other(_))
+    and pair.any(one => one is :dollar | :pound)
+  is_one_currency = other == style.currency or look_alike
+  expect outcome.ends_with(if is_one_currency { "accepted." } else { "one currency." })
+}
+
+test "rupees aren't added to yen, or shown as them" {
+  expect refusal("Currency code,{headings},Mon,9,10,₹1,₹2\nJPY,Mon,9,10,800,2000")
+    == "Line 2 has ₹, unlike the currency code, but a report has to be in one currency."
 }
 
 test "a campaign's name may have quotation marks, which a spreadsheet copies as they are" {

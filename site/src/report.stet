@@ -14,14 +14,34 @@ pub type Money = Decimal(2) where 0 <= it <= 10_000_000_000, "Enter an amount fr
 // One hour's totals over the whole report. Money is in cents.
 pub data Tally is Json { clicks: Figure = 0, cost: Figure = 0, sales: Figure = 0 }
 
-pub table Currency | symbol: Str | code: Str {
-  dollar           | "$"         | "USD"
-  euro             | "€"         | "EUR"
-  pound            | "£"         | "GBP"
-  rupee            | "₹"         | "INR"
+// The code of a currency that has no symbol here.
+pub type Code = Text where it.size == 3 and it.bytes.all(letter => letter is 'A'..='Z') and it is not "USD" | "EUR" | "GBP" | "INR"
+
+pub type Currency = dollar | euro | pound | rupee | other(Code)
+pub Currency is Json
+
+pub const currencies_with_symbols: List<Currency> = [:dollar, :euro, :pound, :rupee]
+
+pub fn Currency.from_code(code: Str) -> Currency? {
+  match code {
+    "USD" => :dollar
+    "EUR" => :euro
+    "GBP" => :pound
+    "INR" => :rupee
+    else => :other(try Code.of(code))
+  }
 }
 
-pub Currency is Json
+// Any other currency goes by its code.
+pub fn Currency.symbol(self) -> Str {
+  match self {
+    :dollar => "$"
+    :euro => "€"
+    :pound => "£"
+    :rupee => "₹"
+    :other(code) => code
+  }
+}
 
 // `days_covered` says how many Mondays the report adds up, how many Tuesdays, and so on. They
 // differ in a report of a calendar month.

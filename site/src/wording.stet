@@ -6,7 +6,8 @@ import ./schedule { Bid, paused }
 import ./week { Slot, clock, day_of, hour_of, hours_in_day }
 
 pub fn money(cents: Int, currency: Currency) -> Text {
-  "{currency.symbol}{(cents / 100).with_commas()}.{(cents % 100).zero_pad(2)}"
+  gap = if currency is :other(_) { " " } else { "" }
+  "{currency.symbol()}{gap}{(cents / 100).with_commas()}.{(cents % 100).zero_pad(2)}"
 }
 
 pub fn signed(number: Int) -> Text {

@@ -10,7 +10,7 @@ pub view BudgetsHeading(...div) {
   live monday = plan.campaign.budgets[0]
 
   <div class="heading" ...>
-    "Daily budget ({plan.campaign.report.currency.symbol})"
+    "Daily budget ({plan.campaign.report.currency.symbol()})"
     <button
       class="ghost icon small"
       aria-label="Give every day Monday's budget"
