@@ -13,7 +13,7 @@ pub table Separator | text: Str {
 
 pub type Grouping = ungrouped | marks | spaces | narrow_spaces
 pub type Decimals = always | when_needed
-pub type Symbol = before | after | in_a_column
+pub type Symbol = before | after | in_a_column | in_the_headings
 pub type DayForm = date | title | short
 pub type HourForm = number | clock | half_day
 
@@ -43,7 +43,8 @@ pub fn date_on(day: Int) -> Date {
 pub fn Style.write(self, entries: [Entry]) -> Text {
   var lines = List<Text>()
   if @has_title_and_total { lines.push(@quoted("Hourly report, all campaigns")) }
-  lines.push(@line(["Day", "Hour", "Clicks", "Cost", "Sales", "Currency code", "Campaign"]))
+  code = if @symbol == :in_the_headings { " ({@currency.code()})" } else { "" }
+  lines.push(@line(["Day", "Hour", "Clicks", "Cost{code}", "Sales{code}", "Currency code", "Campaign"]))
   for entry in entries {
     lines.push(@row(entry, "Shoes; boots, \"new\""))
     if @has_hourly_totals { lines.push(@row(entry, "Total: Campaigns")) }
@@ -63,7 +64,7 @@ fn Style.row(self, entry: Entry, campaign: Str) -> Text {
     @whole(entry.clicks),
     @money(entry.cost),
     @money(entry.sales),
-    if @symbol == :in_a_column or @currency is :other(_) { @code() } else { "" },
+    if @placing() == :in_a_column { @currency.code() } else { "" },
     campaign,
   ])
 }
@@ -111,20 +112,14 @@ fn Style.money(self, hundredths: Int) -> Text {
     figure.add((hundredths % 100).zero_pad(2))
   }
 
-  if @currency is :other(_) { return figure }
-  match @symbol {
+  match @placing() {
     :before => "{@currency.symbol()}{figure}"
     :after => "{figure}\u{a0}{@currency.symbol()}"
-    :in_a_column => figure
+    :in_a_column | :in_the_headings => figure
   }
 }
 
-fn Style.code(self) -> Text {
-  match @currency {
-    :dollar => "USD"
-    :euro => "EUR"
-    :pound => "GBP"
-    :rupee => "INR"
-    :other(code) => code
-  }
+// A currency that has no symbol has to be named by its code.
+fn Style.placing(self) -> Symbol {
+  if @currency is :other(_) and @symbol is :before | :after { :in_a_column } else { @symbol }
 }

@@ -22,6 +22,7 @@ pub data Problem { reason: Text }
 
 data Row { line: Int, cells: List<Text> }
 data Columns { day: Size, hour: Size, clicks: Size, cost: Size, sales: Size }
+data MoneyHeading { name: Text, currency: Currency }
 
 // The headings that each column may have, with the most fitting first.
 const day_names = ["date", "day", "day of the week", "day of week", "weekday"]
@@ -88,7 +89,19 @@ fn split_rows(text: Str, separator: csv.Separator) -> List<Row> {
 }
 
 fn Row.columns_named(self, names: [Str]) -> List<Size> {
-  names.filter_map(name => @cells.find_where(cell => cell.equals_no_case_ascii(name)))
+  names.filter_map(name => @cells.find_where(cell => {
+    cell.equals_no_case_ascii(name) or money_heading(cell)?.name == name
+  }))
+}
+
+// Takes "Cost (USD)". Only a well-known code may be in lowercase, since "(net)" is no currency.
+fn money_heading(cell: Str) -> MoneyHeading? {
+  (before, some(code)) = (try cell.strip_suffix(")")).cut_last('(') else return none
+  name = before.trim().lower_ascii()
+  if not cost_names.has(name) and not revenue_names.has(name) { return none }
+  currency = try Currency.from_code(code.upper_ascii())
+  if currency is :other(capitals) and capitals != code { return none }
+  MoneyHeading { name, currency }
 }
 
 fn Row.total_label(self) -> Text? {
@@ -220,7 +233,7 @@ fn count_weekdays(from: Date, to: Date) -> List<Occurrences> {
 
 // Some reports put a symbol on each amount, and others name the currency by its code.
 fn currency_of(rows: [Row], header: Row, columns: Columns) -> Currency {
-  named = currency_in_column(rows, header)
+  named = named_currency(rows, header)
   check_marks_agree(rows, row => row.symbols(columns))
 
   // The symbols agree, so one row that has any stands for them all.
@@ -228,6 +241,16 @@ fn currency_of(rows: [Row], header: Row, columns: Columns) -> Currency {
   currency = named else return implied_currency(rows[0], marked.symbols(columns))
   marked.check_symbols_fit(currency, columns)
   currency
+}
+
+fn named_currency(rows: [Row], header: Row) -> Currency? {
+  var named = header.cells.filter_map(cell => money_heading(cell)?.currency)
+  if currency_in_column(rows, header) is some(currency) { named.push(currency) }
+  first = try named.first()
+  second = named.first_where(currency => currency != first) else return first
+  fail Problem {
+    reason: "This names both {first.code()} and {second.code()}, but a report has to be in one currency.",
+  }
 }
 
 fn currency_in_column(rows: [Row], header: Row) -> Currency? {
@@ -243,7 +266,7 @@ fn currency_in_column(rows: [Row], header: Row) -> Currency? {
 // Under any other heading, only a well-known code counts, since SEO or MON is no currency.
 fn implied_currency(first: Row, symbols: [Text]) -> Currency {
   found = currencies_with_symbols.first_where(currency => {
-    first.cells.any(cell => Currency.from_code(cell) == currency) or symbols.has(currency.symbol())
+    first.cells.has(currency.code()) or symbols.has(currency.symbol())
   })
 
   found else :dollar

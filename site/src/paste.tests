@@ -1,4 +1,4 @@
-import ./exports { Entry, Style, date_on }
+import ./exports { Entry, Style, Symbol, date_on }
 import ./week { Hour }
 import ./wording
 
@@ -207,13 +207,16 @@ test "rupees aren't added to dollars" {
 test "a report is accepted just when its rows share a currency" (style: Style, other: Currency) {
   plain = Style { ..style, has_title_and_total: false, is_from_excel: false }
   entry = Entry { day: 0, hour: 9, clicks: 1, cost: 150, sales: 250 }
-  other_report = Style { ..plain, currency: other }.write([entry])
+
+  // The other report loses its headings, so its rows have to give its currency.
+  symbol = if style.symbol == :in_the_headings { Symbol.in_a_column } else { style.symbol }
+  other_report = Style { ..plain, currency: other, symbol }.write([entry])
   other_rows = other_report.cut('\n').1 else ""
   outcome = refusal("{plain.write([entry])}\n{other_rows}")
 
   // Rows with $ or £ and no code can't be told from those of a currency such as CAD or EGP.
   pair = [style.currency, other]
-  look_alike = style.symbol != :in_a_column
+  look_alike = symbol != :in_a_column
     and pair.any(one => one is :other(_))
     and pair.any(one => one is :dollar | :pound)
   is_one_currency = other == style.currency or look_alike
@@ -256,4 +259,33 @@ test "amounts are shown in the currency that the report names, whichever row nam
       "{heading},Campaign,{headings}{if is_on_first_row { cell } else { "" }},{row}\n{cell},{row}"
     expect wording.reading(read(text)).contains(", {prefix}4.00 of cost and {prefix}20.00 of sales")
   }
+}
+
+test "a code after either money heading gives the currency" {
+  (cost, sales, code) = each(
+    ("Cost (JPY)", "Sales", "JPY"),
+    ("Cost", "Conv. value(GBP)", "GBP"),
+    ("amount spent (eur)", "Revenue (EUR)", "EUR"),
+  )
+
+  report = read("Day,Hour,Clicks,{cost},{sales}\nMon,0,1,2,3").report
+  expect report.currency.code() == code
+    and report.hours[0] == Tally { clicks: 1, cost: 200, sales: 300 }
+}
+
+test "two codes refuse the report, wherever they are" {
+  text = each(
+    "Day,Hour,Clicks,Spend (EUR),Revenue (USD)\nMon,0,1,2,3",
+    "Day,Hour,Clicks,Spend (EUR),Revenue,Currency\nMon,0,1,2,3,USD",
+    "Day,Hour,Clicks,Spend (EUR),Spend (USD),Revenue\nMon,0,1,2,2,3",
+  )
+
+  expect refusal(text) == "This names both EUR and USD, but a report has to be in one currency."
+}
+
+test "other words after a heading aren't taken for a code" {
+  cost = each("Cost (net)", "Cost (MICROS)", "Cost (000)", "Cost ()", "Cost per click (USD)")
+  expect refusal("Day,Hour,Clicks,{cost},Sales\nMon,0,1,2,3")
+    == "There's no column headed Cost or Spend."
+  expect read("Time (UTC),{headings}5,Mon,0,1,2,3").report.currency == :dollar
 }

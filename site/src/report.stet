@@ -23,12 +23,19 @@ pub Currency is Json
 pub const currencies_with_symbols: List<Currency> = [:dollar, :euro, :pound, :rupee]
 
 pub fn Currency.from_code(code: Str) -> Currency? {
-  match code {
-    "USD" => :dollar
-    "EUR" => :euro
-    "GBP" => :pound
-    "INR" => :rupee
-    else => :other(try Code.of(code))
+  claim if result is some(currency) { currency.code() == code }
+
+  if Code.of(code) is some(other) { return :other(other) }
+  currencies_with_symbols.first_where(currency => currency.code() == code)
+}
+
+pub fn Currency.code(self) -> Str {
+  match self {
+    :dollar => "USD"
+    :euro => "EUR"
+    :pound => "GBP"
+    :rupee => "INR"
+    :other(code) => code
   }
 }
 
