@@ -49,7 +49,7 @@ pub fn fits_both_notations(cell: Str) -> Bool {
   Notation.all.all(notation => read_hundredths(cell, notation) is not none)
 }
 
-// Reads a figure such as "$1,234.50", to the nearest hundredth. A blank or a dash is zero.
+// Reads a figure such as "$1,234.50" or ".50", to the nearest hundredth. A blank or a dash is zero.
 pub fn read_hundredths(cell: Str, notation: Notation) -> Int? {
   var text = with_plain_spaces(cell)
   for currency in currencies_with_symbols {
@@ -62,7 +62,8 @@ pub fn read_hundredths(cell: Str, notation: Notation) -> Int? {
   decimals = (fraction else "").pad_end(3, '0')
   if not decimals.bytes.all(byte => byte.is_digit()) { return none }
   thousandths = try decimals.first_bytes(3).parse_digits(10)
-  units = try read_grouped(whole, if whole.has(' ') { ' ' } else { notation.group_mark })
+  group_mark: Ascii = if whole.has(' ') { ' ' } else { notation.group_mark }
+  units = if whole.is_empty() and fraction != "" { 0 } else { try read_grouped(whole, group_mark) }
   (try units.checked_mul(100)).checked_add((thousandths + 5) / 10)
 }
 
@@ -92,6 +93,14 @@ test "figures" {
   expect read_hundredths(each("$1,234.50", "1234.5", "1234.495"), :decimal_point) == 123_450
   expect read_hundredths(each("1.234,50 €", "1\u{a0}234,5"), :decimal_comma) == 123_450
   expect read_hundredths(each("", " --", "0", " $ - "), :decimal_point) == 0
+}
+
+test "a figure needs no zero before its decimal mark, but does need a digit after it" {
+  expect read_hundredths(each(".50", ".5", "$.50", ".495"), :decimal_point) == 50
+  expect read_hundredths(each(",50", ",5 €"), :decimal_comma) == 50
+  expect guess_notation([".500"]) == :decimal_point and guess_notation([",500"]) == :decimal_comma
+  cell = each(".", ",", "$.", "-.50", "..5", ".5.0", "₹1,25,000")
+  for notation in Notation.all { expect read_hundredths(cell, notation) is none }
 }
 
 test "a figure that's negative, malformed or too large isn't guessed at" {

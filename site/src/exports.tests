@@ -12,7 +12,7 @@ pub table Separator | text: Str {
 }
 
 pub type Grouping = ungrouped | marks | spaces | narrow_spaces
-pub type Decimals = always | when_needed
+pub type Decimals = always | when_needed | with_no_leading_zero
 pub type Symbol = before | after | in_a_column | in_the_headings
 pub type DayForm = date | title | short
 pub type HourForm = number | clock | half_day
@@ -107,7 +107,8 @@ fn Style.whole(self, number: Int) -> Text {
 
 fn Style.money(self, hundredths: Int) -> Text {
   var figure = @whole(hundredths / 100)
-  if @decimals == :always or hundredths % 100 != 0 {
+  if @decimals == :with_no_leading_zero and hundredths < 100 { figure.clear() }
+  if @decimals != :when_needed or hundredths % 100 != 0 {
     figure.add(if @notation == :decimal_point { "." } else { "," })
     figure.add((hundredths % 100).zero_pad(2))
   }
