@@ -40,7 +40,7 @@ pub fn date_on(day: Int) -> Date {
   Date { year: 2023, month: 12, day: 25 }.plus_days(day) else panic("the day should have a date")
 }
 
-pub fn Style.write(self, entries: [Entry]) -> Text {
+pub fn Style.write(self, entries: [Entry], notes: [Text] = []) -> Text {
   var lines = List<Text>()
   if @has_title_and_total { lines.push(@quoted("Hourly report, all campaigns")) }
   code = if @symbol == :in_the_headings { " ({@currency.code()})" } else { "" }
@@ -53,6 +53,10 @@ pub fn Style.write(self, entries: [Entry]) -> Text {
   if @has_title_and_total {
     lines.push("Total: Account" + "{@separator.text}99".repeat(6))
   }
+
+  // Excel pads a short line to the width of the others.
+  padding = @separator.text.repeat(if @is_from_excel { 6 } else { 0 })
+  for note in notes { lines.push("{@quoted(note)}{padding}") }
 
   if @is_from_excel { "\u{feff}{lines.join("\r\n")}\r\n" } else { lines.join("\n") }
 }

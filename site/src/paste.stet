@@ -14,8 +14,14 @@ pub data Options {
 }
 
 // `totals` has the label of each row that was skipped as a total. A campaign's name may look like
-// one, so the person has to be told.
-pub data Reading { report: Report, row_count: Int, dates: (Date, Date)?, totals: List<Text> }
+// one, so the person has to be told. `notes` has the lines that were skipped below the figures.
+pub data Reading {
+  report: Report,
+  row_count: Int,
+  dates: (Date, Date)?,
+  totals: List<Text>,
+  notes: List<Text>,
+}
 
 // `reason` is a sentence for the person who pasted the text.
 pub data Problem { reason: Text }
@@ -33,13 +39,13 @@ const count_names = ["conversions", "conv.", "orders", "purchases", "sales"]
 const currency_names = ["currency code", "currency", "account currency"]
 
 pub fn read(text: Str, options: Options = Options {}) -> Reading fails Problem {
-  separator = csv.guess_separator(text)
+  separator = separator_of(text)
   lines = split_rows(text, separator)
 
-  // A platform's export has a title above its headings, and totals below its rows.
-  header_at = lines.find_where(row => not row.columns_named(["clicks"]).is_empty())
+  // A platform's export has a title above its headings, and totals and notes below its rows.
+  header_at = lines.find_where(row => row.has_column(["clicks"]))
     else fail Problem { reason: "Start with a row of headings: Day, Hour, Clicks, Cost and Sales." }
-  rows = lines[header_at + 1..].filter(row => row.total_label() is none)
+  (rows, notes) = split_off_notes(lines[header_at + 1..].filter(row => row.total_label() is none))
   totals = lines[header_at + 1..].filter_map(row => row.total_label())
   first = rows.first() else fail Problem {
     reason: "There are {if totals.is_empty() { "no rows" } else { "only totals" }} under the headings.",
@@ -62,13 +68,29 @@ pub fn read(text: Str, options: Options = Options {}) -> Reading fails Problem {
     total = added(total, row.tally(columns, notation, options)) else fail row.too_large()
   }
 
-  Reading { report, row_count: rows.size, dates, totals }
+  Reading { report, row_count: rows.size, dates, totals, notes }
 }
 
 // Google Ads writes its "CSV for Excel" in UTF-16.
 pub fn decode_file(bytes: [u8]) -> Text? {
   wide = bytes.strip_prefix([0xff, 0xfe]) else return try bytes.utf8()
   Text.from_utf16(wide.chunks(2).filter_map(pair => pair.le16(0)))
+}
+
+// The headings decide if they can, since the lines below may have more commas than separators.
+fn separator_of(text: Str) -> csv.Separator {
+  for line in text.lines() {
+    if not line.lower_ascii().contains("clicks") { continue }
+    separator = csv.guess_separator(line)
+
+    // A quoted cell may go on to the next line, so a line that fails by itself isn't a fault.
+    rows = split_rows(line, separator) catch _ { continue }
+    if rows.any(row => row.has_column(["clicks"]) and row.has_column(hour_names)) {
+      return separator
+    }
+  }
+
+  csv.guess_separator(text)
 }
 
 fn split_rows(text: Str, separator: csv.Separator) -> List<Row> {
@@ -94,6 +116,8 @@ fn Row.columns_named(self, names: [Str]) -> List<Size> {
   }))
 }
 
+fn Row.has_column(self, names: [Str]) -> Bool { not @columns_named(names).is_empty() }
+
 // Takes "Cost (USD)". Only a well-known code may be in lowercase, since "(net)" is no currency.
 fn money_heading(cell: Str) -> MoneyHeading? {
   (before, some(code)) = (try cell.strip_suffix(")")).cut_last('(') else return none
@@ -110,6 +134,16 @@ fn Row.total_label(self) -> Text? {
     label.starts_with("total:") or label is "total" | "totals" | "grand total"
   })
 }
+
+// A line with one filled cell is only a note if it comes after the last row of figures.
+fn split_off_notes(take rows: List<Row>) -> (List<Row>, List<Text>) {
+  last = rows.find_last_where(row => row.filled_cells().size > 1) else return (rows, [])
+  notes = rows[last + 1..].flat_map(row => row.filled_cells())
+  rows.truncate(last + 1)
+  (rows, notes)
+}
+
+fn Row.filled_cells(self) -> List<Text> { @cells.filter(cell => not cell.is_empty()) }
 
 fn find_columns(header: Row, first: Row, options: Options) -> Columns {
   // If the dates are in a form that can't be read, a column of weekdays beside them will do. A
@@ -129,8 +163,7 @@ fn find_columns(header: Row, first: Row, options: Options) -> Columns {
 
 fn sales_column(header: Row, options: Options) -> Size {
   if options.sale_value is not none { return header.column(count_names, "Sales or Conversions") }
-  if header.columns_named(revenue_names).is_empty()
-      and not header.columns_named(count_names).is_empty() {
+  if not header.has_column(revenue_names) and header.has_column(count_names) {
     fail Problem { reason: "This report counts its sales, so enter the value of one sale." }
   }
 

@@ -289,3 +289,33 @@ test "other words after a heading aren't taken for a code" {
     == "There's no column headed Cost or Spend."
   expect read("Time (UTC),{headings}5,Mon,0,1,2,3").report.currency == :dollar
 }
+
+test "notes below the figures are named, and change nothing else" (
+  rows: Rows,
+  style: Style,
+  count: u8,
+) {
+  entries = entries_from(rows, 0, false).map(entry => Entry { ..entry, cost: 150 })
+  texts: List<Text> = [
+    "©2027 Ads, Inc.",
+    "Made on Jan 8, 2027",
+    "Clicks, cost and sales",
+    "Draft 1, of 2; private",
+  ]
+  notes = List.filled_by(count % 9, at => texts[at % texts.size])
+  expect read(style.write(entries, notes)) == Reading { ..read(style.write(entries)), notes }
+}
+
+test "a line is only skipped if it has one filled cell, and comes after the figures" {
+  row = "Mon,0,1,1,1\n"
+  expect read("{headings}{row},,Draft,,\nTotal,,1,1,1").notes == ["Draft"]
+  expect refusal("{headings}{row}Draft\n{row}") == "Line 3 has 1 cell, but there are 5 headings."
+  expect refusal("{headings}{row}Tue,,,,\n{row}") == "Line 3: “” isn't an hour from 0 to 23."
+  expect refusal("{headings}{row}Tue,3") == "Line 3 has 2 cells, but there are 5 headings."
+  expect refusal("{headings}Draft") == "Line 2 has 1 cell, but there are 5 headings."
+}
+
+test "the commas in a short report's notes aren't taken for its separator" {
+  text = "Day;Hour;Clicks;Cost;Sales\nMon;0;1;,50;1,50\n" + "©2027 Ads, Inc.\n".repeat(each(1..5))
+  expect read(text.replace(";", each(";", "\t"))).report.hours[0].sales == 150
+}

@@ -66,15 +66,14 @@ pub fn reading(found: Reading) -> Text {
     text.add(" {quiet.with_noun("hour", "hours")} had no clicks.")
   }
 
-  if not found.totals.is_empty() {
-    var labels = List<Text>()
-    for label in Set.of(found.totals) { labels.push("“{label}”") }
-    text.add(
-      " Skipped {found.totals.size.with_noun("row", "rows")} as totals: {labels.join(", ")}."
-    )
-  }
+  "{text}{skipped(found.totals, "as totals")}{skipped(found.notes, "below the figures")}"
+}
 
-  text
+fn skipped(labels: List<Text>, reason: Str) -> Text {
+  if labels.is_empty() { return "" }
+  var quoted = List<Text>()
+  for label in Set.of(labels) { quoted.push("“{label}”") }
+  " Skipped {labels.size.with_noun("row", "rows")} {reason}: {quoted.join(", ")}."
 }
 
 expect [9999, 12_500, 3_000_000].map(count => short_count(count)) == ["9999", "12k", "3M"]

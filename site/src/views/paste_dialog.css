@@ -9,6 +9,7 @@ textarea {
   white-space: pre;
 }
 
+#reading { overflow-wrap: anywhere; }
 #reading:empty { display: none; }
 
 .details {

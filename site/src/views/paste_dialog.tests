@@ -132,3 +132,29 @@ test "yen are shown as yen, before and after a reload" {
   expect tab.texts(css(".now"))[..2] == ["JPY 2,000.00", "JPY 400.00"]
   expect tab.screen().contains("Daily budget (JPY)") and not tab.screen().contains("$")
 }
+
+test "an export with codes in its headings, a total and a copyright notice" {
+  set_time_limit(120s)
+  tab = open_tab("/")
+  tab.click("Paste a report")
+  report = """
+    Date,Hour,Clicks,Spend (EUR),Revenue (EUR)
+    2026-12-01,3,5,.50,2.00
+    Total,-,5,.50,2.00
+
+    ©2027 All rights reserved.
+    """
+
+  tab.type("Report", report.replace("Revenue (EUR)", "Revenue (USD)"))
+  expect tab.has_text(css("#reading"), "EUR and USD") and tab.is_disabled("Use this report")
+  tab.type("Report", report)
+  expect tab.texts(css("#reading")) == [
+    "1 row from 2026-12-01 to 2026-12-01, with 5 clicks, €0.50 of cost and €2.00 of sales. "
+      + "167 hours had no clicks. Skipped 1 row as totals: “Total”. "
+      + "Skipped 1 row below the figures: “©2027 All rights reserved.”.",
+  ]
+
+  tab.type(css("#daily-budget"), "100")
+  tab.click("Use this report")
+  expect tab.texts(css("#days tbody td"))[5..10] == ["Tuesday", "24:00", "€0.50", "5", "€2.00"]
+}
