@@ -28,7 +28,7 @@ fn whole_hour(time: Str) -> Int? {
   hour.parse_digits(10)
 }
 
-fn with_plain_spaces(cell: Str) -> Text {
+pub fn with_plain_spaces(cell: Str) -> Text {
   cell.replace("\u{a0}", " ").replace("\u{202f}", " ").trim()
 }
 

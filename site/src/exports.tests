@@ -14,7 +14,7 @@ pub table Separator | text: Str {
 pub type Grouping = ungrouped | marks | spaces | narrow_spaces
 pub type Decimals = always | when_needed | with_no_leading_zero
 pub type Symbol = before | after | in_a_column | in_the_headings
-pub type DayForm = date | title | short
+pub type DayForm = date | month_named_first | month_named_second | title | short
 pub type HourForm = number | clock | half_day
 
 pub data Style {
@@ -44,7 +44,15 @@ pub fn Style.write(self, entries: [Entry], notes: [Text] = []) -> Text {
   var lines = List<Text>()
   if @has_title_and_total { lines.push(@quoted("Hourly report, all campaigns")) }
   code = if @symbol == :in_the_headings { " ({@currency.code()})" } else { "" }
-  lines.push(@line(["Day", "Hour", "Clicks", "Cost{code}", "Sales{code}", "Currency code", "Campaign"]))
+  lines.push(@line([
+    "Day",
+    "Hour",
+    "Clicks",
+    "Cost{code}",
+    "Sales{code}",
+    "Currency code",
+    "Campaign",
+  ]))
   for entry in entries {
     lines.push(@row(entry, "Shoes; boots, \"new\""))
     if @has_hourly_totals { lines.push(@row(entry, "Total: Campaigns")) }
@@ -85,8 +93,13 @@ fn Style.quoted(self, cell: Str) -> Text {
 }
 
 fn Style.day(self, day: Int) -> Text {
+  date = date_on(day)
+  month = time.month_names[date.month - 1]
+  name = if day % 2 == 0 { month } else { month.first_bytes(3) }
   match @day_form {
-    :date => "{date_on(day)}"
+    :date => "{date}"
+    :month_named_first => "{name} {date.day}, {date.year}"
+    :month_named_second => "{date.day} {name} {date.year}"
     :title => Day.all[day % 7].title
     :short => Day.all[day % 7].short
   }

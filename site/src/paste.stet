@@ -3,6 +3,7 @@
 import csv
 import time { Date }
 import ./cells { Notation }
+import ./dates { Order, needs_order, order_shown, read_date }
 import ./report { Currency, Figure, Occurrences, Report, Tally, currencies_with_symbols }
 import ./week { Day, days_in_week, slot_at }
 
@@ -47,16 +48,19 @@ pub fn read(text: Str, options: Options = Options {}) -> Reading fails Problem {
     else fail Problem { reason: "Start with a row of headings: Day, Hour, Clicks, Cost and Sales." }
   (rows, notes) = split_off_notes(lines[header_at + 1..].filter(row => row.total_label() is none))
   totals = lines[header_at + 1..].filter_map(row => row.total_label())
-  first = rows.first() else fail Problem {
-    reason: "There are {if totals.is_empty() { "no rows" } else { "only totals" }} under the headings.",
+  if rows.is_empty() {
+    fail Problem {
+      reason: "There are {if totals.is_empty() { "no rows" } else { "only totals" }} under the headings.",
+    }
   }
 
-  columns = find_columns(lines[header_at], first, options)
+  columns = find_columns(lines[header_at], rows, options)
   for row in rows { row.check_width(lines[header_at]) }
 
   figures = rows.flat_map(row => row.figures(columns))
   notation = cells.guess_notation(figures) else usual_notation(separator, rows, columns)
-  dates = date_span(rows, columns.day)
+  order = date_order(rows, columns.day)
+  dates = date_span(rows, columns.day, order)
   currency = currency_of(rows, lines[header_at], columns)
 
   var report = Report { ..Report.empty(options.weeks), currency }
@@ -64,7 +68,7 @@ pub fn read(text: Str, options: Options = Options {}) -> Reading fails Problem {
   for row in rows {
     hour = cells.read_hour(row.cells[columns.hour])
       else fail row.misread(columns.hour, "an hour from 0 to 23")
-    edit total = report.hours[slot_at(row.day(columns.day), hour)]
+    edit total = report.hours[slot_at(row.day(columns.day, order), hour)]
     total = added(total, row.tally(columns, notation, options)) else fail row.too_large()
   }
 
@@ -145,11 +149,10 @@ fn split_off_notes(take rows: List<Row>) -> (List<Row>, List<Text>) {
 
 fn Row.filled_cells(self) -> List<Text> { @cells.filter(cell => not cell.is_empty()) }
 
-fn find_columns(header: Row, first: Row, options: Options) -> Columns {
+fn find_columns(header: Row, rows: [Row], options: Options) -> Columns {
   // If the dates are in a form that can't be read, a column of weekdays beside them will do. A
   // start date is the last resort, since beside another day it's the campaign's and not the row's.
-  readable_day = header.columns_named(day_names)
-    .first_where(at => day_in(first.cells.get(at) else "") is not none)
+  readable_day = header.columns_named(day_names).first_where(column => gives_days(rows, column))
   own_day = readable_day else header.columns_named(day_names).first()
 
   Columns {
@@ -197,12 +200,35 @@ fn usual_notation(separator: csv.Separator, rows: [Row], columns: Columns) -> No
   notation
 }
 
-fn day_in(cell: Str) -> Day? {
-  if Date.parse(cell) is some(date) { Day.all[date.weekday() - 1] } else { cells.read_day(cell) }
+// The rows' widths haven't been checked yet, so a cell may be missing.
+fn gives_days(rows: [Row], column: Size) -> Bool {
+  written: List<Text> = rows.map(row => row.cells.get(column) else "")
+  order = order_shown(written)
+  if order is none and written.any(cell => needs_order(cell)) { return false }
+  day_in(written[0], order) is not none
 }
 
-fn Row.day(self, column: Size) -> Day {
-  day_in(@cells[column]) else fail @misread(column, "a weekday, or a date such as 2027-01-31")
+// It's none if no date needs one.
+fn date_order(rows: [Row], column: Size) -> Order? {
+  if order_shown(rows.map(row => row.cells[column])) is some(order) { return order }
+  unclear = try rows.first_where(row => needs_order(row.cells[column]))
+  fail Problem {
+    reason: "Line {unclear.line} has “{unclear.cells[column]}”, but the dates don't settle whether "
+      + "the day or the month comes first. Write them like 2027-01-31 or 31 Jan 2027.",
+  }
+}
+
+fn day_in(cell: Str, order: Order?) -> Day? {
+  if read_date(cell, order) is some(date) {
+    Day.all[date.weekday() - 1]
+  } else {
+    cells.read_day(cell)
+  }
+}
+
+fn Row.day(self, column: Size, order: Order?) -> Day {
+  day_in(@cells[column], order)
+    else fail @misread(column, "a weekday, or a date such as 2027-01-31")
 }
 
 fn Row.figures(self, columns: Columns) -> List<Text> {
@@ -244,10 +270,10 @@ fn added(one: Tally, other: Tally) -> Tally? {
   }
 }
 
-fn date_span(rows: [Row], column: Size) -> (Date, Date)? {
-  dates = rows.filter_map(row => Date.parse(row.cells[column]))
+fn date_span(rows: [Row], column: Size, order: Order?) -> (Date, Date)? {
+  dates = rows.filter_map(row => read_date(row.cells[column], order))
   if 0 < dates.size < rows.size {
-    if rows.first_where(row => Date.parse(row.cells[column]) is none) is some(row) {
+    if rows.first_where(row => read_date(row.cells[column], order) is none) is some(row) {
       fail row.misread(column, "a date, as the other rows have")
     }
   }

@@ -159,7 +159,7 @@ test "each weekday counts as often as the calendar has it, or else for the weeks
 ) {
   entries = entries_from(rows, first_day, false).map(entry => Entry { ..entry, cost: 150 })
   reading = read(style.write(entries), Options { weeks })
-  if style.day_form != :date {
+  if style.day_form is :title | :short {
     expect reading.dates is none and reading.report.days_covered == List.filled(7, weeks)
     return
   }
@@ -186,7 +186,8 @@ test "a start date or time only counts if no other column says when" {
 
   both = "{start_headings},{day},{hour}\n{start}"
   expect read("{both},Friday,9").report.hours[slot_at(:friday, 9)].clicks == 7
-  expect refusal("{both},1/8/2027,9").starts_with("Line 2: “1/8/2027” isn't a weekday")
+  expect refusal("{both},1/8/2027,9")
+    .starts_with("Line 2 has “1/8/2027”, but the dates don't settle")
 }
 
 test "an hour's row of totals isn't added to the rows that it totals" {
@@ -318,4 +319,73 @@ test "a line is only skipped if it has one filled cell, and comes after the figu
 test "the commas in a short report's notes aren't taken for its separator" {
   text = "Day;Hour;Clicks;Cost;Sales\nMon;0;1;,50;1,50\n" + "©2027 Ads, Inc.\n".repeat(each(1..5))
   expect read(text.replace(";", each(";", "\t"))).report.hours[0].sales == 150
+}
+
+fn on_dates(written: [Text]) -> Text {
+  "Date,Hour,Clicks,Cost,Sales\n" + written.map(date => "\"{date}\",3,5,4.00,8.00").join("\n")
+}
+
+test "the same dates give the same report, however they're written" {
+  (first, last) = each(
+    ("12/1/2026", "12/13/2026"),
+    ("1/12/2026", "13/12/2026"),
+    ("Dec 1, 2026", "13 December 2026"),
+    ("2026-12-01", "13/12/2026"),
+  )
+
+  expect read(on_dates([first, last])) == read(on_dates(["2026-12-01", "2026-12-13"]))
+}
+
+test "dates are refused if they show neither order or both, or don't exist" {
+  for (first, last) in [
+    ("12/1/2026", "12/2/2026"), ("13/12/2026", "12/14/2026"), ("1/1/2027", "2027-01-13"),
+  ] {
+    expect refusal(on_dates([first, last]))
+      == "Line 2 has “{first}”, but the dates don't settle whether the day or the month comes "
+        + "first. Write them like 2027-01-31 or 31 Jan 2027."
+  }
+
+  expect refusal(on_dates(["2/28/2026", "2/30/2026"]))
+    == "Line 3: “2/30/2026” isn't a date, as the other rows have."
+}
+
+test "dates with slashes are read as they were meant, or else weekdays are, or nothing is" (
+  first_day: u16,
+  gaps: (u8, u8),
+  is_day_first: Bool,
+  is_padded: Bool,
+) {
+  days: List<Int> = [first_day, Int(first_day) + gaps.0, Int(first_day) + gaps.1]
+  width = if is_padded { 2 } else { 1 }
+  var slashed = "{headings}"
+  var plain = "{headings}"
+  var weekdays = "{headings}"
+  var both = "Date,{headings}"
+  for day in days {
+    date = date_on(day)
+    (first, second) = if is_day_first {
+      (Int(date.day), Int(date.month))
+    } else {
+      (Int(date.month), Int(date.day))
+    }
+
+    cell = "{first.zero_pad(width)}/{second.zero_pad(width)}/{date.year}"
+    (weekday, figures) = (Day.all[day % 7].short, "3,{day},4.00,8.00\n")
+    slashed.add("{cell},{figures}")
+    plain.add("{date},{figures}")
+    weekdays.add("{weekday},{figures}")
+    both.add("{cell},{weekday},{figures}")
+  }
+
+  if days.any(day => date_on(day).day > 12) {
+    expect read(slashed) == read(plain) and read(both) == read(plain)
+  } else {
+    expect refusal(slashed).contains("don't settle") and read(both) == read(weekdays)
+  }
+}
+
+test "weekdays are used if later dates leave the order unsettled" {
+  (first, last) = each(("13/12/2026", "12/14/2026"), ("2026-12-06", "12/7/2026"))
+  reading = read("Date,{headings}{first},Sun,0,3,1,1\n{last},Mon,0,4,1,1")
+  expect reading.dates is none and [144, 0].map(slot => reading.report.hours[slot].clicks) == [3, 4]
 }

@@ -15,7 +15,10 @@ pub type Money = Decimal(2) where 0 <= it <= 10_000_000_000, "Enter an amount fr
 pub data Tally is Json { clicks: Figure = 0, cost: Figure = 0, sales: Figure = 0 }
 
 // The code of a currency that has no symbol here.
-pub type Code = Text where it.size == 3 and it.bytes.all(letter => letter is 'A'..='Z') and it is not "USD" | "EUR" | "GBP" | "INR"
+pub type Code = Text
+  where it.size == 3
+    and it.bytes.all(letter => letter is 'A'..='Z')
+    and it is not "USD" | "EUR" | "GBP" | "INR"
 
 pub type Currency = dollar | euro | pound | rupee | other(Code)
 pub Currency is Json

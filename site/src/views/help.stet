@@ -38,6 +38,13 @@ pub view Help(on.close) {
         "loses no sales. The margin doesn't affect forecasts, good hours or merging."
       </p>
       <p>
+        <b>"Reports"</b>
+        " can have dates like 2027-01-31, 31 Jan 2027 or Jan 31, 2027. Dates like 1/31/2027 need a "
+        "day over 12 to show their order, or else a column of weekdays. A date with no rows is a "
+        "quiet day. A currency's code can have its own column, or follow a heading, as in "
+        "“Cost (USD)”. Totals are skipped, and so are notes below the figures."
+      </p>
+      <p>
         <b>"What it can't know."</b>
         " If your ads were already stopping early, your report has few evening clicks, and so will "
         "the forecast. Use a period when they ran all day, with no hourly bid changes. The curve is "

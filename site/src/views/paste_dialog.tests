@@ -158,3 +158,10 @@ test "an export with codes in its headings, a total and a copyright notice" {
   tab.click("Use this report")
   expect tab.texts(css("#days tbody td"))[5..10] == ["Tuesday", "24:00", "€0.50", "5", "€2.00"]
 }
+
+test "1 to 13 December has two Tuesdays and two Sundays to average over" {
+  report = "Date,Hour,Clicks,Cost,Sales\n12/1/2026,3,5,4.00,8.00\n12/13/2026,3,5,4.00,8.00"
+  tab = open_report(report, 100)
+  expect tab.texts(css("#days tbody td")).chunks(5).map(row => row[2]).join(" ")
+    == "$0.00 $2.00 $0.00 $0.00 $0.00 $0.00 $2.00"
+}
