@@ -9,6 +9,7 @@ import ./plan
 import ./views/curve_editor { CurveEditor }
 import ./views/pooling_panel { PoolingPanel }
 import ./views/margin_panel { MarginPanel }
+import ./views/damage_notice { DamageNotice }
 import ./views/day_table { DayTable }
 import ./views/spend_chart { SpendChart }
 import ./views/export_panel { ExportPanel }
@@ -32,6 +33,7 @@ view Page() {
 
   <main class="page" on.keydown={if @listener.press(event, commands) is some(id) { run(id) }}>
     <Masthead on.help={@shows_help = true}/>
+    <DamageNotice/>
     <Summary/>
     <div class="workspace">
       <WeekPanel/>

@@ -134,7 +134,7 @@ fn earlier_work(currency: Str) -> Text {
 const earlier_settings = `{"curve":{"levels":[0,12,36,66,100,134,166,195,220],"price_share":55},`
   + `"pooling":{"minimum_clicks":40,"reach":1}}`
 
-test "work and settings that were saved earlier open whole, with a margin of 100" {
+test "work and settings that were saved earlier open whole, with a margin of 100 and no notice" {
   set_time_limit(120s)
   tab = open_tab("/")
   tab.store(:local, "assumptions", earlier_settings)
@@ -147,5 +147,5 @@ test "work and settings that were saved earlier open whole, with a margin of 100
   expect tab.value("Monday's budget") == "123.00" and painted_hours(tab) == "1:Off 2:+20"
   expect tab.attribute("Steep", "aria-pressed") == "true" and tab.value(css("#price-share")) == "55"
   expect tab.value("Minimum clicks") == "40" and tab.value(css("#reach")) == "1"
-  expect tab.value("Profit margin") == "100"
+  expect tab.value("Profit margin") == "100" and not tab.is_visible(css("#damage"))
 }

@@ -28,6 +28,13 @@ live work = storage.slot("work", sample_work(), on.outside_change: @history.clea
 live assumptions =
   storage.slot("assumptions", Assumptions { curve: Curve(:typical), pooling: Pooling {} })
 
+// Whether the page opened on something that it couldn't read. A slot forgets that at its next save,
+// and these don't. Later damage loses nothing, since a slot keeps the last value that it read.
+pub var lost_work = @work.is_unreadable
+pub var lost_settings = @assumptions.is_unreadable
+
+pub fn dismiss_losses() { (@lost_work, @lost_settings) = (false, false) }
+
 pub live is_sample = @work.value.report is none
 pub live saved_schedule = @work.value.schedule
 pub live margin = @assumptions.value.margin

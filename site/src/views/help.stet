@@ -20,7 +20,8 @@ pub view Help(on.close) {
         <b>"The forecast"</b>
         " starts from your report's average week. A bid moves an hour's clicks and sales along the "
         "curve, and moves the price of each click. Each day then spends its budget from midnight "
-        "on, and stops when it's gone. “Before” is the same week with no bid changes."
+        "on, and stops when it's gone. “Before” is the same week with no bid changes. A star "
+        "marks a good hour that gets no money at all, so one that gets the last cent has none."
       </p>
       <p>
         <b>"Evidence."</b>
@@ -49,6 +50,11 @@ pub view Help(on.close) {
         " If your ads were already stopping early, your report has few evening clicks, and so will "
         "the forecast. Use a period when they ran all day, with no hourly bid changes. The curve is "
         "your assumption, and a real platform may spread a budget more evenly."
+      </p>
+      <p>
+        <b>"Your work"</b>
+        " is saved in this browser, and a notice tells you if it can't be read back. Undo covers "
+        "your report, bids and budgets, but not the curve, the evidence settings or the margin."
       </p>
       <h3>"Keys"</h3>
       <p>
