@@ -105,6 +105,9 @@ pub proof fn a_changed_day_does_better(
   day: Day,
   margin: Margin,
 ) {
+  // This holds whenever `suggest` returns, since it makes this call for every day.
+  require verdict_on(campaign, painted, day, margin) returns _
+
   spec suggested = suggest(campaign, painted, margin).schedule
   spec is_changed = not suggested.agrees_on(day, painted)
   spec before = campaign.forecast(painted, day)
@@ -135,10 +138,14 @@ pub proof fn a_changed_day_does_better(
 }
 
 fn verdict_on(campaign: Campaign, painted: Schedule, day: Day, margin: Margin) -> Verdict {
-  spec offer = forecast_at(campaign, painted, day, lasting_pace(campaign, painted, day)).total()
+  spec lasting = lasting_pace(campaign, painted, day)
+  spec offer = forecast_at(campaign, painted, day, lasting).total()
   spec before = campaign.forecast(painted, day).total()
-  claim (result is :paced(_)) == improves(offer, before, margin)
-  claim (result == :no_more_profit) == (profit(offer, margin) <= profit(before, margin))
+  claim match result {
+    :paced(chosen) => chosen == lasting and improves(offer, before, margin)
+    :no_more_profit => profit(offer, margin) <= profit(before, margin)
+    :stops_spending => offer.cost == 0 and offer.sales < before.sales
+  }
 
   pace = lasting_pace(campaign, painted, day)
   suggested = forecast_at(campaign, painted, day, pace).total()

@@ -94,21 +94,16 @@ pub fn Campaign.without_unfounded(self, schedule: Schedule) -> Schedule {
   }
 
   Schedule {
-    bids: List.filled_by(
-      hours_in_week,
-      slot => if @is_thin(slot) and schedule.bids[slot] != paused {
-        0
-      } else {
-        schedule.bids[slot]
-      },
-    ),
+    bids: List.filled_by(hours_in_week, slot => {
+      painted = schedule.bids[slot]
+      if painted != paused and @is_thin(slot) { 0 } else { painted }
+    }),
   }
 }
 
 pub fn Campaign.unfounded_count(self, schedule: Schedule) -> Int {
-  List
-    .filled_by(hours_in_week, slot => slot)
-    .count(slot => schedule.bids[slot] != 0 and @is_thin(slot))
+  slots = List.filled_by(hours_in_week, slot => slot)
+  slots.count(slot => schedule.bids[slot] != 0 and @is_thin(slot))
 }
 
 pub type Outlook { pub readonly days: List<DayForecast>, pub readonly good_hours: List<Slot> }

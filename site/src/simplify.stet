@@ -114,6 +114,7 @@ pub proof fn a_day_with_no_thin_or_paused_hour_fits(
   } by {
     prove every hour in range.from..range.to { may_change(campaign, painted, slot_at(day, hour)) }
     prove attempt.at(day, range.from) == range.bid
+    prove may_change(campaign, painted, slot_at(day, range.from))
   }
 }
 
