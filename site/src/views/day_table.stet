@@ -58,8 +58,8 @@ view DayCell(day: Day, field: Str) {
 }
 
 view Pair(was: Str, now: Str) {
-  <span>
-    if was != now { <span class="muted">"{was} → "</span> }
-    {now}
+  <span class="pair">
+    if was != now { <span class="muted">"{was} →"</span> " " }
+    <span>{now}</span>
   </span>
 }

@@ -1,4 +1,4 @@
-.summary { display: grid; grid-template-columns: repeat(5, 1fr) 1.25fr; gap: 0.6rem; margin: 0; }
+.summary { display: grid; grid-template-columns: 1.3fr 1.3fr 1fr 0.8fr 0.8fr 1.4fr; gap: 0.6rem; margin: 0; }
 .summary .panel { gap: 0; padding: 0.6rem 0.8rem; }
 
 dt, .comparison { color: var(--muted-foreground); font-size: 0.76rem; }
