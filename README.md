@@ -26,21 +26,27 @@ These are proved for every input, of the functions that the page calls. The brie
 - **No change is recommended where even the pooled clicks fall below the minimum.** Neither the suggestions nor the merging alter such an hour, or one that you turned off, and neither turns an hour off. That the Suggested tab shows no bid there is only tested. (`advice.stet`, `simplify.stet`)
 - **Exported ranges never overlap, and they reproduce the painted grid exactly.** Every hour is in a range, and has that range's bid. Writing the ranges as CSV is only tested, by reading back generated schedules. (`ranges.stet`)
 
+The owner has added two.
+
+- **A suggestion only changes a day if that raises its forecast profit at your margin.** (`advice.stet`)
+- **Suggesting, merging and “Reset to 0%” never turn on an hour that you turned off.** (`advice.stet`, `simplify.stet`, `campaign.stet`)
+
 The page's other answers are proved this far.
 
 - **Each day spends its own budget on its own figures and bids, in time order.** An hour gets all that it wants, or the share of its clicks and sales that the money left buys, or nothing. No money is held back, the totals add up, and no report can make an hour's figures overflow. (`campaign.stet`, `forecast.stet`)
 - **What an hour wants** is its average in the report, moved along the curve and rounded down. An hour that's off wants nothing, and an unchanged one its average. However you drag the curve, it goes through its points, and a higher bid never wants fewer clicks or less money. Between two points it's a straight line, and the price of a click moves by its share of the bid. (`forecast.stet`, `curve.stet`)
 - **A day runs dry** exactly when its hours want more than its budget, at the first minute that it can't pay for in full. Any money at all buys an hour's first minute, though. (`forecast.stet`)
-- **A pool** is the narrowest that has the minimum, and its clicks, cost and sales come from the same hours. An hour is thin exactly when its widest allowed pool falls short. “Reset to 0%” clears the thin hours and no others. (`evidence.stet`, `campaign.stet`)
+- **A pool** is the narrowest that has the minimum, and its clicks, cost and sales come from the same hours. An hour is thin exactly when its widest allowed pool falls short. “Reset to 0%” clears the thin hours that aren't off, and no others. (`evidence.stet`, `campaign.stet`)
 - **The good hours** are exactly those that have clicks of their own, and a pool that isn't thin, cost something and beats the week's return. **The missed ones** are exactly the good hours that want something and come after the money is gone, each counted once. Adding up their sales is only tested. (`campaign.stet`)
-- **The suggested bids** are those that the rule below gives. A day that's changed does better by that rule, and lasts until midnight if any pace would let it. If it spends more, its sales rise by more than that. A day that its fastest lasting pace would improve isn't left alone. That doesn't make them the best bids there are. (`advice.stet`)
+- **The suggested bids** are those that the rule below gives. A day that's changed lasts until midnight if any pace would let it, and doesn't lose sales by spending nothing. A day isn't left alone if that rule would offer its bids, and the reason for leaving one is true. Putting that reason into words is only tested. None of this makes them the best bids there are. (`advice.stet`)
 - **Merging** only changes a day that has too many ranges and then fits, and never makes a day run dry earlier. A day with no hour that's thin or off always fits. It only gives up once each pair of neighboring ranges has one that's off, or a thin hour in both, or a thin hour whose higher bid would run the day dry earlier. Judging whether a day fits in six ranges, and choosing which to merge and at what bid, are only tested. A merged day may sell less. (`simplify.stet`)
 
-A proof is about a call that returns. That suggesting, merging and adding up totals always finish, with no overflow, is only tested. An overflow would be caught at run time, and so is saved work that's damaged, which gives way to the sample.
+A proof is about a call that returns. That suggesting, merging and adding up totals always finish, with no overflow, is only tested. An overflow would be caught at run time.
 
 The rest is only tested.
 
-- **Reading a report.** Generated rows are written with each separator, notation, currency and form of day and hour, and read back. Each figure has to land in its own hour, and each weekday has to count as often as the calendar has it. Other headings and refusals have examples. No real platform's export has been tried.
+- **Reading a report.** Generated rows are written with each separator, notation, currency and form of day and hour, and read back. Each figure has to land in its own hour, and each weekday has to count as often as the calendar has it. Dates with slashes, currency codes and notes below the figures are generated too. Other headings and refusals have examples. No real platform's export has been tried.
+- **Work that was saved before there was a margin opens whole,** with a margin of 100 and no notice. That has to hold too.
 - **The default budget,** and the count of bids that rest on too little evidence.
 - **The page itself,** in Chromium: which values it passes to the rules, and all that it draws, saves and does with a pointer or a key.
 
@@ -62,7 +68,7 @@ The rest is only tested.
 - **You may paint a thin hour.** It's flagged in the grid and in the list of ranges, even if it's Off. “Reset to 0%” leaves hours that are off, and is only offered when it would change something.
 - **The export** has every hour, with unchanged ones at 0% and Off at −100%. Leave the Off ranges out when you enter them in Google Ads, so they don't count toward its six. No range crosses midnight.
 - **Undo** covers bids, budgets and the report, until you reload or another tab changes those. It doesn't cover the settings, which are the curve, the evidence and the margin. The page asks before it goes back to the sample, or replaces a curve that you drew.
-- **Damaged saved work** gives way to the sample, and damaged settings to the starting ones. Whichever of the two is sound is kept. A notice says which couldn't be read, and stays while you work, until you dismiss it. After a reload, it's shown if what's saved is still damaged.
+- **Damaged saved work** gives way to the sample, and damaged settings to the starting ones. Whichever of the two is sound is kept. A notice says which couldn't be read, and stays while you work, until you dismiss it. After a reload, it's shown if what's saved is still damaged. A page that's already open keeps the work that it has.
 
 ## The code
 
