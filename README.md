@@ -50,6 +50,26 @@ The rest is only tested.
 - **The default budget,** and the count of bids that rest on too little evidence.
 - **The page itself,** in Chromium: which values it passes to the rules, and all that it draws, saves and does with a pointer or a key.
 
+## Hours that the old budget cut off
+
+A campaign that runs dry has few evenings in its report, or none. Give the **Old daily budget** when you paste it, and the page allows for that. With no old budget, or no cut date, nothing here applies.
+
+- **The old budget** is what you allowed while the report ran, and can't be zero. It's saved and undone with its report, and today's budgets don't alter it. To change it, paste the report again. A blank “Daily budget” still goes by what was really spent.
+- **A date was cut** if its rows together cost at least 95% of the old budget, and its last hour with any cost is before 23:00. It saw that hour and the earlier ones. Any other date saw all 24, except that on a weekday with a cut date, a date with no cost saw none. In a report without dates, a weekday's dates are all alike, each with its cost divided by the weeks, unrounded. The dialog counts the cut dates and unseen hours, once it has the dates or the weeks.
+- **A seen hour's average** is its figures divided by the number of dates that saw it. Its details give that number, in dates on a weekday with a cut date, and in weeks on any other.
+- **An unseen hour** is one that no date saw, on a weekday with a cut date. Its estimate is the figures of that weekday's last six seen hours, or all if fewer, divided by the sum of their numbers of dates. That's scaled by **Traffic in unseen hours,** a whole percentage from 0 to 200 that starts at 100, moved along the curve, and rounded down once. Every forecast spends on it, including “before” and those behind pacing, profit and merging.
+- **An estimate is no evidence.** Pools and returns use only the report's own figures, and an unseen hour counts as thin, whatever it or its neighbors have. If you paint it, it's flagged and reset like any thin hour. The evidence panel counts it as unseen, and not again as too thin.
+- **Clicks or sales that came at no cost,** in an hour that their date didn't see, stay in the report's figures. So they count in pools, in returns and in a seen hour's average. An unseen hour's forecast is its estimate alone.
+- **A day's ending says “(est.)”** if the day has an unseen hour that isn't Off, unless it runs dry in a seen hour. The weekly sales and the suggestions' offer say how much of their sales comes from unseen hours, if any does.
+
+These have to hold.
+
+- An estimate never passes for evidence. Suggesting and merging never change an unseen hour, it never gets a star, and the setting never changes which hours are thin or good.
+- Giving an old budget never lowers what a seen hour wants.
+- Estimates included, no day spends a cent over its budget.
+
+**Its limits.** There's one old budget for the whole report. A cut date's last hour counts as whole, though the ads may have stopped partway through it. A report without dates hides which weeks were cut. And the estimate is a guess.
+
 ## Where the brief was silent
 
 - **Sales are money.** If your report counts them, give the value of one sale.
@@ -60,14 +80,14 @@ The rest is only tested.
 - **A line with just one filled cell** after the last row of figures, such as a copyright notice, is skipped, and the dialog names it. It may come before or after the totals. Between rows of figures, it refuses the report.
 - **A row of totals** has a cell that says “Total”, “Totals” or “Grand total”, or begins with “Total:”. It's skipped, and the dialog names it, in case that was a campaign's name.
 - **A figure such as 1.250** is read as the report's other figures show. If none does, it's thousands where that's usual: 1.250 between semicolons, and 1,250 between commas or tabs. Otherwise it's refused, since a guess could be a thousand times out.
-- **The forecast is for an average week,** from each hour's own figures. Spending is even within an hour. The ads stop when they first want money that isn't there, so a budget that's exactly enough lasts. An hour that gets the last cent counts as reached, and has no star. It can't see demand in hours when the ads weren't running.
+- **The forecast is for an average week,** from each hour's own figures. Spending is even within an hour. The ads stop when they first want money that isn't there, so a budget that's exactly enough lasts. An hour that gets the last cent counts as reached, and has no star. Without an old budget, it can't see demand in hours when the ads weren't running.
 - **Pooling** adds an hour on each side at a time, across midnight and round the week, and stops at the minimum. It counts clicks over the whole report.
 - **A suggested bid** is the hour's pooled return divided by the week's, to the nearest 10%, from −90% to +100%. A tie takes the larger change, and an hour whose pool cost nothing keeps its bid, as all do in a week with no sales. A day's bids are scaled to the fastest pace, from 100% down to 5%, at which its budget lasts, or else to 5%.
 - **A day's bids are offered** exactly when their profit is higher than the painted bids', except that spending nothing only counts if it loses no sales. Profit is the forecast sales times the margin, less the forecast spend, with no rounding. A tie leaves the day alone, and an hour's details say why its day was left.
 - **The profit margin** is the share of sales that you keep before paying for ads. It's a whole percentage from 1 to 100, and starts at 100. Forecasts, good hours and merging don't depend on it.
 - **You may paint a thin hour.** It's flagged in the grid and in the list of ranges, even if it's Off. “Reset to 0%” leaves hours that are off, and is only offered when it would change something.
 - **The export** has every hour, with unchanged ones at 0% and Off at −100%. Leave the Off ranges out when you enter them in Google Ads, so they don't count toward its six. No range crosses midnight.
-- **Undo** covers bids, budgets and the report, until you reload or another tab changes those. It doesn't cover the settings, which are the curve, the evidence and the margin. The page asks before it goes back to the sample, or replaces a curve that you drew.
+- **Undo** covers bids, budgets and the report, until you reload or another tab changes those. It doesn't cover the settings, which are the curve, the evidence, the margin and the traffic in unseen hours. The page asks before it goes back to the sample, or replaces a curve that you drew.
 - **Damaged saved work** gives way to the sample, and damaged settings to the starting ones. Whichever of the two is sound is kept. A notice says which couldn't be read, and stays while you work, until you dismiss it. After a reload, it's shown if what's saved is still damaged. A page that's already open keeps the work that it has.
 
 ## The code
