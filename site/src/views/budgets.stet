@@ -27,12 +27,15 @@ pub view DayBudget(day: Day, forecast: DayForecast) {
   live budget: Money = Money.units(forecast.budget)
 
   <div class="budget">
-    <input
-      inputmode="decimal"
-      aria-label="{day.title}'s budget"
-      value={@budget}
-      on.change={plan.set_budget(day, value.units)}
-    />
+    <label>
+      <span class="day" aria-hidden="true">{day.short}</span>
+      <input
+        inputmode="decimal"
+        aria-label="{day.title}'s budget"
+        value={@budget}
+        on.change={plan.set_budget(day, value.units)}
+      />
+    </label>
     <span class="ending" class.dry={forecast.dry_minute() is not none}>
       {wording.ending(forecast)}
     </span>

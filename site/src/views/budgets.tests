@@ -21,3 +21,20 @@ test "a budget that isn't an amount is turned down" {
   tab.focus("Tuesday's budget")
   expect tab.value("Monday's budget") == "400.00" and tab.is_disabled("Undo")
 }
+
+test "a budget of up to seven digits shows whole with its cents, on a phone too" {
+  set_time_limit(120s)
+  tab = open_tab("/")
+  tab.type("Monday's budget", "250000")
+  tab.type("Sunday's budget", "8888888.88")
+  tab.press("enter")
+  tab.reload()
+  expect tab.value("Monday's budget") == "250000.00"
+    and tab.value("Sunday's budget") == "8888888.88"
+  for width in [320, 390, 600, 601, 860, 861, 1250] {
+    tab.resize(width, 800)
+    expect not tab.overflows_horizontally("Monday's budget")
+    expect not tab.overflows_horizontally("Sunday's budget")
+    expect not tab.overflows_horizontally(css("html"))
+  }
+}

@@ -57,3 +57,8 @@
 
   #hours { grid-template: repeat(24, 2.1rem) / repeat(7, minmax(0, 1fr)); grid-auto-flow: column; }
 }
+
+/* These columns divide evenly among four budgets, or seven endings. */
+@media (max-width: 600px) {
+  .day-ends { grid-template: repeat(3, auto) / repeat(28, minmax(0, 1fr)); grid-auto-flow: row; }
+}
