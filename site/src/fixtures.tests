@@ -1,4 +1,5 @@
-// A campaign that's small enough to work out by hand, and two ways to generate others.
+// A campaign and reports that are small enough to work out by hand, and two ways to generate
+// others.
 import random
 import ./campaign { Campaign }
 import ./curve { Curve, Shape }
@@ -86,3 +87,26 @@ pub fn varied_week(seed: u32) -> (Campaign, Schedule) {
   pooling = Pooling { minimum_clicks: 1 + noise.below(200), reach: noise.below(4) }
   (Campaign { report, budgets, curve, pooling }, schedule)
 }
+
+pub const dated_headings = "Date,Hour,Clicks,Cost,Sales\n"
+
+// A row for each hour from `first` to `last`, all with the same clicks, cost and sales.
+pub fn rows_on(date: Str, first: Int, last: Int, figures: Str) -> Text {
+  List.filled_by(last - first + 1, at => "{date},{first + at},{figures}\n").join("")
+}
+
+// A Monday that has spent $240 by noon, and has nothing after that.
+pub const short_report = dated_headings
+  + rows_on("2026-12-07", 0, 5, "100,10,40")
+  + rows_on("2026-12-07", 6, 11, "100,30,120")
+
+// Two Mondays that cost $240 each. The first runs all day, and the second stops at noon.
+pub const mixed_report = dated_headings
+  + rows_on("2026-12-07", 0, 17, "50,10,40")
+  + rows_on("2026-12-07", 18, 23, "50,10,100")
+  + rows_on("2026-12-14", 0, 11, "100,20,80")
+
+// Two Mondays that cost $100 each, by 02:00 and by 04:00, with a silent one between them.
+pub const gapped_report = dated_headings
+  + rows_on("2026-12-07", 0, 1, "10,50,100")
+  + rows_on("2026-12-21", 0, 3, "10,25,50")

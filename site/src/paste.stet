@@ -3,6 +3,7 @@
 import csv
 import time { Date }
 import ./cells { Notation }
+import ./cutoff { Spending }
 import ./dates { Order, needs_order, order_shown, read_date }
 import ./report { Currency, Figure, Occurrences, Report, Tally, currencies_with_symbols }
 import ./week { Day, days_in_week, slot_at }
@@ -18,6 +19,7 @@ pub data Options {
 // one, so the person has to be told. `notes` has the lines that were skipped below the figures.
 pub data Reading {
   report: Report,
+  spent: List<Spending>,
   row_count: Int,
   dates: (Date, Date)?,
   totals: List<Text>,
@@ -65,14 +67,29 @@ pub fn read(text: Str, options: Options = Options {}) -> Reading fails Problem {
 
   var report = Report { ..Report.empty(options.weeks), currency }
   if dates is some((from, to)) { report.days_covered = count_weekdays(from, to) }
+  dates_per_row = if dates is none { options.weeks } else { 1 }
+  var spent = Map<(Day, Date?), Spending>()
   for row in rows {
     hour = cells.read_hour(row.cells[columns.hour])
       else fail row.misread(columns.hour, "an hour from 0 to 23")
-    edit total = report.hours[slot_at(row.day(columns.day, order), hour)]
-    total = added(total, row.tally(columns, notation, options)) else fail row.too_large()
+    (day, date) = row.day(columns.day, order)
+    tally = row.tally(columns, notation, options)
+    edit total = report.hours[slot_at(day, hour)]
+    total = added(total, tally) else fail row.too_large()
+    if tally.cost == 0 { continue }
+
+    edit spending = spent.get_or_insert((day, date), Spending {
+      day,
+      dates: dates_per_row,
+      cost: 0,
+      last_hour: hour,
+    })
+
+    spending.cost += tally.cost
+    spending.last_hour = max(spending.last_hour, hour)
   }
 
-  Reading { report, row_count: rows.size, dates, totals, notes }
+  Reading { report, spent: spent.values(), row_count: rows.size, dates, totals, notes }
 }
 
 // Google Ads writes its "CSV for Excel" in UTF-16.
@@ -218,15 +235,15 @@ fn date_order(rows: [Row], column: Size) -> Order? {
   }
 }
 
-fn day_in(cell: Str, order: Order?) -> Day? {
+fn day_in(cell: Str, order: Order?) -> (Day, Date?)? {
   if read_date(cell, order) is some(date) {
-    Day.all[date.weekday() - 1]
+    (Day.all[date.weekday() - 1], date)
   } else {
-    cells.read_day(cell)
+    (try cells.read_day(cell), none)
   }
 }
 
-fn Row.day(self, column: Size, order: Order?) -> Day {
+fn Row.day(self, column: Size, order: Order?) -> (Day, Date?) {
   day_in(@cells[column], order)
     else fail @misread(column, "a weekday, or a date such as 2027-01-31")
 }

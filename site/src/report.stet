@@ -1,12 +1,14 @@
 // What a campaign really got in each hour of the week, as it was pasted.
 import json { Json }
-import ./week { Slot, day_of, days_in_week, hours_in_week }
+import ./week { Slot, day_of, days_in_week, hours_in_day, hours_in_week }
 
 // The forecast multiplies an hour's figures by two factors, and this is the most that then fits.
 pub const max_figure = 1_000_000_000_000
 
 pub type Figure = Int where 0 <= it <= max_figure
 pub type Occurrences = Int where it >= 1
+pub type DateCount = Int where it >= 0
+pub type OldBudget = Int where 1 <= it <= max_figure
 
 // An amount as it's typed into a field. Its `units` are a Figure.
 pub type Money = Decimal(2) where 0 <= it <= 10_000_000_000, "Enter an amount from 0 to 10 billion."
@@ -53,10 +55,32 @@ pub fn Currency.symbol(self) -> Str {
   }
 }
 
+// The daily budget while the report ran, and how many dates it let see each hour of the week. A
+// date sees its hours from midnight on, so a day's counts start above zero and never rise.
+pub data Cutoff { old_budget: OldBudget, dates_seen: List<DateCount> }
+  where dates_seen.size == hours_in_week and every slot in 0..hours_in_week {
+    if slot % hours_in_day == 0 {
+      dates_seen[slot] > 0
+    } else {
+      dates_seen[slot] <= dates_seen[slot - 1]
+    }
+  }
+
+pub Cutoff is Json
+
 // `days_covered` says how many Mondays the report adds up, how many Tuesdays, and so on. They
 // differ in a report of a calendar month.
-pub data Report { hours: List<Tally>, days_covered: List<Occurrences>, currency: Currency }
-  where hours.size == hours_in_week and days_covered.size == days_in_week
+pub data Report {
+  hours: List<Tally>,
+  days_covered: List<Occurrences>,
+  currency: Currency,
+  cutoff: Cutoff? = none,
+}
+  where hours.size == hours_in_week
+    and days_covered.size == days_in_week
+    and if cutoff is some(known) {
+      every slot in 0..hours_in_week { known.dates_seen[slot] <= days_covered[slot / hours_in_day] }
+    }
 
 pub Report is Json
 
@@ -69,6 +93,17 @@ pub fn Report.empty(weeks: Occurrences = 1) -> Report {
 }
 
 pub fn Report.occurrences(self, slot: Slot) -> Occurrences { @days_covered[Int(day_of(slot))] }
+
+pub fn Report.dates_seen(self, slot: Slot) -> DateCount {
+  if @cutoff is some(cutoff) { cutoff.dates_seen[slot] } else { @occurrences(slot) }
+}
+
+pub fn Report.is_unseen(self, slot: Slot) -> Bool { @dates_seen(slot) == 0 }
+
+pub fn Report.unseen_count(self) -> Int {
+  cutoff = @cutoff else return 0
+  cutoff.dates_seen.count(dates => dates == 0)
+}
 
 pub fn Report.average_return(self) -> F64? {
   return_on(@hours.sum(hour => hour.cost), @hours.sum(hour => hour.sales))

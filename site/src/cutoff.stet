@@ -1,0 +1,41 @@
+// Works out which dates an old budget cut short, and so how many dates saw each hour.
+import ./report { Cutoff, DateCount, Occurrences, OldBudget, Report }
+import ./week { Day, Hour, day_of, hour_of, hours_in_day, hours_in_week, slot_at }
+
+// A date that spent this percentage of its budget is taken to have run out.
+const nearly_all = 95
+
+const final_hour = hours_in_day - 1
+
+// What a date cost, and its last hour with any cost. A date with no cost has none of these. In a
+// report without dates, one stands for all of a weekday's dates, and has their cost together.
+pub data Spending { day: Day, dates: Occurrences, cost: Int, last_hour: Hour }
+
+fn Spending.was_cut(self, old_budget: OldBudget) -> Bool {
+  i128(@cost) * 100 >= i128(old_budget) * nearly_all * @dates and @last_hour < final_hour
+}
+
+pub fn with_old_budget(report: Report, spent: [Spending], old_budget: OldBudget) -> Report {
+  by_day = Day.all.map(day => spent.filter(date => date.day == day))
+  dates_seen = List.filled_by(hours_in_week, slot => {
+    dates_seeing(hour_of(slot), by_day[Int(day_of(slot))], old_budget, report.occurrences(slot))
+  })
+
+  Report { ..report, cutoff: Cutoff { old_budget, dates_seen } }
+}
+
+// `spent` is one weekday's, and `covered` counts its dates with no cost too.
+fn dates_seeing(
+  hour: Hour,
+  spent: [Spending],
+  old_budget: OldBudget,
+  covered: Occurrences,
+) -> DateCount {
+  if not spent.any(date => date.was_cut(old_budget)) { return covered }
+  spent.sum(date => if hour > date.last_hour and date.was_cut(old_budget) { 0 } else { date.dates })
+}
+
+// The cut dates are the ones that saw a day's first hour and not its last.
+pub fn cut_dates(report: Report, day: Day) -> Int {
+  report.dates_seen(slot_at(day, 0)) - report.dates_seen(slot_at(day, final_hour))
+}
