@@ -1,7 +1,7 @@
 // Suggests bids. An hour's bid follows its pooled return, and then a whole day's bids are scaled
 // down together until its budget lasts. They're only offered if they raise the day's profit.
 import ./campaign { Campaign }
-import ./evidence { is_below_minimum }
+import ./evidence { counts_as_thin }
 import ./forecast { DayForecast, Traffic }
 import ./schedule { Bid, Schedule, highest_bid, paused }
 import ./week { Day, Slot, day_of, days_in_week, hours_in_week, slot_at }
@@ -25,16 +25,17 @@ pub type Margin = Int where 1 <= it <= 100, "Enter a whole percentage from 1 to 
 
 // Whether the page may propose a new bid here. An hour that someone turned off stays off.
 pub fn may_change(campaign: Campaign, schedule: Schedule, slot: Slot) -> Bool {
-  spec is_thin = is_below_minimum(campaign.report, campaign.pooling, slot)
+  spec is_thin = counts_as_thin(campaign.report, campaign.pooling, slot)
   claim result == (not is_thin and schedule.bids[slot] != paused)
 
   not campaign.is_thin(slot) and schedule.bids[slot] != paused
 }
 
-// No bid differs where even the pooled clicks fall below the minimum, or where the ads were off.
+// No bid differs where even the pooled clicks fall below the minimum, in an unseen hour, or where
+// the ads were off.
 pub spec fn is_cautious(campaign: Campaign, before: Schedule, after: Schedule) -> Bool {
   every slot in 0..hours_in_week {
-    if is_below_minimum(campaign.report, campaign.pooling, slot) or before.bids[slot] == paused {
+    if counts_as_thin(campaign.report, campaign.pooling, slot) or before.bids[slot] == paused {
       after.bids[slot] == before.bids[slot]
     }
   }

@@ -1,6 +1,6 @@
 // All that a forecast depends on apart from the bids, and the week's outlook under a schedule.
 import ./curve { Curve }
-import ./evidence { Pool, Pooling, is_below_minimum }
+import ./evidence { Pool, Pooling, counts_as_thin }
 import ./forecast { DayForecast, HourForecast, Traffic, wanted_cost }
 import ./report { Figure, Report }
 import ./schedule { Schedule, paused }
@@ -47,7 +47,7 @@ pub proof fn lower_bids_last_as_long(campaign: Campaign, low: Schedule, high: Sc
 pub spec fn Campaign.is_good(self, slot: Slot) -> Bool {
   pool = evidence.pool_for(@report, @pooling, slot)
   @report.hours[slot].clicks > 0
-    and not is_below_minimum(@report, @pooling, slot)
+    and not counts_as_thin(@report, @pooling, slot)
     and pool.cost > 0
     and pool.sales * @report.hours.sum(hour => hour.cost)
       > @report.hours.sum(hour => hour.sales) * pool.cost
@@ -86,7 +86,7 @@ pub fn Campaign.without_unfounded(self, schedule: Schedule) -> Schedule {
   claim result.stays_off(schedule)
   claim every slot, bid in result.bids {
     bid
-      == if is_below_minimum(@report, @pooling, slot) and schedule.bids[slot] != paused {
+      == if counts_as_thin(@report, @pooling, slot) and schedule.bids[slot] != paused {
         0
       } else {
         schedule.bids[slot]

@@ -18,6 +18,7 @@ test "an hour that's turned off isn't missed" {
 }
 
 fn is_plainly_good(campaign: Campaign, slot: Slot) -> Bool {
+  if campaign.report.cutoff is some(cutoff) and cutoff.dates_seen[slot] == 0 { return false }
   hours = campaign.report.hours
   for reach in 0..=campaign.pooling.reach {
     near = (hours + hours + hours)[168 + slot - reach..168 + slot + reach + 1]

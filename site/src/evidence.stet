@@ -12,6 +12,7 @@ pub type Minimum = Int where it >= 1, "Enter a whole number of clicks, 1 or more
 pub data Pooling is Json { minimum_clicks: Minimum = 100, reach: Reach = 2 }
 
 // An hour has enough clicks by itself, or enough with its neighbors', or too few even with those.
+// An unseen hour is thin, whatever it or its neighbors have.
 pub type Strength = solid | pooled | thin
 
 // The totals of an hour and of the `reach` hours on each side of it.
@@ -33,22 +34,28 @@ pub spec fn sales_near(report: Report, slot: Int, reach: Int) -> Int {
     .sum(offset => report.hours[(slot + offset).floor_mod(hours_in_week)].sales)
 }
 
-pub spec fn is_below_minimum(report: Report, pooling: Pooling, slot: Int) -> Bool {
+spec fn is_below_minimum(report: Report, pooling: Pooling, slot: Int) -> Bool {
   clicks_near(report, slot, pooling.reach) < pooling.minimum_clicks
+}
+
+pub spec fn counts_as_thin(report: Report, pooling: Pooling, slot: Slot) -> Bool {
+  report.is_unseen(slot) or is_below_minimum(report, pooling, slot)
 }
 
 // Widens the pool by an hour on each side at a time, and stops as soon as it has enough clicks.
 pub fn pool_for(report: Report, pooling: Pooling, slot: Slot) -> Pool {
-  claim (result.strength == :thin) == is_below_minimum(report, pooling, slot)
+  claim (result.strength == :thin) == counts_as_thin(report, pooling, slot)
   claim result.reach <= pooling.reach and result.clicks == clicks_near(report, slot, result.reach)
   claim result.cost == cost_near(report, slot, result.reach)
   claim result.sales == sales_near(report, slot, result.reach)
 
-  // It's the narrowest pool that has the minimum, or the widest if none has.
+  // It's the narrowest pool that has the minimum, or the widest if none has. An unseen hour
+  // borrows nothing.
   claim every reach in 0..result.reach { clicks_near(report, slot, reach) < pooling.minimum_clicks }
   claim match result.strength {
     :solid => result.clicks >= pooling.minimum_clicks and result.reach == 0
     :pooled => result.clicks >= pooling.minimum_clicks and result.reach > 0
+    :thin if report.is_unseen(slot) => result.reach == 0
     :thin => result.clicks < pooling.minimum_clicks and result.reach == pooling.reach
   }
 
@@ -60,6 +67,8 @@ pub fn pool_for(report: Report, pooling: Pooling, slot: Slot) -> Pool {
     cost: own.cost,
     sales: own.sales,
   }
+
+  if report.is_unseen(slot) { return Pool { ..pool, strength: :thin } }
 
   while pool.clicks < pooling.minimum_clicks {
     invariant pool.reach <= pooling.reach and pool.strength != :thin

@@ -1,3 +1,4 @@
+import ./cutoff { Spending, with_old_budget }
 import ./report { Tally }
 
 fn with_clicks(counts: [(Slot, Int)]) -> Report {
@@ -30,4 +31,17 @@ test "Sunday night and Monday morning pool with each other" {
 test "a pool that's one click short isn't trusted, however busy the next hour is" {
   pool = pool_for(with_clicks([(7, 40), (9, 9), (12, 999)]), pooling, 9)
   expect pool.strength == :thin and pool.clicks == 49 and pool.trusted_return() is none
+}
+
+test "an unseen hour is thin whatever it or its neighbors have, and lends only its own figures" {
+  whole = with_clicks([(8, 10), (9, 10), (10, 999)])
+  report =
+    with_old_budget(whole, [Spending { day: :monday, dates: 1, cost: 200, last_hour: 9 }], 200)
+  for slot in [10, 11] {
+    expect pool_for(whole, pooling, slot).strength != :thin
+    expect pool_for(report, pooling, slot).strength == :thin
+  }
+
+  expect pool_for(report, pooling, 9)
+    == Pool { strength: :pooled, reach: 1, clicks: 1019, cost: 300, sales: 1019 }
 }

@@ -4,7 +4,7 @@ import random
 import ./campaign { Campaign }
 import ./curve { Curve, Shape }
 import ./evidence { Pooling }
-import ./report { Figure, Report, Tally }
+import ./report { Cutoff, DateCount, Figure, Report, Tally }
 import ./schedule { Bid, Block, Schedule }
 
 // Only Monday has traffic. It has a lucky sale at 03:00, poor hours at 09:00 and 22:00, and a good
@@ -85,7 +85,25 @@ pub fn varied_week(seed: u32) -> (Campaign, Schedule) {
   }
 
   pooling = Pooling { minimum_clicks: 1 + noise.below(200), reach: noise.below(4) }
+  if noise.below(2) == 0 {
+    report.cutoff = varied_cutoff(report, noise.below(1_000_000))
+  }
+
   (Campaign { report, budgets, curve, pooling }, schedule)
+}
+
+// Fewer dates see each day as it goes on. Its unseen hours keep their figures, to tempt the rules.
+fn varied_cutoff(report: Report, seed: Int) -> Cutoff {
+  var noise = random.new(seed), dates_seen = List<DateCount>()
+  for covered in report.days_covered {
+    var dates = 1 + noise.below(covered)
+    for _ in 0..24 {
+      dates_seen.push(dates)
+      if noise.below(8) == 0 { dates = noise.below(dates + 1) }
+    }
+  }
+
+  Cutoff { old_budget: 1, dates_seen }
 }
 
 pub const dated_headings = "Date,Hour,Clicks,Cost,Sales\n"

@@ -1,7 +1,7 @@
 // Merges a day's most alike ranges until there are few enough for an ad platform to take.
 import ./advice { is_cautious, may_change }
 import ./campaign { Campaign, lower_bids_last_as_long }
-import ./evidence { is_below_minimum }
+import ./evidence { counts_as_thin }
 import ./ranges { TimeRange }
 import ./schedule { Bid, Schedule, highest_bid, paused }
 import ./week { Day, Slot, day_of, hours_in_week, slot_at }
@@ -29,7 +29,7 @@ fn lasts_as_long(campaign: Campaign, after: Schedule, before: Schedule, day: Day
 
 spec fn has_thin_hour(campaign: Campaign, range: TimeRange) -> Bool {
   any hour in range.from..range.to {
-    is_below_minimum(campaign.report, campaign.pooling, slot_at(range.day, hour))
+    counts_as_thin(campaign.report, campaign.pooling, slot_at(range.day, hour))
   }
 }
 
