@@ -1,5 +1,6 @@
 // All that a forecast depends on apart from the bids, and the week's outlook under a schedule.
 import ./curve { Curve }
+import ./estimate { UnseenTraffic }
 import ./evidence { Pool, Pooling, counts_as_thin }
 import ./forecast { DayForecast, HourForecast, Traffic, wanted_cost }
 import ./report { Figure, Report }
@@ -8,16 +9,23 @@ import ./week { Day, Slot, day_of, days_in_week, hour_of, hours_in_day, hours_in
 
 pub type Budgets = List<Figure> where it.size == days_in_week
 
-pub data Campaign { report: Report, budgets: Budgets, curve: Curve, pooling: Pooling }
+pub data Campaign {
+  report: Report,
+  budgets: Budgets,
+  curve: Curve,
+  pooling: Pooling,
+  unseen_traffic: UnseenTraffic,
+}
 
 pub fn Campaign.pool(self, slot: Slot) -> Pool { evidence.pool_for(@report, @pooling, slot) }
 
 pub fn Campaign.is_thin(self, slot: Slot) -> Bool { @pool(slot).strength == :thin }
 
 pub fn Campaign.forecast(self, schedule: Schedule, day: Day) -> DayForecast {
-  claim result.budget == @budgets[Int(day)] and result.is_for(@report, @curve, schedule, day)
+  claim result.budget == @budgets[Int(day)]
+    and result.is_for(@report, @curve, @unseen_traffic, schedule, day)
 
-  forecast.of_day(@report, @curve, schedule, day, @budgets[Int(day)])
+  forecast.of_day(@report, @curve, @unseen_traffic, schedule, day, @budgets[Int(day)])
 }
 
 pub proof fn lower_bids_last_as_long(campaign: Campaign, low: Schedule, high: Schedule, day: Day) {
@@ -33,6 +41,7 @@ pub proof fn lower_bids_last_as_long(campaign: Campaign, low: Schedule, high: Sc
     forecast.a_higher_bid_never_costs_less(
       campaign.report,
       campaign.curve,
+      campaign.unseen_traffic,
       slot_at(day, hour),
       low.at(day, hour),
       high.at(day, hour),
@@ -120,7 +129,7 @@ pub fn Campaign.outlook(self, schedule: Schedule) -> Outlook {
   // Each day has its own budget, figures and bids. DayForecast's claims say how it spends them.
   claim every day: Day {
     result.on(day).budget == @budgets[Int(day)]
-      and result.on(day).is_for(@report, @curve, schedule, day)
+      and result.on(day).is_for(@report, @curve, @unseen_traffic, schedule, day)
   }
 
   claim every slot: Slot { result.good_hours.has(slot) == @is_good(slot) }

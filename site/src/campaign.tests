@@ -39,7 +39,13 @@ test "the missed hours are the good ones that begin once their day is dry" (seed
     if not is_plainly_good(campaign, slot) { continue }
     good.push(slot)
     dry_minute = outlook.days[slot / 24].dry_minute() else continue
-    wanted = forecast.demand(campaign.report, campaign.curve, slot, schedule.bids[slot])
+    wanted = forecast.demand(
+      campaign.report,
+      campaign.curve,
+      campaign.unseen_traffic,
+      slot,
+      schedule.bids[slot],
+    )
     if slot % 24 * 60 >= dry_minute and wanted.click_hundredths + wanted.cost + wanted.sales > 0 {
       missed.push(slot)
       lost_sales += wanted.sales

@@ -20,6 +20,7 @@ pub fn small_campaign(budget: Figure) -> Campaign {
     budgets: List.filled(7, budget),
     curve: Curve(:typical),
     pooling: Pooling { minimum_clicks: 100, reach: 0 },
+    unseen_traffic: 100,
   }
 }
 
@@ -89,7 +90,7 @@ pub fn varied_week(seed: u32) -> (Campaign, Schedule) {
     report.cutoff = varied_cutoff(report, noise.below(1_000_000))
   }
 
-  (Campaign { report, budgets, curve, pooling }, schedule)
+  (Campaign { report, budgets, curve, pooling, unseen_traffic: noise.below(201) }, schedule)
 }
 
 // Fewer dates see each day as it goes on. Its unseen hours keep their figures, to tempt the rules.

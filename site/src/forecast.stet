@@ -1,8 +1,9 @@
 // Spends a day's budget hour by hour, from midnight until the money or the day runs out.
 import ./curve { Curve, a_higher_bid_never_loses_clicks }
+import ./estimate { UnseenTraffic, basis_for }
 import ./report { Report }
 import ./schedule { Bid, Schedule, paused }
-import ./week { Day, Slot, hours_in_day, slot_at }
+import ./week { Day, Slot, day_of, hours_in_day, slot_at }
 
 pub type Amount = Int where it >= 0
 
@@ -23,31 +24,50 @@ pub fn total_of(parts: [Traffic]) -> Traffic {
 }
 
 // What an hour would get at this bid, if money were no object.
-pub fn demand(report: Report, curve: Curve, slot: Slot, bid: Bid) -> Traffic {
+pub fn demand(
+  report: Report,
+  curve: Curve,
+  unseen_traffic: UnseenTraffic,
+  slot: Slot,
+  bid: Bid,
+) -> Traffic {
   claim if bid == paused { result == Traffic {} }
+  claim result
+    == if report.dates_seen(slot) > 0 {
+      seen_demand(report, curve, slot, bid)
+    } else {
+      estimated_demand(report, curve, unseen_traffic, day_of(slot), bid)
+    }
+
+  if not report.is_unseen(slot) { return seen_demand(report, curve, slot, bid) }
+  estimated_demand(report, curve, unseen_traffic, day_of(slot), bid)
+}
+
+fn seen_demand(report: Report, curve: Curve, slot: Slot, bid: Bid) -> Traffic {
+  proved require not report.is_unseen(slot)
   claim if bid == 0 {
-    result.cost == report.hours[slot].cost / report.occurrences(slot)
+    result.cost == report.hours[slot].cost / report.dates_seen(slot)
   }
 
   claim if bid == 0 {
-    result.sales == report.hours[slot].sales / report.occurrences(slot)
+    result.sales == report.hours[slot].sales / report.dates_seen(slot)
   }
 
   claim if bid == 0 {
-    result.click_hundredths == 100 * report.hours[slot].clicks / report.occurrences(slot)
+    result.click_hundredths == 100 * report.hours[slot].clicks / report.dates_seen(slot)
   }
 
   // Clicks and sales follow the curve, and the cost follows the price of a click too.
   spec own = report.hours[slot]
   spec volume = curve.clicks_per_mille(bid)
-  spec scale = 1000 * report.days_covered[slot / hours_in_day]
+  spec scale = 1000 * report.dates_seen(slot)
   claim result.click_hundredths == 100 * own.clicks * volume / scale
   claim result.sales == own.sales * volume / scale
   claim result.cost == own.cost * volume * curve.price_per_mille(bid) / (1000 * scale)
 
   tally = report.hours[slot]
   response = curve.clicks_per_mille(bid)
-  times = report.occurrences(slot)
+  times = report.dates_seen(slot)
   Traffic {
     click_hundredths: tally.clicks * response / 10 / times,
     cost: tally.cost * response * curve.price_per_mille(bid) / 1_000_000 / times,
@@ -55,16 +75,43 @@ pub fn demand(report: Report, curve: Curve, slot: Slot, bid: Bid) -> Traffic {
   }
 }
 
+fn estimated_demand(
+  report: Report,
+  curve: Curve,
+  unseen_traffic: UnseenTraffic,
+  day: Day,
+  bid: Bid,
+) -> Traffic {
+  // It's scaled by the setting and moved along the curve, and only then rounded down.
+  spec seen = basis_for(report, day)
+  spec volume = unseen_traffic * curve.clicks_per_mille(bid)
+  spec scale = 100 * 1000 * seen.dates
+  claim result.click_hundredths == 100 * seen.clicks * volume / scale
+  claim result.sales == seen.sales * volume / scale
+  claim result.cost == seen.cost * volume * curve.price_per_mille(bid) / (1000 * scale)
+
+  basis = basis_for(report, day)
+  response = i128(unseen_traffic * curve.clicks_per_mille(bid))
+  divisor = 100_000 * basis.dates
+  Traffic {
+    click_hundredths: Int(100 * basis.clicks * response / divisor),
+    cost: Int(basis.cost * response * curve.price_per_mille(bid) / (1000 * divisor)),
+    sales: Int(basis.sales * response / divisor),
+  }
+}
+
 // The search for a day's pace relies on this.
 pub proof fn a_higher_bid_never_costs_less(
   report: Report,
   curve: Curve,
+  unseen_traffic: UnseenTraffic,
   slot: Slot,
   low: Bid,
   high: Bid,
 ) {
   require low <= high
-  claim demand(report, curve, slot, low).cost <= demand(report, curve, slot, high).cost
+  claim demand(report, curve, unseen_traffic, slot, low).cost
+    <= demand(report, curve, unseen_traffic, slot, high).cost
 
   a_higher_bid_never_loses_clicks(curve, low, high)
 }
@@ -148,32 +195,39 @@ spec fn spending_in(hour: Int, budget: Int, wanted: [Traffic]) -> Int {
   min(wanted[hour].cost, max(0, budget - wanted[..hour].sum(earlier => earlier.cost)))
 }
 
-// Each of the day's hours wants what its own figures and its own bid call for.
+// Each of the day's hours wants what its own figures, or its estimate, and its own bid call for.
 pub spec fn DayForecast.is_for(
   self,
   report: Report,
   curve: Curve,
+  unseen_traffic: UnseenTraffic,
   schedule: Schedule,
   day: Day,
 ) -> Bool {
   @hours.size == hours_in_day and every hour in 0..hours_in_day {
-    @hours[hour].wanted
-      == demand(report, curve, slot_at(day, hour), schedule.bids[slot_at(day, hour)])
+    @hours[hour].wanted == demand(
+      report,
+      curve,
+      unseen_traffic,
+      slot_at(day, hour),
+      schedule.bids[slot_at(day, hour)],
+    )
   }
 }
 
 pub fn of_day(
   report: Report,
   curve: Curve,
+  unseen_traffic: UnseenTraffic,
   schedule: Schedule,
   day: Day,
   budget: Amount,
 ) -> DayForecast {
   claim result.total().cost <= budget
-  claim result.budget == budget and result.is_for(report, curve, schedule, day)
+  claim result.budget == budget and result.is_for(report, curve, unseen_traffic, schedule, day)
 
   spend(budget, List.filled_by(hours_in_day, hour => {
-    demand(report, curve, slot_at(day, hour), schedule.at(day, hour))
+    demand(report, curve, unseen_traffic, slot_at(day, hour), schedule.at(day, hour))
   }))
 }
 

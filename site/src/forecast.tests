@@ -33,7 +33,7 @@ test "demand is an average day's, moved along the curve" {
   report.hours[30] = Tally { clicks: 50, cost: 10_000, sales: 40_000 }
 
   // At +50%, there are 1.31 times the clicks, and each costs 1.35 times as much.
-  expect demand(report, Curve(:typical), 30, 50)
+  expect demand(report, Curve(:typical), 100, 30, 50)
     == Traffic { click_hundredths: 1310, cost: 3537, sales: 10_480 }
 }
 
@@ -42,7 +42,7 @@ test "the largest figures fit, on the steepest curve at the highest bid" {
   report.hours.fill(Tally { clicks: max_figure, cost: max_figure, sales: max_figure })
   curve.move_point(8, 300)
   schedule = Schedule { bids: List.filled(168, 100) }
-  expect of_day(report, curve, schedule, :sunday, max_figure).total().sales == max_figure / 2
+  expect of_day(report, curve, 100, schedule, :sunday, max_figure).total().sales == max_figure / 2
 }
 
 // Pays for one minute at a time, in sixtieths of a cent, until it comes to one that it can't.

@@ -5,6 +5,7 @@ import extra/undo
 import ./advice { Margin }
 import ./campaign { Budgets, Campaign }
 import ./curve { Curve, Percent, Point, Shape }
+import ./estimate { UnseenTraffic }
 import ./evidence { Pooling }
 import ./report { Figure, Report }
 import ./sample
@@ -14,7 +15,13 @@ import ./wording
 
 // `report` is none until one has been pasted, and the sample stands in for it.
 data Work is Json { report: Report?, budgets: Budgets, schedule: Schedule }
-data Assumptions is Json { curve: Curve, pooling: Pooling, margin: Margin = 100 }
+
+data Assumptions is Json {
+  curve: Curve,
+  pooling: Pooling,
+  margin: Margin = 100,
+  unseen_traffic: UnseenTraffic = 100,
+}
 
 fn sample_work() -> Work {
   Work { report: none, budgets: sample.budgets, schedule: Schedule.unchanged() }
@@ -44,6 +51,7 @@ pub live campaign = Campaign {
   budgets: @work.value.budgets,
   curve: @assumptions.value.curve,
   pooling: @assumptions.value.pooling,
+  unseen_traffic: @assumptions.value.unseen_traffic,
 }
 
 pub live can_undo = @history.can_undo()

@@ -95,6 +95,9 @@ pub fn Report.empty(weeks: Occurrences = 1) -> Report {
 pub fn Report.occurrences(self, slot: Slot) -> Occurrences { @days_covered[Int(day_of(slot))] }
 
 pub fn Report.dates_seen(self, slot: Slot) -> DateCount {
+  claim if @cutoff is none { result == @days_covered[slot / hours_in_day] }
+  claim if @cutoff is some(cutoff) { result == cutoff.dates_seen[slot] }
+
   if @cutoff is some(cutoff) { cutoff.dates_seen[slot] } else { @occurrences(slot) }
 }
 

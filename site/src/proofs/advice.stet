@@ -41,6 +41,7 @@ proof fn a_slower_pace_lasts_too(
     forecast.a_higher_bid_never_costs_less(
       campaign.report,
       campaign.curve,
+      campaign.unseen_traffic,
       slot,
       low[slot],
       high[slot],
