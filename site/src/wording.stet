@@ -1,9 +1,10 @@
 // How the page writes its figures.
+import ./cutoff { cut_dates }
 import ./forecast { DayForecast, Traffic }
 import ./paste { Reading }
-import ./report { Currency, return_on }
+import ./report { Currency, Report, return_on }
 import ./schedule { Bid, paused }
-import ./week { Slot, clock, day_of, hour_of, hours_in_day }
+import ./week { Day, Slot, clock, day_of, hour_of, hours_in_day }
 
 pub fn money(cents: Int, currency: Currency) -> Text {
   gap = if currency is :other(_) { " " } else { "" }
@@ -67,6 +68,14 @@ pub fn reading(found: Reading) -> Text {
   }
 
   "{text}{skipped(found.totals, "as totals")}{skipped(found.notes, "below the figures")}"
+}
+
+pub fn cuts(report: Report) -> Text {
+  // The weeks that are typed have no limit, so seven times as many dates may not fit an Int.
+  var cut: i128 = 0
+  for day in Day.all { cut += cut_dates(report, day) }
+  dates = if cut == 1 { "date was" } else { "dates were" }
+  "{cut} {dates} cut, and {report.unseen_count().with_noun("hour is", "hours are")} unseen."
 }
 
 fn skipped(labels: List<Text>, reason: Str) -> Text {

@@ -3,9 +3,10 @@ import icons { Icon }
 import uploads
 import widgets/dialog
 import widgets/toasts
+import ../cutoff { with_old_budget }
 import ../paste { Options, Reading }
 import ../plan
-import ../report { Money }
+import ../report { Money, Report }
 import ../wording
 
 const example = """
@@ -15,6 +16,10 @@ const example = """
   """
 
 type Weeks = Int where it >= 1, "Enter a whole number of weeks, 1 or more."
+
+type Allowance = Decimal(2)
+  where 0 < it <= 10_000_000_000, "Enter an amount over 0, up to 10 billion."
+
 type Outcome = blank | refused(Text) | accepted(Reading)
 
 // These outlast the dialog, so that a stray click outside it loses nothing.
@@ -22,10 +27,16 @@ var text = ""
 var weeks: Weeks? = none
 var sale_value: Money? = none
 var daily_budget: Money? = none
+var old_budget: Allowance? = none
 
 fn outcome_of(pasted: Str, options: Options) -> Outcome {
   if pasted.is_blank() { return :blank }
   :accepted(paste.read(pasted, options) catch problem { return :refused(problem.reason) })
+}
+
+fn report_from(reading: Reading) -> Report {
+  allowed = @old_budget else return reading.report
+  with_old_budget(reading.report, reading.spent, allowed.units)
 }
 
 pub view PasteDialog(on.close) {
@@ -50,8 +61,8 @@ pub view PasteDialog(on.close) {
 
   fn submit() {
     :accepted(reading) = @outcome else return
-    plan.use_report(reading.report, @daily_budget?.units)
-    (@text, @weeks, @sale_value, @daily_budget) = ("", none, none, none)
+    plan.use_report(report_from(reading), @daily_budget?.units)
+    (@text, @weeks, @sale_value, @daily_budget, @old_budget) = ("", none, none, none, none)
     on.close()
   }
 
@@ -82,7 +93,12 @@ pub view PasteDialog(on.close) {
         match @outcome {
           :blank => {}
           :refused(reason) => <p class="alert danger">{reason}</p>
-          :accepted(reading) => <p class="alert success">{wording.reading(reading)}</p>
+          :accepted(reading) => <p class="alert success">
+            {wording.reading(reading)}
+            if @old_budget is not none and (@has_dates or @weeks is not none) {
+              " {wording.cuts(report_from(reading))}"
+            }
+          </p>
         }
       </div>
       <Details has_dates={@has_dates}/>
@@ -113,6 +129,13 @@ view Details(has_dates: Bool) {
         } else {
           "If blank, your budgets are kept."
         }
+      </small>
+    </label>
+    <label>
+      "Old daily budget"
+      <input id="old-budget" inputmode="decimal" value={edit @old_budget}/>
+      <small>
+        "Optional. What you allowed while the report ran, if it ran dry. It can't be 0."
       </small>
     </label>
     <label>

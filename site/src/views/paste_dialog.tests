@@ -1,5 +1,7 @@
 import test_tabs { css, open_tab }
 import time
+import ../fixtures { mixed_report, short_report }
+import ../week { Day }
 import ./steps { open_report, open_small_week, paint, painted_hours, small_report }
 
 with test_tabs
@@ -164,4 +166,61 @@ test "1 to 13 December has two Tuesdays and two Sundays to average over" {
   tab = open_report(report, 100)
   expect tab.texts(css("#days tbody td")).chunks(5).map(row => row[2]).join(" ")
     == "$0.00 $2.00 $0.00 $0.00 $0.00 $0.00 $2.00"
+}
+
+test "the dialog counts the cut dates and the unseen hours" {
+  set_time_limit(120s)
+  tab = open_tab("/")
+  tab.click("Paste a report")
+  undated = short_report.replace("2026-12-07", "Monday")
+  tab.type("Report", undated)
+  tab.type(css("#old-budget"), "240")
+  expect not tab.has_text(css("#reading"), "cut")
+  tab.type(css("#weeks"), "2")
+  for (report, old_budget, counts) in [
+    (undated, "240", "0 dates were cut, and 0 hours"),
+    (undated, "120", "2 dates were cut, and 12 hours"),
+    (mixed_report, "240", "1 date was cut, and 0 hours"),
+    (short_report, "252.63", "1 date was cut, and 12 hours"),
+    (short_report, "252.64", "0 dates were cut, and 0 hours"),
+  ] {
+    tab.type("Report", report)
+    tab.type(css("#old-budget"), old_budget)
+    expect tab.texts(css("#reading"))[0].ends_with(". {counts} are unseen.")
+  }
+}
+
+test "an old budget of zero is refused, as is one that isn't an amount" {
+  set_time_limit(120s)
+  tab = open_tab("/")
+  tab.click("Paste a report")
+  tab.type("Report", short_report)
+  for bad in ["0", "0.00", "-5", "lots", "10000000000.01"] {
+    tab.type(css("#old-budget"), bad)
+    tab.click("Use this report")
+    expect tab.value(css("#old-budget")) == bad and tab.stored(:local, "work") is none
+  }
+
+  tab.type(css("#old-budget"), "0.01")
+  tab.click("Use this report")
+  expect tab.stored(:local, "work") is not none
+}
+
+test "an old budget is saved and undone with its report, and a blank budget is what was spent" {
+  set_time_limit(120s)
+  tab = open_tab("/")
+  tab.click("Paste a report")
+  tab.type("Report", short_report)
+  tab.type(css("#old-budget"), "240")
+  tab.click("Use this report")
+  if each(false, true) { tab.reload() }
+  for day in Day.all { expect tab.value("{day.title}'s budget") == "240.00" }
+  expect tab.texts(css(".ending"))[0] == "Dry 12:00"
+
+  tab.click("Paste a report")
+  tab.type("Report", short_report)
+  tab.click("Use this report")
+  expect tab.texts(css(".ending"))[0] == "Lasts"
+  tab.click("Undo")
+  expect tab.texts(css(".ending"))[0] == "Dry 12:00"
 }

@@ -1,5 +1,6 @@
 // Steps that several page tests take.
 import test_tabs { BrowserTab, css, open_tab }
+import ../fixtures { short_report }
 
 // Moves the cursor to an hour of Monday, which is where it starts.
 pub fn go_to(tab: BrowserTab, hour: Int) {
@@ -40,12 +41,23 @@ pub const small_report = """
 // Opens the page on that report, with a budget of $100 a day.
 pub fn open_small_week() -> BrowserTab { open_report(small_report, 100, weeks: 2) }
 
+// Monday is unseen from noon on, and each of those hours is estimated to sell $120 for $30.
+pub fn open_short_report(daily_budget: Int) -> BrowserTab {
+  open_report(short_report, daily_budget, old_budget: 240)
+}
+
 // A report that has dates needs no weeks.
-pub fn open_report(report: Str, daily_budget: Int, weeks: Int? = none) -> BrowserTab {
+pub fn open_report(
+  report: Str,
+  daily_budget: Int,
+  weeks: Int? = none,
+  old_budget: Int? = none,
+) -> BrowserTab {
   tab = open_tab("/")
   tab.click("Paste a report")
   tab.type("Report", report)
   if weeks is some(count) { tab.type(css("#weeks"), "{count}") }
+  if old_budget is some(amount) { tab.type(css("#old-budget"), "{amount}") }
   tab.type(css("#daily-budget"), "{daily_budget}")
   tab.click("Use this report")
   tab
