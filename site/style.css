@@ -31,6 +31,13 @@ html, body { background: light-dark(#f5f4f9, #121218); }
 .panel h2 { margin: 0; font-size: 1rem; }
 .panel p { margin: 0; }
 
+/* A strip with one percentage to set. */
+.panel.setting { flex-flow: row wrap; align-items: center; padding-block: 0.7rem; }
+.setting label { font: inherit; }
+.setting .input { width: 6rem; }
+.setting input { text-align: end; }
+.setting p { flex: 1 1 16rem; font-size: 0.8rem; }
+
 /* A bid's color deepens with --strength, which is its size in percent. */
 .bid-color {
   --tint: var(--raised);

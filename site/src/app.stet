@@ -9,6 +9,7 @@ import ./plan
 import ./views/curve_editor { CurveEditor }
 import ./views/pooling_panel { PoolingPanel }
 import ./views/margin_panel { MarginPanel }
+import ./views/unseen_panel { UnseenPanel }
 import ./views/damage_notice { DamageNotice }
 import ./views/day_table { DayTable }
 import ./views/spend_chart { SpendChart }
@@ -43,6 +44,7 @@ view Page() {
       </div>
     </div>
     <MarginPanel/>
+    <UnseenPanel/>
     <div class="outcomes">
       <SpendChart/>
       <DayTable/>

@@ -148,4 +148,6 @@ test "work and settings that were saved earlier open whole, with a margin of 100
   expect tab.attribute("Steep", "aria-pressed") == "true" and tab.value(css("#price-share")) == "55"
   expect tab.value("Minimum clicks") == "40" and tab.value(css("#reach")) == "1"
   expect tab.value("Profit margin") == "100" and not tab.is_visible(css("#damage"))
+  expect tab.value("Traffic in unseen hours") == "100"
+  expect tab.is_visible("This report has no old daily budget.")
 }

@@ -128,3 +128,7 @@ pub fn set_price_share(share: Percent) { @assumptions.change(it => it.curve.pric
 pub fn set_pooling(pooling: Pooling) { @assumptions.change(it => it.pooling = pooling) }
 
 pub fn set_margin(percent: Margin) { @assumptions.change(it => it.margin = percent) }
+
+pub fn set_unseen_traffic(percent: UnseenTraffic) {
+  @assumptions.change(it => it.unseen_traffic = percent)
+}

@@ -12,8 +12,8 @@ pub view DamageNotice() {
       }
       if plan.lost_settings {
         <p>
-          "Your saved settings couldn't be read, so the default curve, evidence settings and profit "
-          "margin were loaded instead."
+          "Your saved settings couldn't be read, so the default curve, evidence settings, profit "
+          "margin and traffic in unseen hours were loaded instead."
         </p>
       }
     </div>

@@ -1,5 +1,5 @@
 import test_tabs { BrowserTab, css, open_tab }
-import ./steps { open_small_week, paint }
+import ./steps { open_short_report, open_small_week, paint }
 
 with test_tabs
 
@@ -7,8 +7,8 @@ const about_work =
   "Your saved report, bids and budgets couldn't be read, so the sample was loaded instead."
 
 const about_settings =
-  "Your saved settings couldn't be read, so the default curve, evidence settings "
-    + "and profit margin were loaded instead."
+  "Your saved settings couldn't be read, so the default curve, evidence settings, "
+    + "profit margin and traffic in unseen hours were loaded instead."
 
 fn notices(tab: BrowserTab) -> List<Text> { tab.texts(css("#damage p")) }
 
@@ -31,7 +31,9 @@ test "damaged settings are announced, and the sound work is kept" {
   set_time_limit(120s)
   tab = open_small_week()
   tab.click("Steep")
-  damage(tab, "assumptions", `"margin":100`, `"margin":0`)
+  (sound, broken) =
+    each((`"margin":100`, `"margin":0`), (`"unseen_traffic":100`, `"unseen_traffic":201`))
+  damage(tab, "assumptions", sound, broken)
   tab.reload()
   expect notices(tab) == [about_settings]
   expect tab.texts(css(".now"))[0] == "$407.50"
@@ -68,4 +70,18 @@ test "a page that's already open keeps its work through damage, and has no loss 
   tab.reload()
   expect notices(tab).is_empty() and tab.texts(css(".now"))[0] == "$407.50"
   expect tab.attribute("Steep", "aria-pressed") == "true"
+}
+
+test "counts of dates that no report could give are damage" {
+  set_time_limit(120s)
+  tab = open_short_report(1000)
+  sound = tab.stored(:local, "work") else panic("it should have been saved")
+  monday = `"dates_seen":[` + "1,".repeat(12)
+
+  // There are more dates than were covered, a gap before a seen hour, and no seen hour at all.
+  for counts in ["2,".repeat(12), "1,0,".repeat(6), "0,".repeat(12)] {
+    tab.store(:local, "work", sound.replace(monday, `"dates_seen":[` + counts))
+    tab.reload()
+    expect notices(tab) == [about_work]
+  }
 }

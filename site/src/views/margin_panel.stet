@@ -2,7 +2,7 @@
 import ../plan
 
 pub view MarginPanel() {
-  <section class="panel">
+  <section class="panel setting">
     <h2><label for="margin">"Profit margin"</label></h2>
     <div class="input">
       <input

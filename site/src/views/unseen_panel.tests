@@ -1,0 +1,55 @@
+import test_tabs { BrowserTab, css, open_tab }
+import ../fixtures { short_report }
+import ./steps { open_report, open_short_report }
+
+with test_tabs
+
+fn enter_traffic(tab: BrowserTab, text: Str) {
+  tab.type("Traffic in unseen hours", text)
+  tab.focus(css("#reach"))
+}
+
+test "the setting scales the estimates, in the forecast from before too" {
+  set_time_limit(120s)
+  tab = open_short_report(1000)
+  expect tab.texts(css(".now"))[..2] == ["$2,400.00", "$600.00"]
+  for (percent, spend) in [("50", "$420.00"), ("0", "$240.00")] {
+    enter_traffic(tab, percent)
+    expect tab.texts(css(".now"))[1] == spend and tab.texts(css(".was"))[1] == "unchanged"
+  }
+}
+
+test "it's a whole number from 0 to 200, and the last good one is saved" {
+  set_time_limit(120s)
+  tab = open_tab("/")
+  totals = tab.texts(css(".now"))
+  for good in ["0", "200", "50"] {
+    enter_traffic(tab, good)
+    expect tab.value("Traffic in unseen hours") == good and tab.texts(css(".now")) == totals
+  }
+
+  for bad in ["201", "", "-1", "46.5", "half"] {
+    enter_traffic(tab, bad)
+    expect tab.value("Traffic in unseen hours") == "50"
+  }
+
+  expect tab.is_disabled("Undo")
+  tab.reload()
+  expect tab.value("Traffic in unseen hours") == "50"
+}
+
+test "the old budget is shown, and today's budgets don't alter it" {
+  set_time_limit(120s)
+  tab = open_short_report(100)
+  tab.type("Monday's budget", "1000")
+  tab.press("enter")
+  tab.click("Give every day Monday's budget")
+  expect tab.is_visible("Old daily budget: $240.00.") and tab.texts(css(".now"))[1] == "$600.00"
+}
+
+test "an old budget that cuts no date is shown, and changes nothing else" {
+  set_time_limit(120s)
+  without = open_report(short_report, 200).screen()
+  expect open_report(short_report, 200, old_budget: 253).screen()
+    == without.replace("This report has no old daily budget.", "Old daily budget: $253.00.")
+}
