@@ -115,8 +115,12 @@ pub fn Campaign.unfounded_count(self, schedule: Schedule) -> Int {
   slots.count(slot => schedule.bids[slot] != 0 and @is_thin(slot))
 }
 
-pub type Outlook { pub readonly days: List<DayForecast>, pub readonly good_hours: List<Slot> }
-  where days.size == days_in_week
+// `is_estimated` says of each hour whether it's unseen and isn't off.
+pub type Outlook {
+  pub readonly days: List<DayForecast>,
+  pub readonly good_hours: List<Slot>,
+  is_estimated: List<Bool>,
+} where days.size == days_in_week and is_estimated.size == hours_in_week
   claim every day in @days { day.hours.size == hours_in_day }
   claim is_in_time_order(@good_hours)
 
@@ -134,7 +138,13 @@ pub fn Campaign.outlook(self, schedule: Schedule) -> Outlook {
 
   claim every slot: Slot { result.good_hours.has(slot) == @is_good(slot) }
 
-  Outlook { days: Day.all.map(day => @forecast(schedule, day)), good_hours: @good_hours() }
+  Outlook {
+    days: Day.all.map(day => @forecast(schedule, day)),
+    good_hours: @good_hours(),
+    is_estimated: List.filled_by(hours_in_week, slot => {
+      @report.is_unseen(slot) and schedule.bids[slot] != paused
+    }),
+  }
 }
 
 pub fn Outlook.on(self, day: Day) -> read DayForecast { @days[Int(day)] }
@@ -148,6 +158,17 @@ pub fn Outlook.total(self) -> Traffic {
   claim result.sales == @days.sum(day => day.hours.sum(hour => hour.served.sales))
 
   forecast.total_of(@days.map(day => day.total()))
+}
+
+pub fn Outlook.estimated_sales(self) -> Int {
+  slots = List.filled_by(hours_in_week, slot => slot)
+  slots.sum(slot => if @is_estimated[slot] { @at(slot).served.sales } else { 0 })
+}
+
+pub fn Outlook.is_ending_estimated(self, day: Day) -> Bool {
+  if @on(day).dry_minute() is some(minute) { return @is_estimated[slot_at(day, minute / 60)] }
+  midnight = slot_at(day, 0)
+  @is_estimated[midnight..midnight + hours_in_day].has(true)
 }
 
 pub fn Outlook.dry_days(self) -> Int {

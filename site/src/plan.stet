@@ -54,6 +54,7 @@ pub live campaign = Campaign {
   unseen_traffic: @assumptions.value.unseen_traffic,
 }
 
+pub live has_unseen_hours = @campaign.report.unseen_count() > 0
 pub live can_undo = @history.can_undo()
 pub live can_redo = @history.can_redo()
 

@@ -1,10 +1,11 @@
 // How the page writes its figures.
+import ./campaign { Outlook }
 import ./cutoff { cut_dates }
-import ./forecast { DayForecast, Traffic }
+import ./forecast { Traffic }
 import ./paste { Reading }
 import ./report { Currency, Report, return_on }
 import ./schedule { Bid, paused }
-import ./week { Day, Slot, clock, day_of, hour_of, hours_in_day }
+import ./week { Day, Slot, clock, day_of, hour_of }
 
 pub fn money(cents: Int, currency: Currency) -> Text {
   gap = if currency is :other(_) { " " } else { "" }
@@ -35,13 +36,18 @@ pub fn short_count(count: Int) -> Text {
 
 pub fn hour(slot: Slot) -> Text { "{day_of(slot).title} {clock(hour_of(slot))}" }
 
-pub fn end_time(day: DayForecast) -> Text {
-  minute = day.dry_minute() else return clock(hours_in_day)
-  clock(minute / 60, minute: minute % 60)
+pub fn marked(text: Str, is_estimated: Bool) -> Text {
+  if is_estimated { "{text} (est.)" } else { text }
 }
 
-pub fn ending(day: DayForecast) -> Text {
-  if day.dry_minute() is none { "Lasts" } else { "Dry {end_time(day)}" }
+pub fn end_time(outlook: Outlook, day: Day) -> Text {
+  minute = outlook.on(day).minutes_funded()
+  marked(clock(minute / 60, minute: minute % 60), outlook.is_ending_estimated(day))
+}
+
+pub fn ending(outlook: Outlook, day: Day) -> Text {
+  if outlook.on(day).dry_minute() is not none { return "Dry {end_time(outlook, day)}" }
+  marked("Lasts", outlook.is_ending_estimated(day))
 }
 
 pub fn clicks(traffic: Traffic) -> Text { ((traffic.click_hundredths + 50) / 100).with_commas() }

@@ -12,7 +12,8 @@
 /* There's room for seven digits and the cents. */
 .budget input { width: calc(10ch + 1rem); padding-inline: 0.4rem; text-align: end; }
 
-.ending { min-width: 3.9rem; color: var(--success); font-size: 0.78rem; font-weight: 600; }
+/* "(est.)" wraps, so that the grid doesn't shift under the pointer as that comes and goes. */
+.ending { width: 9ch; color: var(--success); font-size: 0.78rem; font-weight: 600; line-height: 1.2; }
 .ending.dry { color: var(--destructive); }
 
 @media (max-width: 860px) {
@@ -21,7 +22,8 @@
   .budget input { width: 100%; padding-inline: 0; font-size: 0.66rem; text-align: center; }
 
   /* The height is fixed so that the grid doesn't shift under a finger as the words change. */
-  .ending { width: min-content; min-width: 0; height: 2.4em; font-size: 0.7rem; line-height: 1.2; }
+  .ending { width: min-content; height: 2.4em; font-size: 0.7rem; }
+  .ending.tall { height: 3.6em; }
 }
 
 /* A day's column is too narrow for a long budget, so the fields go four to a row, above the endings. */

@@ -1,6 +1,6 @@
 // Each day's budget, beside the time when it runs out.
 import icons { Icon }
-import ../forecast { DayForecast }
+import ../campaign { Outlook }
 import ../plan
 import ../report { Money }
 import ../week { Day }
@@ -23,8 +23,8 @@ pub view BudgetsHeading(...div) {
   </div>
 }
 
-pub view DayBudget(day: Day, forecast: DayForecast) {
-  live budget: Money = Money.units(forecast.budget)
+pub view DayBudget(day: Day, outlook: Outlook) {
+  live budget: Money = Money.units(outlook.on(day).budget)
 
   <div class="budget">
     <label>
@@ -36,8 +36,12 @@ pub view DayBudget(day: Day, forecast: DayForecast) {
         on.change={plan.set_budget(day, value.units)}
       />
     </label>
-    <span class="ending" class.dry={forecast.dry_minute() is not none}>
-      {wording.ending(forecast)}
+    <span
+      class="ending"
+      class.dry={outlook.on(day).dry_minute() is not none}
+      class.tall={plan.has_unseen_hours}
+    >
+      {wording.ending(outlook, day)}
     </span>
   </div>
 }

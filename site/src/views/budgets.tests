@@ -1,4 +1,5 @@
 import test_tabs { css, open_tab }
+import ./steps { open_short_report, paint }
 
 with test_tabs
 
@@ -36,5 +37,53 @@ test "a budget of up to seven digits shows whole with its cents, on a phone too"
     expect not tab.overflows_horizontally("Monday's budget")
     expect not tab.overflows_horizontally("Sunday's budget")
     expect not tab.overflows_horizontally(css("html"))
+  }
+}
+
+test "an ending is marked, in the table and the chart too, unless it comes in a seen hour" {
+  set_time_limit(120s)
+  tab = open_short_report(1)
+  for (budget, ending, until) in [
+    ("1000", "Lasts (est.)", "24:00 (est.)"),
+    ("300", "Dry 14:00 (est.)", "14:00 (est.)"),
+    ("239.99", "Dry 11:59", "11:59"),
+    ("225", "Dry 11:30", "11:30"),
+  ] {
+    tab.type("Monday's budget", budget)
+    tab.press("enter")
+    expect tab.texts(css(".ending"))[..2] == [ending, "Lasts"]
+    expect tab.texts(css("#days tbody td"))[1] == until and tab.count(css(".cell.missed")) == 0
+    expect tab.texts(css("#spending li"))[..2]
+      == ["Before, until {until}", "Your bids, until {until}"]
+  }
+}
+
+test "the mark goes once every unseen hour is off, though the forecast from before keeps it" {
+  set_time_limit(120s)
+  tab = open_short_report(1000)
+  paint(tab, "Off", 12, 22)
+  expect tab.texts(css(".ending"))[0] == "Lasts (est.)"
+  expect tab.texts(css(".summary .note")) == ["$120.00 is estimated"]
+  tab.click(css("#hour-23"))
+  expect tab.texts(css(".ending"))[0] == "Lasts" and tab.texts(css(".now"))[1] == "$240.00"
+  expect not tab.has_text(css(".summary"), "estimated")
+  expect tab.texts(css("#days tbody td"))[1] == "24:00 (est.) → 24:00"
+  expect tab.texts(css("#spending li"))[..2]
+    == ["Before, until 24:00 (est.)", "Your bids, until 24:00"]
+}
+
+test "the grid stays put while a stroke takes the marks away" {
+  set_time_limit(120s)
+  tab = open_short_report(300)
+  tab.click(css("button.swatch", text: "Off"))
+  for width in [1400, 390] {
+    tab.resize(width, 2000)
+    before = tab.bounding_box(css("#hours"))
+    tab.point_at(css("#hour-12"), 5.0, 5.0)
+    tab.pointer_down()
+    tab.point_at(css("#hour-23"), 5.0, 5.0)
+    expect tab.texts(css(".ending"))[0] == "Lasts" and tab.bounding_box(css("#hours")) == before
+    tab.press("escape")
+    tab.pointer_up()
   }
 }

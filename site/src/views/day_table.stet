@@ -47,8 +47,8 @@ view DayCell(day: Day, field: Str) {
 
   match field {
     "ends" => <Pair
-      was={wording.end_time(results.before.on(day))}
-      now={wording.end_time(results.after.on(day))}
+      was={wording.end_time(results.before, day)}
+      now={wording.end_time(results.after, day)}
     />
     "spend" => <Pair was={plan.money(@before.cost)} now={plan.money(@after.cost)}/>
     "clicks" => <Pair was={wording.clicks(@before)} now={wording.clicks(@after)}/>

@@ -18,7 +18,7 @@ pub view Grid(layer: Layer) {
     <Hours layer={layer}/>
     <BudgetsHeading class="ends-heading"/>
     <div class="day-ends">
-      for day in Day.all { <DayBudget day={day} forecast={@outlook.on(day)}/> }
+      for day in Day.all { <DayBudget day={day} outlook={@outlook}/> }
     </div>
   </div>
 }

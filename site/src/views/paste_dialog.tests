@@ -215,12 +215,12 @@ test "an old budget is saved and undone with its report, and a blank budget is w
   tab.click("Use this report")
   if each(false, true) { tab.reload() }
   for day in Day.all { expect tab.value("{day.title}'s budget") == "240.00" }
-  expect tab.texts(css(".ending"))[0] == "Dry 12:00"
+  expect tab.texts(css(".ending"))[0] == "Dry 12:00 (est.)"
 
   tab.click("Paste a report")
   tab.type("Report", short_report)
   tab.click("Use this report")
   expect tab.texts(css(".ending"))[0] == "Lasts"
   tab.click("Undo")
-  expect tab.texts(css(".ending"))[0] == "Dry 12:00"
+  expect tab.texts(css(".ending"))[0] == "Dry 12:00 (est.)"
 }

@@ -50,9 +50,9 @@ pub view SpendChart() {
     </header>
     <Plot day={@day}/>
     <ul>
-      <li><i class="key-before"></i>"Before, until {wording.end_time(results.before.on(@day))}"</li>
+      <li><i class="key-before"></i>"Before, until {wording.end_time(results.before, @day)}"</li>
       <li>
-        <i class="key-after"></i>"Your bids, until {wording.end_time(results.after.on(@day))}"
+        <i class="key-after"></i>"Your bids, until {wording.end_time(results.after, @day)}"
       </li>
       <li><i class="key-good"></i>"Good hours"</li>
     </ul>

@@ -6,9 +6,16 @@ import ../wording
 pub view Summary() {
   live before = results.before.total()
   live after = results.after.total()
+  live estimated = results.after.estimated_sales()
+  live estimate_note = if @estimated > 0 { "{plan.money(@estimated)} is estimated" } else { "" }
 
   <dl class="summary" aria-label="Forecast for an average week">
-    <Figure title="Weekly sales" now={plan.money(@after.sales)} was={plan.money(@before.sales)}>
+    <Figure
+      title="Weekly sales"
+      now={plan.money(@after.sales)}
+      was={plan.money(@before.sales)}
+      note={if plan.has_unseen_hours { @estimate_note } else { none }}
+    >
       <Change before={@before.sales} after={@after.sales} is_judged/>
     </Figure>
     <Figure title="Spend" now={plan.money(@after.cost)} was={plan.money(@before.cost)}>
@@ -39,7 +46,8 @@ pub view Summary() {
   </dl>
 }
 
-view Figure(title: Str, now: Str, was: Str, children: view()) {
+// An empty note keeps its line, so that the grid stays put if a stroke fills it.
+view Figure(title: Str, now: Str, was: Str, note: Str? = none, children: view()) {
   <div class="panel">
     <dt>{title}</dt>
     <dd class="now">{now}</dd>
@@ -49,6 +57,7 @@ view Figure(title: Str, now: Str, was: Str, children: view()) {
       </span>
       children()
     </dd>
+    if note is some(text) { <dd class="note">{text}</dd> }
   </div>
 }
 

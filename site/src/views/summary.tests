@@ -1,5 +1,5 @@
 import test_tabs { css }
-import ./steps { open_small_week, paint }
+import ./steps { open_short_report, open_small_week, paint }
 
 with test_tabs
 
@@ -48,4 +48,21 @@ test "each of the table's columns sorts by its own figures" {
     tab.click(css("#days th button", text: heading))
     expect tab.texts(css("#days tbody td"))[30] == highest
   }
+}
+
+test "the weekly sales and the offer each say how much of their own sales is estimated" {
+  set_time_limit(120s)
+  tab = open_short_report(1000)
+  expect tab.texts(css(".summary .note")) == ["$1,440.00 is estimated"]
+  tab.type("Monday's budget", "480")
+  tab.press("enter")
+  expect tab.texts(css(".ending"))[0] == "Dry 20:00 (est.)"
+    and tab.texts(css(".now"))[0] == "$1,920.00"
+  expect tab.texts(css(".summary .note")) == ["$960.00 is estimated"]
+  expect tab.texts(css("#offer"))
+    == ["Would sell $2,075.52 for $474.30, with $1,440.00 of those sales estimated"]
+  tab.click("Suggested")
+  expect tab.texts(css(".ending"))[0] == "Lasts (est.)"
+  expect tab.texts(css(".cell"))[..12] == List.filled(12, "−40")
+  expect tab.texts(css(".cell"))[12..] == List.filled(156, "")
 }

@@ -16,6 +16,7 @@ test "the setting scales the estimates, in the forecast from before too" {
   for (percent, spend) in [("50", "$420.00"), ("0", "$240.00")] {
     enter_traffic(tab, percent)
     expect tab.texts(css(".now"))[1] == spend and tab.texts(css(".was"))[1] == "unchanged"
+    expect tab.texts(css(".ending"))[0] == "Lasts (est.)"
   }
 }
 

@@ -41,11 +41,13 @@ pub view WeekPanel() {
 view Offer(on.apply) {
   live has_changes = results.suggestion.schedule != plan.saved_schedule
   live total = results.if_followed.total()
+  live estimated = results.if_followed.estimated_sales()
 
   <div class="offer">
     <span id="offer" class="muted">
       if @has_changes {
         "Would sell {plan.money(@total.sales)} for {plan.money(@total.cost)}"
+        if @estimated > 0 { ", with {plan.money(@estimated)} of those sales estimated" }
       } else {
         "Nothing to suggest"
       }
