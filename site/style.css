@@ -13,6 +13,7 @@
   --solid-hour: light-dark(#b3aef5, #5148b8);
   --pooled-hour: light-dark(#dedbfb, #3b376e);
   --hatching: repeating-linear-gradient(135deg, transparent 0 5px, #8885a055 5px 6.5px);
+  --dots: radial-gradient(#8178f0aa 1px, transparent 1.5px);
 }
 
 html, body { background: light-dark(#f5f4f9, #121218); }

@@ -22,6 +22,7 @@
 }
 
 .evidence-thin, .evidence-thin .night { background-image: var(--hatching); }
+.unseen, .unseen .night { background-image: var(--dots); background-size: 6px 6px; }
 
 .missed::before {
   content: "★";

@@ -18,6 +18,7 @@ pub view Cell(slot: Slot, layer: Layer) {
   live painted = brush.preview.bids[slot]
   live pool = plan.campaign.pool(slot)
   live is_thin = @pool.strength == :thin
+  live is_unseen = plan.campaign.report.is_unseen(slot)
 
   // The suggested schedule keeps what's painted on a thin hour, which isn't to recommend it.
   live bid: Bid = match layer {
@@ -47,7 +48,7 @@ pub view Cell(slot: Slot, layer: Layer) {
   <div
     id="hour-{slot}"
     role="gridcell"
-    aria-label={describe(slot, @painted, @minutes_live, @is_missed, @is_thin)}
+    aria-label={describe(slot, @painted, @minutes_live, @is_missed, @is_thin, @is_unseen)}
     aria-description={
       if layer == :bids or @figure.is_empty() { none } else { "{layer.label} {@figure}" }
     }
@@ -55,6 +56,7 @@ pub view Cell(slot: Slot, layer: Layer) {
     class="cell bid-color layer-{layer.name} evidence-{@pool.strength.name}"
     class.lowered={@bid < 0}
     class.paused={@bid == paused}
+    class.unseen={@is_unseen}
     class.unfounded={@is_thin and @painted != 0}
     class.unreached={@minutes_live == 0}
     class.dusk={0 < @minutes_live < 60}
@@ -82,7 +84,14 @@ fn worth(earned: F64?, average: F64?) -> Int {
   if usual > 0.0 { (50.0 * hour / usual).round().to_int_clamped(0, 100) } else { 0 }
 }
 
-fn describe(slot: Slot, bid: Bid, minutes_live: Int, is_missed: Bool, is_thin: Bool) -> Text {
+fn describe(
+  slot: Slot,
+  bid: Bid,
+  minutes_live: Int,
+  is_missed: Bool,
+  is_thin: Bool,
+  is_unseen: Bool,
+) -> Text {
   var text = "{wording.hour(slot)}, {wording.bid(bid)}"
   if is_missed {
     text.add(", a good hour that's never reached")
@@ -90,6 +99,11 @@ fn describe(slot: Slot, bid: Bid, minutes_live: Int, is_missed: Bool, is_thin: B
     text.add(", never reached")
   }
 
-  if is_thin { text.add(", too few clicks") }
+  if is_unseen {
+    text.add(", unseen, so its traffic is estimated")
+  } else if is_thin {
+    text.add(", too few clicks")
+  }
+
   text
 }

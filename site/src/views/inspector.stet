@@ -1,9 +1,11 @@
 // The story of one hour: what it got, how far that can be trusted, and what's expected of it.
 import ../brush
+import ../cutoff { cut_dates }
+import ../estimate { basis_for }
 import ../plan
 import ../results
 import ../schedule { paused }
-import ../week { Slot, day_of }
+import ../week { Slot, clock, day_of }
 import ../wording
 
 pub view Inspector() {
@@ -12,19 +14,41 @@ pub view Inspector() {
   <dl id="inspector">
     <div><dt class="title">{wording.hour(@slot)}</dt><dd>{history_of(@slot)}</dd></div>
     <div><dt>"Evidence"</dt><dd>{evidence_for(@slot)}</dd></div>
-    <div><dt>"Forecast"</dt><dd>{forecast_for(@slot)}</dd></div>
+    <div>
+      <dt>{wording.marked("Forecast", plan.campaign.report.is_unseen(@slot))}</dt>
+      <dd>{forecast_for(@slot)}</dd>
+    </div>
     <div><dt>"Suggestion"</dt><dd>{suggestion_for(@slot)}</dd></div>
   </dl>
 }
 
 fn history_of(slot: Slot) -> Text {
-  tally = plan.campaign.report.hours[slot]
-  weeks = plan.campaign.report.occurrences(slot).with_noun("week", "weeks")
+  report = plan.campaign.report
+  if report.is_unseen(slot) { return estimate_for(slot) }
+  (tally, dates) = (report.hours[slot], report.dates_seen(slot))
+  period = if cut_dates(report, day_of(slot)) > 0 {
+    "Seen on {dates.with_noun("date", "dates")}. In all"
+  } else {
+    "Over {dates.with_noun("week", "weeks")}"
+  }
+
   clicks = tally.clicks.with_noun("click", "clicks")
-  "Over {weeks}, {clicks} cost {plan.money(tally.cost)} and sold {plan.money(tally.sales)}."
+  "{period}, {clicks} cost {plan.money(tally.cost)} and sold {plan.money(tally.sales)}."
+}
+
+fn estimate_for(slot: Slot) -> Text {
+  basis = basis_for(plan.campaign.report, day_of(slot))
+  usual = results.before.at(slot).wanted
+  "No date saw this hour. It's estimated at {plan.campaign.unseen_traffic}% of the average hour "
+    + "from {clock(basis.from)} to {clock(basis.to)}, or {plan.money(usual.sales)} of sales for "
+    + "{plan.money(usual.cost)} at the usual bid."
 }
 
 fn evidence_for(slot: Slot) -> Text {
+  if plan.campaign.report.is_unseen(slot) {
+    return "Unseen. An estimate is no evidence, so it counts as thin."
+  }
+
   pool = plan.campaign.pool(slot)
   var clicks = pool.clicks.with_noun("click", "clicks")
   if pool.reach > 0 {
@@ -53,6 +77,7 @@ fn forecast_for(slot: Slot) -> Text {
 }
 
 fn suggestion_for(slot: Slot) -> Text {
+  if plan.campaign.report.is_unseen(slot) { return "None, on an estimate." }
   if plan.campaign.is_thin(slot) { return "None, on so few clicks." }
   if plan.saved_schedule.bids[slot] == paused { return "None, since you turned it off." }
   if plan.campaign.pool(slot).cost == 0 { return "None, since its clicks cost nothing." }

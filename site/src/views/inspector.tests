@@ -1,5 +1,6 @@
 import test_tabs { css }
-import ./steps { go_to, open_report, open_small_week, paint }
+import ../fixtures { mixed_report }
+import ./steps { go_to, open_report, open_short_report, open_small_week, paint }
 
 with test_tabs
 
@@ -60,4 +61,34 @@ test "a day that's left alone is told the reason that applies" {
     tab.hover(css("#hour-20"))
     expect tab.texts(css("#inspector dd"))[3] == reason and tab.is_visible("Nothing to suggest")
   }
+}
+
+test "a seen hour gives the number of dates that saw it" {
+  set_time_limit(120s)
+  tab = open_report(mixed_report, 240, old_budget: 240)
+  expect tab.texts(css("#inspector dd"))[0]
+    == "Seen on 1 date. In all, 50 clicks cost $10.00 and sold $100.00."
+  go_to(tab, 11)
+  expect tab.texts(css("#inspector dd"))[0]
+    == "Seen on 2 dates. In all, 150 clicks cost $30.00 and sold $120.00."
+  expect tab.texts(css(".ending"))[0] == "Dry 18:00" and not tab.screen().contains("(est.)")
+  expect tab.count(css(".cell.missed")) == 6 and tab.is_visible("$600.00 in sales")
+}
+
+test "an unseen hour explains its estimate, and a bid on it is flagged and reset" {
+  set_time_limit(120s)
+  tab = open_short_report(1000)
+  paint(tab, "+20%", 12, 12)
+  expect tab.texts(css("#inspector dd")) == [
+    "No date saw this hour. It's estimated at 100% of the average hour from 06:00 to 12:00, "
+      + "or $120.00 of sales for $30.00 at the usual bid.",
+    "Unseen. An estimate is no evidence, so it counts as thin.",
+    "Sells $136.32 for $38.85.",
+    "None, on an estimate.",
+  ]
+
+  expect tab.is_visible("Forecast (est.)")
+  expect tab.is_visible(css("#hour-12.unfounded")) and tab.is_visible("1 thin hour")
+  tab.click("Reset to 0%")
+  expect tab.texts(css("#hour-12")) == [""] and tab.count(css(".cell.unfounded")) == 0
 }

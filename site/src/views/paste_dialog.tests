@@ -220,7 +220,7 @@ test "an old budget is saved and undone with its report, and a blank budget is w
   tab.click("Paste a report")
   tab.type("Report", short_report)
   tab.click("Use this report")
-  expect tab.texts(css(".ending"))[0] == "Lasts"
+  expect tab.texts(css(".ending"))[0] == "Lasts" and tab.count(css(".cell.unseen")) == 0
   tab.click("Undo")
-  expect tab.texts(css(".ending"))[0] == "Dry 12:00 (est.)"
+  expect tab.texts(css(".ending"))[0] == "Dry 12:00 (est.)" and tab.count(css(".cell.unseen")) == 12
 }

@@ -5,6 +5,7 @@
 .solid { background: var(--solid-hour); }
 .pooled { background: var(--pooled-hour); }
 .thin { background: var(--hatching), var(--plain-hour); }
+.unseen { background: var(--dots) 0 0 / 6px 6px, var(--plain-hour); }
 
 p { font-size: 0.8rem; }
 #strengths { margin-top: -0.4rem; }

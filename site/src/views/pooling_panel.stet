@@ -8,7 +8,8 @@ pub view PoolingPanel() {
   live strengths = List.filled_by(hours_in_week, slot => plan.campaign.pool(slot).strength)
   live solid = @strengths.count(strength => strength == :solid)
   live pooled = @strengths.count(strength => strength == :pooled)
-  live thin = @strengths.count(strength => strength == :thin)
+  live unseen = plan.campaign.report.unseen_count()
+  live thin = @strengths.count(strength => strength == :thin) - @unseen
 
   <section class="panel">
     <h2>"Evidence for a suggestion"</h2>
@@ -39,8 +40,12 @@ pub view PoolingPanel() {
       <span class="solid" style.flex-grow={@solid}></span>
       <span class="pooled" style.flex-grow={@pooled}></span>
       <span class="thin" style.flex-grow={@thin}></span>
+      <span class="unseen" style.flex-grow={@unseen}></span>
     </div>
-    <p id="strengths">"Hours: {@solid} solid, {@pooled} pooled, {@thin} too thin."</p>
+    <p id="strengths">
+      "Hours: {@solid} solid, {@pooled} pooled, {@thin} too thin"
+      if @unseen > 0 { ", {@unseen} unseen." } else { "." }
+    </p>
     <p class="muted">
       "An hour that's short of clicks borrows its neighbors'. If that's still too few, it's hatched, "
       "and no change is suggested for it."

@@ -1,5 +1,5 @@
 import test_tabs { css }
-import ./steps { open_small_week }
+import ./steps { open_short_report, open_small_week }
 
 with test_tabs
 
@@ -21,4 +21,15 @@ test "a minimum that isn't a count of clicks is turned down" {
   tab.type("Minimum clicks", each("", "0", "-3", "2.5"))
   tab.focus(css("#reach"))
   expect tab.value("Minimum clicks") == "100"
+}
+
+test "unseen hours have their own count, look, legend entry and spoken name" {
+  set_time_limit(120s)
+  tab = open_short_report(1000)
+  expect tab.texts(css("#strengths")) == ["Hours: 12 solid, 2 pooled, 142 too thin, 12 unseen."]
+  expect tab.count(css(".cell.unseen")) == 12 and tab.is_visible("Unseen, so estimated")
+  expect tab.name_of(css("#hour-11")) == "Monday 11:00, 0%"
+  expect tab.name_of(css("#hour-12")) == "Monday 12:00, 0%, unseen, so its traffic is estimated"
+  tab.click("Undo")
+  expect tab.count(css(".cell.unseen")) == 0 and not tab.is_visible("Unseen, so estimated")
 }

@@ -31,3 +31,4 @@ i {
 .key-pooled { background-color: var(--pooled-hour); }
 .key-night { background-color: var(--night); color: var(--star); }
 .key-thin { background-image: var(--hatching); }
+.key-unseen { background-image: var(--dots); background-size: 6px 6px; }

@@ -77,6 +77,7 @@ view Legend(layer: Layer) {
       <li><i class="key-night" aria-hidden="true">"★"</i>"Good hour never reached"</li>
     }
     <li><i class="key-thin"></i>"Too few clicks"</li>
+    if plan.has_unseen_hours { <li><i class="key-unseen"></i>"Unseen, so estimated"</li> }
     if layer != :bids { <li>"Painted bids show as small tags."</li> }
   </ul>
 }
