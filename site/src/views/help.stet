@@ -42,19 +42,40 @@ pub view Help(on.close) {
         <b>"Reports"</b>
         " can have dates like 2027-01-31, 31 Jan 2027 or Jan 31, 2027. Dates like 1/31/2027 need a "
         "day over 12 to show their order, or else a column of weekdays. A date with no rows is a "
-        "quiet day. A currency's code can have its own column, or follow a heading, as in "
-        "“Cost (USD)”. Totals are skipped, and so are notes below the figures."
+        "quiet day, unless its weekday has a cut date. A currency's code can have its own column, or "
+        "follow a heading, as in “Cost (USD)”. Totals are skipped, and so are notes below the figures."
+      </p>
+      <p>
+        <b>"Your old budget."</b>
+        " If your ads ran dry while the report ran, give the “Old daily budget” when you paste it. A "
+        "date was cut if it cost at least 95% of that, and its last hour with any cost is before "
+        "23:00. It saw that hour and the earlier ones. Any other date saw all 24, except that on a "
+        "weekday with a cut date, a date with no cost saw none. Without dates, a weekday's cost is "
+        "shared evenly among the weeks. Each hour is averaged over the dates that saw it."
+      </p>
+      <p>
+        <b>"Unseen hours"</b>
+        " are those that no date saw, and they're dotted. Each is estimated from its weekday's last "
+        "six seen hours, or all if fewer: their figures, divided by the sum of their numbers of "
+        "dates, and scaled by “Traffic in unseen hours”. Bids move an estimate along the curve, and "
+        "every forecast spends on it. But it's no evidence. It's in no pool or return, and the hour "
+        "counts as thin, so it gets no star, suggesting and merging leave it alone, and a bid on it "
+        "is flagged. A day's ending says “(est.)” if it has an unseen hour that isn't Off, unless it "
+        "runs dry in a seen hour."
       </p>
       <p>
         <b>"What it can't know."</b>
-        " If your ads were already stopping early, your report has few evening clicks, and so will "
-        "the forecast. Use a period when they ran all day, with no hourly bid changes. The curve is "
-        "your assumption, and a real platform may spread a budget more evenly."
+        " Without an old budget, evenings that were cut off look like no demand. With one, the "
+        "estimate is still a guess. There's one old budget for the whole report, a cut date's last "
+        "hour counts as whole, and a report without dates hides which weeks were cut. Use a period "
+        "with no hourly bid changes. The curve is your assumption, and a real platform may spread a "
+        "budget more evenly."
       </p>
       <p>
         <b>"Your work"</b>
         " is saved in this browser, and a notice tells you if it can't be read back. Undo covers "
-        "your report, bids and budgets, but not the curve, the evidence settings or the margin."
+        "your report with its old budget, your bids and your budgets, but not the curve, the evidence "
+        "settings, the margin or the traffic in unseen hours."
       </p>
       <h3>"Keys"</h3>
       <p>
