@@ -14,7 +14,7 @@ textarea {
 
 .details {
   display: grid;
-  grid-template-columns: repeat(auto-fit, minmax(11rem, 1fr));
+  grid-template-columns: repeat(auto-fit, minmax(14rem, 1fr));
   align-items: start;
   gap: 0.8rem;
 }

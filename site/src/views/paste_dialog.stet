@@ -134,9 +134,7 @@ view Details(has_dates: Bool) {
     <label>
       "Old daily budget"
       <input id="old-budget" inputmode="decimal" value={edit @old_budget}/>
-      <small>
-        "Optional. What you allowed while the report ran, if it ran dry. It can't be 0."
-      </small>
+      <small>"What you allowed while the report ran. It's optional, and can't be 0."</small>
     </label>
     <label>
       "Value of one sale"

@@ -1,7 +1,7 @@
 .top, .offer, .legend, .legend li, .unfounded { display: flex; align-items: center; }
 .top, .unfounded { flex-wrap: wrap; justify-content: space-between; gap: 0.6rem 1rem; }
 .offer { gap: 0.7rem; margin-inline-start: auto; }
-#offer { font-size: 0.8rem; text-align: end; }
+#offer { max-width: 17rem; font-size: 0.8rem; text-align: end; }
 .layer { margin: 0; padding: 0; }
 
 .legend {
