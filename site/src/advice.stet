@@ -41,6 +41,12 @@ pub spec fn is_cautious(campaign: Campaign, before: Schedule, after: Schedule) -
   }
 }
 
+pub spec fn keeps_unseen_hours(campaign: Campaign, before: Schedule, after: Schedule) -> Bool {
+  every slot: Slot {
+    campaign.report.dates_seen(slot) > 0 or after.bids[slot] == before.bids[slot]
+  }
+}
+
 // It's in hundredths of a cent, so nothing is rounded.
 spec fn profit(traffic: Traffic, margin: Margin) -> Int {
   traffic.sales * margin - traffic.cost * 100
@@ -73,6 +79,7 @@ spec fn Advice.follows_its_paces(self, campaign: Campaign, painted: Schedule) ->
 pub fn suggest(campaign: Campaign, painted: Schedule, margin: Margin) -> Advice {
   claim is_cautious(campaign, painted, result.schedule)
   claim result.schedule.stays_off(painted)
+  claim keeps_unseen_hours(campaign, painted, result.schedule)
 
   // A new bid is one that a platform takes, and never turns the ads off.
   claim every slot, bid in result.schedule.bids {

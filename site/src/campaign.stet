@@ -137,6 +137,9 @@ pub fn Campaign.outlook(self, schedule: Schedule) -> Outlook {
   }
 
   claim every slot: Slot { result.good_hours.has(slot) == @is_good(slot) }
+  claim every slot: Slot {
+    result.is_estimated[slot] == (@report.dates_seen(slot) == 0 and schedule.bids[slot] != paused)
+  }
 
   Outlook {
     days: Day.all.map(day => @forecast(schedule, day)),
@@ -203,3 +206,49 @@ pub fn Outlook.missed_hours(self) -> List<Slot> {
 }
 
 pub fn Outlook.missed_sales(self) -> Int { @missed_hours().sum(slot => @at(slot).wanted.sales) }
+
+pub proof fn an_estimate_is_no_evidence(
+  campaign: Campaign,
+  schedule: Schedule,
+  other_setting: UnseenTraffic,
+  slot: Slot,
+) {
+  spec outlook = campaign.outlook(schedule)
+  claim if campaign.report.dates_seen(slot) == 0 {
+    campaign.is_thin(slot)
+      and not outlook.good_hours.has(slot)
+      and not outlook.missed_hours().has(slot)
+  }
+
+  spec other = Campaign { ..campaign, unseen_traffic: other_setting }
+  claim other.pool(slot) == campaign.pool(slot) and other.is_thin(slot) == campaign.is_thin(slot)
+  claim other.outlook(schedule).good_hours.has(slot) == outlook.good_hours.has(slot)
+}
+
+pub proof fn a_guess_is_shown_as_one(campaign: Campaign, schedule: Schedule, day: Day) {
+  spec outlook = campaign.outlook(schedule)
+  spec has_live_unseen_hour = any hour in 0..hours_in_day {
+    campaign.report.dates_seen(slot_at(day, hour)) == 0 and schedule.at(day, hour) != paused
+  }
+
+  spec dries_in_seen_hour = outlook.on(day).dry_minute() is some(minute)
+    and campaign.report.dates_seen(slot_at(day, minute / 60)) > 0
+  claim outlook.is_ending_estimated(day) == (has_live_unseen_hour and not dries_in_seen_hour)
+  claim outlook.estimated_sales() == range_list(0, hours_in_week).sum(slot => {
+    if campaign.report.dates_seen(slot) == 0 { outlook.at(slot).served.sales } else { 0 }
+  })
+
+  if outlook.on(day).dry_minute() is some(minute) {
+    prove outlook.on(day).hours[minute / 60].wanted.cost > 0
+    prove schedule.at(day, minute / 60) != paused
+  }
+
+  prove every hour in 0..hours_in_day {
+    outlook.is_estimated[slot_at(day, 0) + hour]
+      == (campaign.report.dates_seen(slot_at(day, hour)) == 0 and schedule.at(day, hour) != paused)
+  }
+
+  prove every slot: Slot {
+    schedule.bids[slot] != paused or outlook.at(slot).served.sales == 0
+  }
+}

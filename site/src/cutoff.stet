@@ -1,6 +1,6 @@
 // Works out which dates an old budget cut short, and so how many dates saw each hour.
 import ./report { Cutoff, DateCount, Occurrences, OldBudget, Report }
-import ./week { Day, Hour, day_of, hour_of, hours_in_day, hours_in_week, slot_at }
+import ./week { Day, Hour, Slot, day_of, hour_of, hours_in_day, hours_in_week, slot_at }
 
 // A date that spent this percentage of its budget is taken to have run out.
 const nearly_all = 95
@@ -15,7 +15,25 @@ fn Spending.was_cut(self, old_budget: OldBudget) -> Bool {
   i128(@cost) * 100 >= i128(old_budget) * nearly_all * @dates and @last_hour < final_hour
 }
 
+pub spec fn Spending.hours_seen(self, old_budget: Int) -> Int {
+  if 20 * @cost >= 19 * old_budget * @dates { @last_hour + 1 } else { 24 }
+}
+
+// Of a weekday's `covered` dates, those that aren't in `spent` had no cost.
+spec fn count_seeing(hour: Int, spent: [Spending], old_budget: Int, covered: Int) -> Int {
+  if every date in spent { date.hours_seen(old_budget) == 24 } { return covered }
+  spent.sum(date => if hour < date.hours_seen(old_budget) { date.dates } else { 0 })
+}
+
 pub fn with_old_budget(report: Report, spent: [Spending], old_budget: OldBudget) -> Report {
+  claim result.hours == report.hours and result.days_covered == report.days_covered
+  claim result.currency == report.currency and result.cutoff?.old_budget == old_budget
+  claim every slot: Slot {
+    own = spent.filter(date => date.day == day_of(slot))
+    result.dates_seen(slot)
+      == count_seeing(hour_of(slot), own, old_budget, report.occurrences(slot))
+  }
+
   by_day = Day.all.map(day => spent.filter(date => date.day == day))
   dates_seen = List.filled_by(hours_in_week, slot => {
     dates_seeing(hour_of(slot), by_day[Int(day_of(slot))], old_budget, report.occurrences(slot))

@@ -18,6 +18,13 @@ pub data Basis {
 }
 
 pub fn basis_for(report: Report, day: Day) -> Basis {
+  claim never panics
+  claim terminates
+  claim 1 <= result.dates <= 6 * Int.max_value()
+  claim 0 <= result.clicks <= 6 * max_figure
+    and 0 <= result.cost <= 6 * max_figure
+    and 0 <= result.sales <= 6 * max_figure
+
   // They're the day's last six seen hours, or all if it has fewer.
   claim result.to == hours_seen(report, day) and result.from == max(0, result.to - 6)
 

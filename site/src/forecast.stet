@@ -1,9 +1,12 @@
 // Spends a day's budget hour by hour, from midnight until the money or the day runs out.
 import ./curve { Curve, a_higher_bid_never_loses_clicks }
+import ./cutoff { Spending, with_old_budget }
 import ./estimate { UnseenTraffic, basis_for }
-import ./report { Report }
+import ./report { OldBudget, Report }
 import ./schedule { Bid, Schedule, paused }
 import ./week { Day, Slot, day_of, hours_in_day, slot_at }
+
+part proofs/forecast
 
 pub type Amount = Int where it >= 0
 
@@ -82,6 +85,9 @@ fn estimated_demand(
   day: Day,
   bid: Bid,
 ) -> Traffic {
+  claim never panics
+  claim terminates
+
   // It's scaled by the setting and moved along the curve, and only then rounded down.
   spec seen = basis_for(report, day)
   spec volume = unseen_traffic * curve.clicks_per_mille(bid)
@@ -100,6 +106,39 @@ fn estimated_demand(
   }
 }
 
+pub proof fn an_old_budget_never_lowers_a_seen_hour(
+  report: Report,
+  spent: [Spending],
+  old_budget: OldBudget,
+  curve: Curve,
+  unseen_traffic: UnseenTraffic,
+  slot: Slot,
+  bid: Bid,
+) {
+  require report.cutoff is none
+
+  // A Report's `where` stops this call if it finds more dates for an hour than the report covers.
+  require with_old_budget(report, spent, old_budget) returns _
+
+  spec allowed_for = with_old_budget(report, spent, old_budget)
+  spec before = demand(report, curve, 100, slot, bid)
+  spec after = demand(allowed_for, curve, unseen_traffic, slot, bid)
+  claim if allowed_for.dates_seen(slot) > 0 {
+    after.click_hundredths >= before.click_hundredths
+      and after.cost >= before.cost
+      and after.sales >= before.sales
+  }
+
+  // If it cuts no date, then neither it nor the setting changes anything.
+  claim if every date in spent { date.hours_seen(old_budget) == 24 } {
+    not allowed_for.is_unseen(slot) and after == before
+  }
+
+  if allowed_for.dates_seen(slot) > 0 {
+    fewer_dates_never_want_less(report, allowed_for, curve, slot, bid)
+  }
+}
+
 // The search for a day's pace relies on this.
 pub proof fn a_higher_bid_never_costs_less(
   report: Report,
@@ -114,6 +153,11 @@ pub proof fn a_higher_bid_never_costs_less(
     <= demand(report, curve, unseen_traffic, slot, high).cost
 
   a_higher_bid_never_loses_clicks(curve, low, high)
+  if report.is_unseen(slot) {
+    a_higher_bid_never_costs_less_unseen(report, curve, unseen_traffic, day_of(slot), low, high)
+  } else {
+    prove seen_demand(report, curve, slot, low).cost <= seen_demand(report, curve, slot, high).cost
+  }
 }
 
 // The part of this traffic that the money buys.

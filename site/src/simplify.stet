@@ -1,5 +1,5 @@
 // Merges a day's most alike ranges until there are few enough for an ad platform to take.
-import ./advice { is_cautious, may_change }
+import ./advice { is_cautious, keeps_unseen_hours, may_change }
 import ./campaign { Campaign, lower_bids_last_as_long }
 import ./evidence { counts_as_thin }
 import ./ranges { TimeRange }
@@ -64,6 +64,7 @@ spec fn gets_stuck(campaign: Campaign, painted: Schedule, day: Day) -> Bool {
 pub fn simplified(campaign: Campaign, painted: Schedule) -> Schedule {
   claim is_cautious(campaign, painted, result)
   claim result.stays_off(painted)
+  claim keeps_unseen_hours(campaign, painted, result)
 
   // No hour is turned off, and a day that fits is left alone.
   claim every slot, bid in result.bids { bid != paused or painted.bids[slot] == paused }
