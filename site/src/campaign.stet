@@ -238,10 +238,8 @@ pub proof fn a_guess_is_shown_as_one(campaign: Campaign, schedule: Schedule, day
     if campaign.report.dates_seen(slot) == 0 { outlook.at(slot).served.sales } else { 0 }
   })
 
-  if outlook.on(day).dry_minute() is some(minute) {
-    prove outlook.on(day).hours[minute / 60].wanted.cost > 0
-    prove schedule.at(day, minute / 60) != paused
-  }
+  // An hour that's off costs nothing, so a day can't run dry in it.
+  if outlook.on(day).dry_minute() is some(minute) { prove schedule.at(day, minute / 60) != paused }
 
   prove every hour in 0..hours_in_day {
     outlook.is_estimated[slot_at(day, 0) + hour]

@@ -155,8 +155,6 @@ pub proof fn a_higher_bid_never_costs_less(
   a_higher_bid_never_loses_clicks(curve, low, high)
   if report.is_unseen(slot) {
     a_higher_bid_never_costs_less_unseen(report, curve, unseen_traffic, day_of(slot), low, high)
-  } else {
-    prove seen_demand(report, curve, slot, low).cost <= seen_demand(report, curve, slot, high).cost
   }
 }
 

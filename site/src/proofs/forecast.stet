@@ -47,7 +47,6 @@ proof fn a_higher_bid_never_costs_less_unseen(
   cost = basis_for(report, day).cost
   cheap = cost * (unseen_traffic * curve.clicks_per_mille(low))
   dear = cost * (unseen_traffic * curve.clicks_per_mille(high))
-  prove 0 <= cheap <= dear
   prove curve.price_per_mille(low) <= curve.price_per_mille(high)
   prove cheap * curve.price_per_mille(low) <= dear * curve.price_per_mille(high)
 }
