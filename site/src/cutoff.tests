@@ -1,7 +1,8 @@
 import random
 import time { Date }
-import ./fixtures { dated_headings, gapped_report, mixed_report, short_report }
+import ./fixtures { dated_headings, gapped_report, mixed_report, rows_on, short_report }
 import ./paste { Options }
+import ./wording
 
 fn read_with(text: Str, old_budget: OldBudget, weeks: Occurrences = 1) -> Report {
   reading = paste.read(text, Options { weeks })
@@ -57,6 +58,12 @@ test "a date's rows count together, however it's written" {
 
 test "an average day's cost is still what was really spent" {
   expect read_with(gapped_report, 10_000).average_daily_cost() == 6666
+}
+
+test "the most dates that could be cut can be counted" {
+  rows = Day.all.map(day => rows_on(day.title, 0, 22, "1,10000000000,0"))
+  report = read_with(dated_headings + rows.join(""), 1, weeks: 24_210_526_315_789)
+  expect wording.cuts(report) == "169,473,684,210,523 dates were cut, and 7 hours are unseen."
 }
 
 // The hours that a date with these costs saw, if it was cut.

@@ -77,11 +77,8 @@ pub fn reading(found: Reading) -> Text {
 }
 
 pub fn cuts(report: Report) -> Text {
-  // The weeks that are typed have no limit, so seven times as many dates may not fit an Int.
-  var cut: i128 = 0
-  for day in Day.all { cut += cut_dates(report, day) }
-  dates = if cut == 1 { "date was" } else { "dates were" }
-  "{cut} {dates} cut, and {report.unseen_count().with_noun("hour is", "hours are")} unseen."
+  dates = Day.all.sum(day => cut_dates(report, day)).with_noun("date was", "dates were")
+  "{dates} cut, and {report.unseen_count().with_noun("hour is", "hours are")} unseen."
 }
 
 fn skipped(labels: List<Text>, reason: Str) -> Text {
