@@ -11,7 +11,7 @@ It's written in Stet, whose pages are experimental. It has only been tried in Ch
 
 ## Using it
 
-1. **Paste a report,** or play with the sample. It needs columns for a day or date, an hour, clicks, cost and sales.
+1. **Paste a report,** or play with the sample. It needs columns for a day or date, an hour, clicks, cost and sales. If your ads ran dry while it ran, give your old daily budget too.
 2. **Set each day's budget and your profit margin,** and drag the curve to match how your clicks follow bids.
 3. **Pick a brush, and drag across the hours.** The forecast moves as you drag. The tabs show each hour's return, the evidence behind it and the suggested bids, which one button applies.
 4. **Download or copy the schedule.** If a day has more than the six ranges that Google Ads takes, the page offers to merge similar hours.
@@ -22,31 +22,35 @@ It's written in Stet, whose pages are experimental. It has only been tried in Ch
 
 These are proved for every input, of the functions that the page calls. The brief has three rules.
 
-- **Forecast spending never exceeds a day's budget by a cent.** (`campaign.stet`, `forecast.stet`)
+- **Forecast spending never exceeds a day's budget by a cent,** estimates included. (`campaign.stet`, `forecast.stet`)
 - **No change is recommended where even the pooled clicks fall below the minimum.** Neither the suggestions nor the merging alter such an hour, or one that you turned off, and neither turns an hour off. That the Suggested tab shows no bid there is only tested. (`advice.stet`, `simplify.stet`)
 - **Exported ranges never overlap, and they reproduce the painted grid exactly.** Every hour is in a range, and has that range's bid. Writing the ranges as CSV is only tested, by reading back generated schedules. (`ranges.stet`)
 
-The owner has added two.
+The owner has added these.
 
 - **A suggestion only changes a day if that raises its forecast profit at your margin.** (`advice.stet`)
 - **Suggesting, merging and “Reset to 0%” never turn on an hour that you turned off.** (`advice.stet`, `simplify.stet`, `campaign.stet`)
+- **An estimate never passes for evidence.** Suggesting and merging never change an unseen hour, it's always thin and never gets a star, and “Traffic in unseen hours” never changes a pool, or which hours are thin or good. (`advice.stet`, `simplify.stet`, `campaign.stet`)
+- **Giving an old budget never lowers what a seen hour wants,** and one that cuts no date leaves every hour seen, and wanting what it did. The first part relies on no hour being seen on more dates than the report covers, which is checked whenever a report is made or opened. (`forecast.stet`)
 
 The page's other answers are proved this far.
 
-- **Each day spends its own budget on its own figures and bids, in time order.** An hour gets all that it wants, or the share of its clicks and sales that the money left buys, or nothing. No money is held back, the totals add up, and no report can make an hour's figures overflow. (`campaign.stet`, `forecast.stet`)
-- **What an hour wants** is its average in the report, moved along the curve and rounded down. An hour that's off wants nothing, and an unchanged one its average. However you drag the curve, it goes through its points, and a higher bid never wants fewer clicks or less money. Between two points it's a straight line, and the price of a click moves by its share of the bid. (`forecast.stet`, `curve.stet`)
+- **Each day spends its own budget on its own figures, estimates and bids, in time order.** An hour gets all that it wants, or the share of its clicks and sales that the money left buys, or nothing. No money is held back, the totals add up, and no report can make an hour's figures overflow. (`campaign.stet`, `forecast.stet`)
+- **What an hour wants** is its average over the dates that saw it, or else the estimate that's described below, moved along the curve and rounded down once. An hour that's off wants nothing, and an unchanged one its average or estimate. However you drag the curve, it goes through its points, and a higher bid never wants fewer clicks or less money. Between two points it's a straight line, and the price of a click moves by its share of the bid. (`forecast.stet`, `estimate.stet`, `curve.stet`)
+- **The dates that saw each hour** are counted by the rule below, from each date's cost and its last hour with any. Finding those two in the rows is only tested, against a walk through the calendar. So is the dialog's count of cut dates. (`cutoff.stet`)
+- **A day's ending counts as estimated** exactly when the rule below says so, and the estimated sales are just those of the unseen hours. (`campaign.stet`)
 - **A day runs dry** exactly when its hours want more than its budget, at the first minute that it can't pay for in full. Any money at all buys an hour's first minute, though. (`forecast.stet`)
-- **A pool** is the narrowest that has the minimum, and its clicks, cost and sales come from the same hours. An hour is thin exactly when its widest allowed pool falls short. “Reset to 0%” clears the thin hours that aren't off, and no others. (`evidence.stet`, `campaign.stet`)
+- **A seen hour's pool** is the narrowest that has the minimum, and its clicks, cost and sales come from the same hours. An hour is thin exactly when it's unseen, or its widest allowed pool falls short. “Reset to 0%” clears the thin hours that aren't off, and no others. (`evidence.stet`, `campaign.stet`)
 - **The good hours** are exactly those that have clicks of their own, and a pool that isn't thin, cost something and beats the week's return. **The missed ones** are exactly the good hours that want something and come after the money is gone, each counted once. Adding up their sales is only tested. (`campaign.stet`)
 - **The suggested bids** are those that the rule below gives. A day that's changed lasts until midnight if any pace would let it, and doesn't lose sales by spending nothing. A day isn't left alone if that rule would offer its bids, and the reason for leaving one is true. Putting that reason into words is only tested. None of this makes them the best bids there are. (`advice.stet`)
 - **Merging** only changes a day that has too many ranges and then fits, and never makes a day run dry earlier. A day with no hour that's thin or off always fits. It only gives up once each pair of neighboring ranges has one that's off, or a thin hour in both, or a thin hour whose higher bid would run the day dry earlier. Judging whether a day fits in six ranges, and choosing which to merge and at what bid, are only tested. A merged day may sell less. (`simplify.stet`)
 
-A proof is about a call that returns. That suggesting, merging and adding up totals always finish, with no overflow, is only tested. An overflow would be caught at run time.
+A proof is about a call that returns. That counting dates, suggesting, merging and adding up totals always finish, with no overflow, is only tested. An overflow would be caught at run time.
 
 The rest is only tested.
 
 - **Reading a report.** Generated rows are written with each separator, notation, currency and form of day and hour, and read back. Each figure has to land in its own hour, and each weekday has to count as often as the calendar has it. Dates with slashes, currency codes and notes below the figures are generated too. Other headings and refusals have examples. No real platform's export has been tried.
-- **Work that was saved before there was a margin opens whole,** with a margin of 100 and no notice. That has to hold too.
+- **Work that was saved before there was a margin or an old budget opens whole,** with no old budget, 100 for each setting that it lacks, and no notice. That has to hold too.
 - **The default budget,** and the count of bids that rest on too little evidence.
 - **The page itself,** in Chromium: which values it passes to the rules, and all that it draws, saves and does with a pointer or a key.
 
@@ -62,36 +66,31 @@ A campaign that runs dry has few evenings in its report, or none. Give the **Old
 - **Clicks or sales that came at no cost,** in an hour that their date didn't see, stay in the report's figures. So they count in pools, in returns and in a seen hour's average. An unseen hour's forecast is its estimate alone.
 - **A day's ending says “(est.)”** if the day has an unseen hour that isn't Off, unless it runs dry in a seen hour. The weekly sales and the suggestions' offer say how much of their sales comes from unseen hours, if any does.
 
-These have to hold.
-
-- An estimate never passes for evidence. Suggesting and merging never change an unseen hour, it never gets a star, and the setting never changes which hours are thin or good.
-- Giving an old budget never lowers what a seen hour wants.
-- Estimates included, no day spends a cent over its budget.
-
 **Its limits.** There's one old budget for the whole report. A cut date's last hour counts as whole, though the ads may have stopped partway through it. A report without dates hides which weeks were cut. And the estimate is a guess.
 
 ## Where the brief was silent
 
 - **Sales are money.** If your report counts them, give the value of one sale.
 - **A report** may be separated by commas, semicolons or tabs, and have decimal points or commas, in $, €, £ or ₹. Headings, weekdays and months are in English. Digits are grouped in threes or not at all, so ₹1,25,000 is refused, as is a negative figure. .50 needs no zero. Titles are skipped, rows for the same hour are added up, and missing hours are zero. A start date or time is only used if no other column gives the day or the hour. One bad row, or a second currency, refuses the report, and its line is named.
-- **Dates** are like 2027-01-31, Jan 31, 2027, 31 January 2027 or 1/31/2027. A year has four digits, and a month's name is in full or in three letters. A date with no rows is a quiet day.
+- **Dates** are like 2027-01-31, Jan 31, 2027, 31 January 2027 or 1/31/2027. A year has four digits, and a month's name is in full or in three letters. A date with no rows is a quiet day, unless its weekday has a cut date.
 - **Dates with slashes have to show their order.** If one's first number is over 12, all are day first, and if one's second is, all are month first. If neither or both happen, a column of weekdays is used, or else the report is refused. So a report that stays within a month's first twelve days needs weekdays, or another form of date.
 - **The currency** is the three-letter code after a cost or sales heading, as in “Cost (USD)”, or in a column headed Currency code, Currency or Account currency. Two different codes refuse the report, as does a symbol that can't be the code's. $ goes with any code, and £ with any but USD, EUR and INR. With no code, it's the amounts' symbol, or else dollars. USD, EUR, GBP and INR are shown as their symbols, and any other as in JPY 400.00. In a heading, those others have to be in capitals, so that “Cost (net)” isn't taken for one.
 - **A line with just one filled cell** after the last row of figures, such as a copyright notice, is skipped, and the dialog names it. It may come before or after the totals. Between rows of figures, it refuses the report.
 - **A row of totals** has a cell that says “Total”, “Totals” or “Grand total”, or begins with “Total:”. It's skipped, and the dialog names it, in case that was a campaign's name.
 - **A figure such as 1.250** is read as the report's other figures show. If none does, it's thousands where that's usual: 1.250 between semicolons, and 1,250 between commas or tabs. Otherwise it's refused, since a guess could be a thousand times out.
-- **The forecast is for an average week,** from each hour's own figures. Spending is even within an hour. The ads stop when they first want money that isn't there, so a budget that's exactly enough lasts. An hour that gets the last cent counts as reached, and has no star. Without an old budget, it can't see demand in hours when the ads weren't running.
+- **The forecast is for an average week,** from each hour's own figures, unless it's unseen. Spending is even within an hour. The ads stop when they first want money that isn't there, so a budget that's exactly enough lasts. An hour that gets the last cent counts as reached, and has no star. Without an old budget, it can't see demand in hours when the ads weren't running.
 - **Pooling** adds an hour on each side at a time, across midnight and round the week, and stops at the minimum. It counts clicks over the whole report.
 - **A suggested bid** is the hour's pooled return divided by the week's, to the nearest 10%, from −90% to +100%. A tie takes the larger change, and an hour whose pool cost nothing keeps its bid, as all do in a week with no sales. A day's bids are scaled to the fastest pace, from 100% down to 5%, at which its budget lasts, or else to 5%.
 - **A day's bids are offered** exactly when their profit is higher than the painted bids', except that spending nothing only counts if it loses no sales. Profit is the forecast sales times the margin, less the forecast spend, with no rounding. A tie leaves the day alone, and an hour's details say why its day was left.
 - **The profit margin** is the share of sales that you keep before paying for ads. It's a whole percentage from 1 to 100, and starts at 100. Forecasts, good hours and merging don't depend on it.
 - **You may paint a thin hour.** It's flagged in the grid and in the list of ranges, even if it's Off. “Reset to 0%” leaves hours that are off, and is only offered when it would change something.
 - **The export** has every hour, with unchanged ones at 0% and Off at −100%. Leave the Off ranges out when you enter them in Google Ads, so they don't count toward its six. No range crosses midnight.
+- **A budget's field** shows up to seven digits and the cents whole. On a phone, that takes two rows of fields.
 - **Undo** covers bids, budgets and the report, until you reload or another tab changes those. It doesn't cover the settings, which are the curve, the evidence, the margin and the traffic in unseen hours. The page asks before it goes back to the sample, or replaces a curve that you drew.
 - **Damaged saved work** gives way to the sample, and damaged settings to the starting ones. Whichever of the two is sound is kept. A notice says which couldn't be read, and stays while you work, until you dismiss it. After a reload, it's shown if what's saved is still damaged. A page that's already open keeps the work that it has.
 
 ## The code
 
-In site/src, `plan`, `brush` and `results` hold the state, and `app` and `views/` draw it. The other files are the rules and the wording, and have no vars or views. `proofs/` there has the lemmas on pacing, and proofs/found, at the top, is written by `stet prove`.
+In site/src, `plan`, `brush` and `results` hold the state, and `app` and `views/` draw it. The other files are the rules and the wording, and have no vars or views. `proofs/` there has the lemmas on demand, pacing and merging, and proofs/found, at the top, is written by `stet prove`.
 
 The page uses Stet's look, data tables, dialogs, tabs, toasts, tooltips, shortcuts, uploads, icons and undo. It leaves out `extra/data_table/grid` for the bid grid, because that edits a list of records by typing, while this is painted with a live preview and turns on its side on a phone. This copy of Stet has no part for charts, so the two here are plain SVG.
