@@ -173,7 +173,7 @@ test "the dialog counts the cut dates and the unseen hours" {
   tab = open_tab("/")
   tab.click("Paste a report")
   undated = short_report.replace("2026-12-07", "Monday")
-  tab.type("Report", undated)
+  tab.paste("Report", undated)
   tab.type(css("#old-budget"), "240")
   expect not tab.has_text(css("#reading"), "cut")
   tab.type(css("#weeks"), "2")
@@ -184,7 +184,8 @@ test "the dialog counts the cut dates and the unseen hours" {
     (short_report, "252.63", "1 date was cut, and 12 hours"),
     (short_report, "252.64", "0 dates were cut, and 0 hours"),
   ] {
-    tab.type("Report", report)
+    tab.type("Report", "")
+    tab.paste("Report", report)
     tab.type(css("#old-budget"), old_budget)
     expect tab.texts(css("#reading"))[0].ends_with(". {counts} are unseen.")
   }
@@ -194,7 +195,7 @@ test "an old budget of zero is refused, as is one that isn't an amount" {
   set_time_limit(120s)
   tab = open_tab("/")
   tab.click("Paste a report")
-  tab.type("Report", short_report)
+  tab.paste("Report", short_report)
   for bad in ["0", "0.00", "-5", "lots", "10000000000.01"] {
     tab.type(css("#old-budget"), bad)
     tab.click("Use this report")
@@ -210,7 +211,7 @@ test "an old budget is saved and undone with its report, and a blank budget is w
   set_time_limit(120s)
   tab = open_tab("/")
   tab.click("Paste a report")
-  tab.type("Report", short_report)
+  tab.paste("Report", short_report)
   tab.type(css("#old-budget"), "240")
   tab.click("Use this report")
   if each(false, true) { tab.reload() }
@@ -218,7 +219,7 @@ test "an old budget is saved and undone with its report, and a blank budget is w
   expect tab.texts(css(".ending"))[0] == "Dry 12:00 (est.)"
 
   tab.click("Paste a report")
-  tab.type("Report", short_report)
+  tab.paste("Report", short_report)
   tab.click("Use this report")
   expect tab.texts(css(".ending"))[0] == "Lasts" and tab.count(css(".cell.unseen")) == 0
   tab.click("Undo")
