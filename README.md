@@ -12,7 +12,7 @@ It's written in Stet, whose pages are experimental. It has only been tried in Ch
 ## Using it
 
 1. **Paste a report,** or play with the sample. It needs columns for a day or date, an hour, clicks, cost and sales. If your ads ran dry while it ran, give your old daily budget too.
-2. **Set each day's budget and your profit margin,** and drag the curve to match how your clicks follow bids.
+2. **Set each day's budget, your profit margin and the largest change to suggest,** and drag the curve to match how your clicks follow bids.
 3. **Pick a brush, and drag across the hours.** The forecast moves as you drag. The tabs show each hour's return, the evidence behind it and the suggested bids, which one button applies.
 4. **Download or copy the schedule.** If a day has more than the six ranges that Google Ads takes, the page offers to merge similar hours.
 
@@ -54,6 +54,16 @@ The rest is only tested.
 - **The default budget,** and the count of bids that rest on too little evidence.
 - **The page itself,** in Chromium: which values it passes to the rules, and all that it draws, saves and does with a pointer or a key.
 
+## Limiting the suggestions
+
+**Largest suggested change,** beside the profit margin, is a multiple of 10 from 10 to 100, and starts at 100. Anything else is refused. You can still paint any bid, and merging doesn't depend on it.
+
+- **A suggested bid that's beyond the limit,** up or down, becomes the limit in that direction, after it's rounded. The deepest cut is still −90%.
+- **A painted bid that a day's suggestions would keep** is pulled back to the limit too. That's one whose pool cost nothing, or any in a week with no sales.
+- **Some painted bids stay beyond the limit,** because the rules above outrank it. A thin or unseen hour keeps its bid, an hour that's Off stays off, and a day is left alone unless its limited bids raise its profit. Bids on thin and unseen hours are flagged, and “Reset to 0%” clears those that aren't Off.
+- **A day's pace** is chosen with the limited bids, so a tight limit may leave a day running dry.
+- **An hour's details name the limit** when its bid, at its day's pace, would otherwise be beyond it. On a day that's left alone, they say that there's none within the limit.
+
 ## Hours that the old budget cut off
 
 A campaign that runs dry has few evenings in its report, or none. Give the **Old daily budget** when you paste it, and the page allows for that. With no old budget, or no cut date, nothing here applies.
@@ -80,13 +90,13 @@ A campaign that runs dry has few evenings in its report, or none. Give the **Old
 - **A figure such as 1.250** is read as the report's other figures show. If none does, it's thousands where that's usual: 1.250 between semicolons, and 1,250 between commas or tabs. Otherwise it's refused, since a guess could be a thousand times out.
 - **The forecast is for an average week,** from each hour's own figures, unless it's unseen. Spending is even within an hour. The ads stop when they first want money that isn't there, so a budget that's exactly enough lasts. An hour that gets the last cent counts as reached, and has no star. Without an old budget, it can't see demand in hours when the ads weren't running.
 - **Pooling** adds an hour on each side at a time, across midnight and round the week, and stops at the minimum. It counts clicks over the whole report.
-- **A suggested bid** is the hour's pooled return divided by the week's, to the nearest 10%, from −90% to +100%. A tie takes the larger change, and an hour whose pool cost nothing keeps its bid, as all do in a week with no sales. A day's bids are scaled to the fastest pace, from 100% down to 5%, at which its budget lasts, or else to 5%.
+- **A suggested bid** is the hour's pooled return divided by the week's, to the nearest 10%, from −90% to +100%. A tie takes the larger change, and an hour whose pool cost nothing keeps its bid, as all do in a week with no sales. Your limit then applies. A day's bids are scaled to the fastest pace, from 100% down to 5%, at which its budget lasts, or else to 5%.
 - **A day's bids are offered** exactly when their profit is higher than the painted bids', except that spending nothing only counts if it loses no sales. Profit is the forecast sales times the margin, less the forecast spend, with no rounding. A tie leaves the day alone, and an hour's details say why its day was left.
 - **The profit margin** is the share of sales that you keep before paying for ads. It's a whole percentage from 1 to 100, and starts at 100. Forecasts, good hours and merging don't depend on it.
 - **You may paint a thin hour.** It's flagged in the grid and in the list of ranges, even if it's Off. “Reset to 0%” leaves hours that are off, and is only offered when it would change something.
 - **The export** has every hour, with unchanged ones at 0% and Off at −100%. Leave the Off ranges out when you enter them in Google Ads, so they don't count toward its six. No range crosses midnight.
 - **A budget's field** shows up to seven digits and the cents whole. On a phone, that takes two rows of fields.
-- **Undo** covers bids, budgets and the report, until you reload or another tab changes those. It doesn't cover the settings, which are the curve, the evidence, the margin and the traffic in unseen hours. The page asks before it goes back to the sample, or replaces a curve that you drew.
+- **Undo** covers bids, budgets and the report, until you reload or another tab changes those. It doesn't cover the settings, which are the curve, the evidence, the margin, the largest suggested change and the traffic in unseen hours. The page asks before it goes back to the sample, or replaces a curve that you drew.
 - **Damaged saved work** gives way to the sample, and damaged settings to the starting ones. Whichever of the two is sound is kept. A notice says which couldn't be read, and stays while you work, until you dismiss it. After a reload, it's shown if what's saved is still damaged. A page that's already open keeps the work that it has.
 
 ## The code
