@@ -1,5 +1,6 @@
 // Suggests bids. An hour's bid follows its pooled return, and then a whole day's bids are scaled
-// down together until its budget lasts. They're only offered if they raise the day's profit.
+// down together until its budget lasts, each within the chosen limit. They're only offered if they
+// raise the day's profit.
 import ./campaign { Campaign }
 import ./evidence { counts_as_thin }
 import ./forecast { DayForecast, Traffic }
@@ -22,6 +23,14 @@ const paces: List<Pace> = List.filled_by(96, slowdown => Pace(100 - slowdown))
 // The percentage of sales that's kept before paying for ads. It's no part of a Campaign, so that
 // forecasts, good hours and merging can't depend on it.
 pub type Margin = Int where 1 <= it <= 100, "Enter a whole percentage from 1 to 100."
+
+// The largest change to suggest, up or down, in percent. Like the margin, it's no part of a
+// Campaign.
+pub type Limit = Int
+  where 10 <= it <= 100 and it % 10 == 0, "Enter a multiple of 10 from 10 to 100."
+
+// No bid is beyond this.
+pub const no_limit = 100
 
 // Whether the page may propose a new bid here. An hour that someone turned off stays off.
 pub fn may_change(campaign: Campaign, schedule: Schedule, slot: Slot) -> Bool {
@@ -65,18 +74,23 @@ pub type Verdict = paced(Pace) | no_more_profit | stops_spending
 pub data Advice { schedule: Schedule, verdicts: List<Verdict> }
 
 // Each day that has a pace has that pace's bids, and the others have the painted ones.
-spec fn Advice.follows_its_paces(self, campaign: Campaign, painted: Schedule) -> Bool {
+spec fn Advice.follows_its_paces(
+  self,
+  campaign: Campaign,
+  painted: Schedule,
+  limit: Limit,
+) -> Bool {
   every slot, bid in painted.bids {
     @schedule.bids[slot]
       == if slot / 24 < @verdicts.size and @verdicts[slot / 24] is :paced(pace) {
-        bid_at_pace(campaign, slot, bid, pace)
+        bid_at_pace(campaign, slot, bid, pace, limit)
       } else {
         bid
       }
   }
 }
 
-pub fn suggest(campaign: Campaign, painted: Schedule, margin: Margin) -> Advice {
+pub fn suggest(campaign: Campaign, painted: Schedule, margin: Margin, limit: Limit) -> Advice {
   claim is_cautious(campaign, painted, result.schedule)
   claim result.schedule.stays_off(painted)
   claim keeps_unseen_hours(campaign, painted, result.schedule)
@@ -88,16 +102,16 @@ pub fn suggest(campaign: Campaign, painted: Schedule, margin: Margin) -> Advice 
 
   claim result.verdicts.size == days_in_week
   claim every day: Day {
-    result.verdicts[Int(day)] == verdict_on(campaign, painted, day, margin)
+    result.verdicts[Int(day)] == verdict_on(campaign, painted, day, margin, limit)
   }
 
-  claim result.follows_its_paces(campaign, painted)
+  claim result.follows_its_paces(campaign, painted, limit)
 
   var advice = Advice { schedule: painted, verdicts: [] }
   for day in Day.all {
-    verdict = verdict_on(campaign, painted, day, margin)
+    verdict = verdict_on(campaign, painted, day, margin, limit)
     if verdict is :paced(pace) {
-      advice.schedule = paced(campaign, advice.schedule, day, pace)
+      advice.schedule = paced(campaign, advice.schedule, day, pace, limit)
     }
 
     advice.verdicts.push(verdict)
@@ -112,11 +126,12 @@ pub proof fn a_changed_day_does_better(
   painted: Schedule,
   day: Day,
   margin: Margin,
+  limit: Limit,
 ) {
   // This holds whenever `suggest` returns, since it makes this call for every day.
-  require verdict_on(campaign, painted, day, margin) returns _
+  require verdict_on(campaign, painted, day, margin, limit) returns _
 
-  spec suggested = suggest(campaign, painted, margin).schedule
+  spec suggested = suggest(campaign, painted, margin, limit).schedule
   spec is_changed = not suggested.agrees_on(day, painted)
   spec before = campaign.forecast(painted, day)
   spec after = campaign.forecast(suggested, day)
@@ -133,21 +148,33 @@ pub proof fn a_changed_day_does_better(
 
   // It lasts, if any pace would let it.
   claim every pace: Pace {
-    if is_changed and forecast_at(campaign, painted, day, pace).lasts() { after.lasts() }
+    if is_changed and forecast_at(campaign, painted, day, pace, limit).lasts() { after.lasts() }
   }
 
   // A day that its lasting pace would improve isn't left alone.
-  spec offer = forecast_at(campaign, painted, day, lasting_pace(campaign, painted, day))
+  spec offer =
+    forecast_at(campaign, painted, day, lasting_pace(campaign, painted, day, limit), limit)
   claim if improves(offer.total(), before.total(), margin) { after == offer }
 
-  if verdict_on(campaign, painted, day, margin) is :paced(pace) {
-    a_day_has_only_its_own_bids(campaign, suggested, paced(campaign, painted, day, pace), day)
+  if verdict_on(campaign, painted, day, margin, limit) is :paced(pace) {
+    a_day_has_only_its_own_bids(
+      campaign,
+      suggested,
+      paced(campaign, painted, day, pace, limit),
+      day,
+    )
   }
 }
 
-fn verdict_on(campaign: Campaign, painted: Schedule, day: Day, margin: Margin) -> Verdict {
-  spec lasting = lasting_pace(campaign, painted, day)
-  spec offer = forecast_at(campaign, painted, day, lasting).total()
+fn verdict_on(
+  campaign: Campaign,
+  painted: Schedule,
+  day: Day,
+  margin: Margin,
+  limit: Limit,
+) -> Verdict {
+  spec lasting = lasting_pace(campaign, painted, day, limit)
+  spec offer = forecast_at(campaign, painted, day, lasting, limit).total()
   spec before = campaign.forecast(painted, day).total()
   claim match result {
     :paced(chosen) => chosen == lasting and improves(offer, before, margin)
@@ -155,39 +182,45 @@ fn verdict_on(campaign: Campaign, painted: Schedule, day: Day, margin: Margin) -
     :stops_spending => offer.cost == 0 and offer.sales < before.sales
   }
 
-  pace = lasting_pace(campaign, painted, day)
-  suggested = forecast_at(campaign, painted, day, pace).total()
+  pace = lasting_pace(campaign, painted, day, limit)
+  suggested = forecast_at(campaign, painted, day, pace, limit).total()
   current = campaign.forecast(painted, day).total()
   if is_better(suggested, current, margin) { return :paced(pace) }
   if raises_profit(suggested, current, margin) { :stops_spending } else { :no_more_profit }
 }
 
 // The fastest pace at which the budget lasts until midnight, or else the slowest.
-fn lasting_pace(campaign: Campaign, painted: Schedule, day: Day) -> Pace {
-  claim result == slowest_pace or forecast_at(campaign, painted, day, result).lasts()
+fn lasting_pace(campaign: Campaign, painted: Schedule, day: Day, limit: Limit) -> Pace {
+  claim result == slowest_pace or forecast_at(campaign, painted, day, result, limit).lasts()
   claim every pace: Pace {
-    pace <= result or not forecast_at(campaign, painted, day, pace).lasts()
+    pace <= result or not forecast_at(campaign, painted, day, pace, limit).lasts()
   }
 
   too_fast = paces.partition_point(
-    pace => forecast_at(campaign, painted, day, pace).dry_minute() is not none
+    pace => forecast_at(campaign, painted, day, pace, limit).dry_minute() is not none
   )
   found = paces[min(too_fast, paces.size - 1)]
-  prove too_fast == 0 or not forecast_at(campaign, painted, day, paces[too_fast - 1]).lasts()
+  prove too_fast == 0 or not forecast_at(campaign, painted, day, paces[too_fast - 1], limit).lasts()
   prove every at, pace in paces { pace == 100 - at }
   prove every pace: Pace {
-    pace <= found or not forecast_at(campaign, painted, day, pace).lasts()
+    pace <= found or not forecast_at(campaign, painted, day, pace, limit).lasts()
   } by {
     if pace > found {
-      a_slower_pace_lasts_too(campaign, painted, day, paces[too_fast - 1], pace)
+      a_slower_pace_lasts_too(campaign, painted, day, paces[too_fast - 1], pace, limit)
     }
   }
 
   found
 }
 
-fn forecast_at(campaign: Campaign, painted: Schedule, day: Day, pace: Pace) -> DayForecast {
-  campaign.forecast(paced(campaign, painted, day, pace), day)
+fn forecast_at(
+  campaign: Campaign,
+  painted: Schedule,
+  day: Day,
+  pace: Pace,
+  limit: Limit,
+) -> DayForecast {
+  campaign.forecast(paced(campaign, painted, day, pace, limit), day)
 }
 
 fn is_better(suggested: Traffic, current: Traffic, margin: Margin) -> Bool {
@@ -202,9 +235,16 @@ fn raises_profit(suggested: Traffic, current: Traffic, margin: Margin) -> Bool {
   (suggested.sales - current.sales) * margin > (suggested.cost - current.cost) * 100
 }
 
+// The limit gives way to caution, so a thin hour or one that's off keeps its bid, however large.
+spec fn bid_at_pace(campaign: Campaign, slot: Slot, painted: Bid, pace: Pace, limit: Limit) -> Int {
+  if painted == paused or counts_as_thin(campaign.report, campaign.pooling, slot) { return painted }
+  bid = unlimited_bid(campaign, slot, painted, pace)
+  if bid > limit { limit } else if bid < -limit { -limit } else { bid }
+}
+
 // An hour's pooled return as a share of the week's, scaled to the pace. The painted bid stays if it
 // may not change, or if there are no returns to compare.
-spec fn bid_at_pace(campaign: Campaign, slot: Slot, painted: Bid, pace: Pace) -> Int {
+spec fn unlimited_bid(campaign: Campaign, slot: Slot, painted: Bid, pace: Pace) -> Int {
   pool = evidence.pool_for(campaign.report, campaign.pooling, slot)
   week_cost = campaign.report.hours.sum(hour => hour.cost)
   week_sales = campaign.report.hours.sum(hour => hour.sales)
@@ -226,16 +266,15 @@ spec fn bid_for_level(part: Int, whole: Int) -> Int {
   max(deepest_cut, -((105 * whole - part) / (10 * whole) * 10))
 }
 
-fn paced(campaign: Campaign, schedule: Schedule, day: Day, pace: Pace) -> Schedule {
+fn paced(campaign: Campaign, schedule: Schedule, day: Day, pace: Pace, limit: Limit) -> Schedule {
   claim is_cautious(campaign, schedule, result)
   claim every slot, bid in schedule.bids {
     result.bids[slot]
-      == if day_of(slot) == day { bid_at_pace(campaign, slot, bid, pace) } else { bid }
+      == if day_of(slot) == day { bid_at_pace(campaign, slot, bid, pace, limit) } else { bid }
   }
 
   week_cost = campaign.report.hours.sum(hour => hour.cost)
   week_sales = campaign.report.hours.sum(hour => hour.sales)
-  if week_sales == 0 { return schedule }
   Schedule {
     bids: List.filled_by(hours_in_week, slot => {
       if day_of(slot) != day or not may_change(campaign, schedule, slot) {
@@ -243,8 +282,13 @@ fn paced(campaign: Campaign, schedule: Schedule, day: Day, pace: Pace) -> Schedu
       }
 
       pool = campaign.pool(slot)
-      if pool.cost == 0 { return schedule.bids[slot] }
-      nearest_bid(i128(pace) * pool.sales * week_cost, i128(pool.cost) * week_sales)
+      bid = if pool.cost == 0 or week_sales == 0 {
+        schedule.bids[slot]
+      } else {
+        nearest_bid(i128(pace) * pool.sales * week_cost, i128(pool.cost) * week_sales)
+      }
+
+      bid.clamp(-limit, limit)
     }),
   }
 }

@@ -1,4 +1,4 @@
-import ./advice { Margin, suggest }
+import ./advice { Limit, Margin, no_limit, suggest }
 import ./campaign { Campaign }
 import ./curve { Curve }
 import ./cutoff { Spending, with_old_budget }
@@ -50,7 +50,7 @@ test "fewer than six seen hours all count, each by its number of dates" {
 
 test "a suggestion paces the seen hours so that the budget covers the unseen ones" {
   campaign = pasted(short_report, 48_000, old_budget: 24_000)
-  suggested = suggest(campaign, unchanged, 100).schedule
+  suggested = suggest(campaign, unchanged, 100, no_limit).schedule
   expect suggested.bids == List.filled(12, -40) + List.filled(156, 0)
   total = campaign.outlook(suggested).total()
   expect total.sales == 207_552 and total.cost == 47_430
@@ -71,7 +71,7 @@ test "the largest figures can be estimated, on the steepest curve at the highest
   campaign.report.cutoff = Cutoff { old_budget: 1, dates_seen }
   highest = Schedule { bids: List.filled(168, 100) }
   expect campaign.outlook(highest).at(167).wanted.cost == cost
-  expect suggest(campaign, highest, 100).schedule.bids[167] == 100
+  expect suggest(campaign, highest, 100, no_limit).schedule.bids[167] == 100
 }
 
 // The hours whose figures an hour goes by: itself if it was seen, or else the six before it that
@@ -103,9 +103,13 @@ test "each hour wants its exact average or estimate, rounded down once" (seed: u
   }
 }
 
-test "suggesting and merging leave every unseen hour as it's painted" (seed: u32, margin: Margin) {
+test "suggesting and merging leave every unseen hour as it's painted" (
+  seed: u32,
+  margin: Margin,
+  limit: Limit,
+) {
   (campaign, painted) = varied_week(seed)
-  suggested = suggest(campaign, painted, margin).schedule
+  suggested = suggest(campaign, painted, margin, limit).schedule
   merged = simplified(campaign, suggested)
   for slot, bid in painted.bids {
     expect not campaign.report.is_unseen(slot)

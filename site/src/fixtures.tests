@@ -24,6 +24,16 @@ pub fn small_campaign(budget: Figure) -> Campaign {
   }
 }
 
+// Each of Monday's hours costs $10. The morning's each sell $10, and the rest $70.
+pub fn split_campaign(budget: Figure) -> Campaign {
+  var report = Report.empty()
+  for slot in 0..24 {
+    report.hours[slot] = Tally { clicks: 100, cost: 1000, sales: if slot < 12 { 1000 } else { 7000 } }
+  }
+
+  Campaign { ..small_campaign(budget), report, pooling: Pooling {} }
+}
+
 // A few generated values, from which to build a whole week and its bids.
 pub data Sketch {
   tallies: List<(u8, u16, u16)>,

@@ -48,7 +48,7 @@ test "a day that fits is left as it is" (sketch: Sketch) {
 
 test "a merged bid is never beyond those that its day had" (seed: u32, margin: advice.Margin) {
   (campaign, painted) = varied_week(seed)
-  suggested = advice.suggest(campaign, painted, margin).schedule
+  suggested = advice.suggest(campaign, painted, margin, advice.no_limit).schedule
   schedule = simplified(campaign, suggested)
   for slot, bid in schedule.bids {
     if bid == suggested.bids[slot] { continue }
@@ -81,7 +81,7 @@ test "a day is crowded when its export has over six rows to enter" (seed: u32) {
 
 test "every minute that was reached still is after merging" (seed: u32, margin: advice.Margin) {
   (campaign, painted) = varied_week(seed)
-  suggested = advice.suggest(campaign, painted, margin).schedule
+  suggested = advice.suggest(campaign, painted, margin, advice.no_limit).schedule
   (before, after) = (campaign.outlook(suggested), campaign.outlook(simplified(campaign, suggested)))
   for slot in 0..hours_in_week {
     expect after.at(slot).minutes_live >= before.at(slot).minutes_live
