@@ -18,8 +18,9 @@
   font-size: 1.3rem;
 }
 
-.workspace, .assumptions, .outcomes { display: grid; gap: 1rem; }
+.workspace, .assumptions, .suggesting, .outcomes { display: grid; gap: 1rem; }
 .assumptions { grid-template-columns: repeat(auto-fit, minmax(17rem, 1fr)); }
+.suggesting { grid-template-columns: repeat(auto-fit, minmax(min(22rem, 100%), 1fr)); }
 
 @media (min-width: 1241px) {
   .workspace { grid-template-columns: minmax(0, 1fr) 18.5rem; }

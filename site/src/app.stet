@@ -9,6 +9,7 @@ import ./plan
 import ./views/curve_editor { CurveEditor }
 import ./views/pooling_panel { PoolingPanel }
 import ./views/margin_panel { MarginPanel }
+import ./views/limit_panel { LimitPanel }
 import ./views/unseen_panel { UnseenPanel }
 import ./views/damage_notice { DamageNotice }
 import ./views/day_table { DayTable }
@@ -43,7 +44,10 @@ view Page() {
         <PoolingPanel/>
       </div>
     </div>
-    <MarginPanel/>
+    <div class="suggesting">
+      <MarginPanel/>
+      <LimitPanel/>
+    </div>
     <UnseenPanel/>
     <div class="outcomes">
       <SpendChart/>

@@ -149,5 +149,16 @@ test "work and settings that were saved earlier open whole, with a margin of 100
   expect tab.value("Minimum clicks") == "40" and tab.value(css("#reach")) == "1"
   expect tab.value("Profit margin") == "100" and not tab.is_visible(css("#damage"))
   expect tab.value("Traffic in unseen hours") == "100"
+  expect tab.value("Largest suggested change") == "100"
   expect tab.is_visible("This report has no old daily budget.")
+}
+
+test "settings that were saved before there was a limit keep their margin and traffic" {
+  set_time_limit(120s)
+  tab = open_tab("/")
+  settings = earlier_settings.replace(`}}`, `},"margin":46,"unseen_traffic":50}`)
+  tab.store(:local, "assumptions", settings)
+  tab.reload()
+  expect tab.value("Profit margin") == "46" and tab.value("Traffic in unseen hours") == "50"
+  expect tab.value("Largest suggested change") == "100" and not tab.is_visible(css("#damage"))
 }

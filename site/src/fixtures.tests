@@ -124,6 +124,11 @@ pub fn rows_on(date: Str, first: Int, last: Int, figures: Str) -> Text {
   List.filled_by(last - first + 1, at => "{date},{first + at},{figures}\n").join("")
 }
 
+// The Monday of `split_campaign`.
+pub const split_report = dated_headings
+  + rows_on("2026-12-07", 0, 11, "100,10,10")
+  + rows_on("2026-12-07", 12, 23, "100,10,70")
+
 // A Monday that has spent $240 by noon, and has nothing after that.
 pub const short_report = dated_headings
   + rows_on("2026-12-07", 0, 5, "100,10,40")

@@ -2,7 +2,7 @@
 import json { Json }
 import storage
 import extra/undo
-import ./advice { Margin }
+import ./advice { Limit, Margin }
 import ./campaign { Budgets, Campaign }
 import ./curve { Curve, Percent, Point, Shape }
 import ./estimate { UnseenTraffic }
@@ -20,6 +20,7 @@ data Assumptions is Json {
   curve: Curve,
   pooling: Pooling,
   margin: Margin = 100,
+  limit: Limit = 100,
   unseen_traffic: UnseenTraffic = 100,
 }
 
@@ -45,6 +46,7 @@ pub fn dismiss_losses() { (@lost_work, @lost_settings) = (false, false) }
 pub live is_sample = @work.value.report is none
 pub live saved_schedule = @work.value.schedule
 pub live margin = @assumptions.value.margin
+pub live limit = @assumptions.value.limit
 
 pub live campaign = Campaign {
   report: @work.value.report else sample.history,
@@ -129,6 +131,8 @@ pub fn set_price_share(share: Percent) { @assumptions.change(it => it.curve.pric
 pub fn set_pooling(pooling: Pooling) { @assumptions.change(it => it.pooling = pooling) }
 
 pub fn set_margin(percent: Margin) { @assumptions.change(it => it.margin = percent) }
+
+pub fn set_limit(percent: Limit) { @assumptions.change(it => it.limit = percent) }
 
 pub fn set_unseen_traffic(percent: UnseenTraffic) {
   @assumptions.change(it => it.unseen_traffic = percent)

@@ -13,7 +13,7 @@ pub view DamageNotice() {
       if plan.lost_settings {
         <p>
           "Your saved settings couldn't be read, so the default curve, evidence settings, profit "
-          "margin and traffic in unseen hours were loaded instead."
+          "margin, largest suggested change and traffic in unseen hours were loaded instead."
         </p>
       }
     </div>

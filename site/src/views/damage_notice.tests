@@ -8,7 +8,7 @@ const about_work =
 
 const about_settings =
   "Your saved settings couldn't be read, so the default curve, evidence settings, "
-    + "profit margin and traffic in unseen hours were loaded instead."
+    + "profit margin, largest suggested change and traffic in unseen hours were loaded instead."
 
 fn notices(tab: BrowserTab) -> List<Text> { tab.texts(css("#damage p")) }
 
@@ -31,8 +31,11 @@ test "damaged settings are announced, and the sound work is kept" {
   set_time_limit(120s)
   tab = open_small_week()
   tab.click("Steep")
-  (sound, broken) =
-    each((`"margin":100`, `"margin":0`), (`"unseen_traffic":100`, `"unseen_traffic":201`))
+  (sound, broken) = each(
+    (`"margin":100`, `"margin":0`),
+    (`"limit":100`, `"limit":25`),
+    (`"unseen_traffic":100`, `"unseen_traffic":201`),
+  )
   damage(tab, "assumptions", sound, broken)
   tab.reload()
   expect notices(tab) == [about_settings]

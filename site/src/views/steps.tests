@@ -16,6 +16,11 @@ pub fn paint(tab: BrowserTab, swatch: Str, first: Int, last: Int) {
   tab.press("space")
 }
 
+pub fn enter_limit(tab: BrowserTab, text: Str) {
+  tab.type("Largest suggested change", text)
+  tab.focus(css("#reach"))
+}
+
 // Each cell that shows a figure, as its slot and that figure.
 pub fn painted_hours(tab: BrowserTab) -> Text {
   var found = List<Text>()

@@ -13,7 +13,7 @@ pub view WeekPanel() {
   var layer = Layer.bids
 
   fn apply_suggestions() {
-    plan.change_schedule(saved => advice.suggest(plan.campaign, saved, plan.margin, advice.no_limit).schedule)
+    plan.change_schedule(saved => advice.suggest(plan.campaign, saved, plan.margin, plan.limit).schedule)
     @layer = :bids
   }
 
