@@ -189,6 +189,14 @@ fn verdict_on(
   if raises_profit(suggested, current, margin) { :stops_spending } else { :no_more_profit }
 }
 
+// Whether the limit altered this hour's bid at its day's pace, even if the day is then left alone.
+pub fn is_held_back(campaign: Campaign, painted: Schedule, slot: Slot, limit: Limit) -> Bool {
+  day = day_of(slot)
+  pace = lasting_pace(campaign, painted, day, limit)
+  paced(campaign, painted, day, pace, limit).bids[slot]
+    != paced(campaign, painted, day, pace, no_limit).bids[slot]
+}
+
 // The fastest pace at which the budget lasts until midnight, or else the slowest.
 fn lasting_pace(campaign: Campaign, painted: Schedule, day: Day, limit: Limit) -> Pace {
   claim result == slowest_pace or forecast_at(campaign, painted, day, result, limit).lasts()

@@ -279,3 +279,9 @@ test "at any pace, a limited bid is the nearest to the unlimited one that the li
     }
   }
 }
+
+test "a bid is held back if it would be beyond the limit, and not if it's just at it" {
+  (campaign, unchanged) = (split_campaign(100_000), Schedule.unchanged())
+  (limit, is_held) = each((70, true), (80, false), (100, false))
+  expect [9, 20].all(slot => is_held_back(campaign, unchanged, slot, limit) == is_held)
+}

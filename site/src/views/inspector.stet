@@ -1,4 +1,5 @@
 // The story of one hour: what it got, how far that can be trusted, and what's expected of it.
+import ../advice
 import ../brush
 import ../cutoff { cut_dates }
 import ../estimate { basis_for }
@@ -80,15 +81,27 @@ fn suggestion_for(slot: Slot) -> Text {
   if plan.campaign.report.is_unseen(slot) { return "None, on an estimate." }
   if plan.campaign.is_thin(slot) { return "None, on so few clicks." }
   if plan.saved_schedule.bids[slot] == paused { return "None, since you turned it off." }
-  if plan.campaign.pool(slot).cost == 0 { return "None, since its clicks cost nothing." }
+
+  is_free = plan.campaign.pool(slot).cost == 0
+  is_held_back = advice.is_held_back(plan.campaign, plan.saved_schedule, slot, plan.limit)
+  if is_free and not is_held_back { return "None, since its clicks cost nothing." }
 
   day = day_of(slot)
   bid = wording.bid(results.suggestion.schedule.bids[slot])
+  has_no_return = is_free or plan.campaign.report.hours.all(hour => hour.sales == 0)
+  limit = "your {plan.limit}% limit"
+  within = if is_held_back { " within {limit}" } else { "" }
   match results.suggestion.verdicts[Int(day)] {
+    :paced(_) if has_no_return and is_held_back => "{bid}, since {limit} pulls your own bid back."
+    :paced(_) if has_no_return => "None, since the week has no sales."
+    :paced(100) if is_held_back => "{bid}, held back by {limit}."
     :paced(100) => "{bid}, in line with its return."
-    :paced(pace) =>
-      "{bid}, from its return, with {day.title}'s bids scaled to {pace}% to stretch the budget."
-    :no_more_profit => "None that would raise {day.title}'s profit at your {plan.margin}% margin."
-    :stops_spending => "None, since {day.title} would spend nothing and lose sales."
+    :paced(pace) => {
+      source = if is_held_back { "held back by {limit}" } else { "from its return" }
+      "{bid}, {source}, with {day.title}'s bids scaled to {pace}% to stretch the budget."
+    }
+    :no_more_profit =>
+      "None{within} that would raise {day.title}'s profit at your {plan.margin}% margin."
+    :stops_spending => "None{within}, since {day.title} would spend nothing and lose sales."
   }
 }

@@ -1,6 +1,6 @@
-import test_tabs { css }
-import ../fixtures { mixed_report }
-import ./steps { go_to, open_report, open_short_report, open_small_week, paint }
+import test_tabs { BrowserTab, css }
+import ../fixtures { mixed_report, split_report }
+import ./steps { enter_limit, go_to, open_report, open_short_report, open_small_week, paint }
 
 with test_tabs
 
@@ -91,4 +91,46 @@ test "an unseen hour explains its estimate, and a bid on it is flagged and reset
   expect tab.is_visible(css("#hour-12.unfounded")) and tab.is_visible("1 thin hour")
   tab.click("Reset to 0%")
   expect tab.texts(css("#hour-12")) == [""] and tab.count(css(".cell.unfounded")) == 0
+}
+
+fn suggestion_at(tab: BrowserTab, hour: Int) -> Text {
+  tab.hover(css("#hour-{hour}"))
+  tab.texts(css("#inspector dd"))[3]
+}
+
+test "an hour names the limit only if that held its bid back" {
+  set_time_limit(120s)
+  tab = open_report(split_report, 240)
+  enter_limit(tab, "30")
+  pacing = "with Monday's bids scaled to 71% to stretch the budget."
+  expect suggestion_at(tab, 9) == "−30%, held back by your 30% limit, {pacing}"
+  expect suggestion_at(tab, 20) == "+20%, from its return, {pacing}"
+  expect tab.texts(css("#offer")) == ["Would sell $1,044.72 for $226.80"]
+
+  tab.click("Apply suggestions")
+  reason = "that would raise Monday's profit at your 100% margin."
+  expect suggestion_at(tab, 9) == "None within your 30% limit {reason}"
+  expect suggestion_at(tab, 20) == "None {reason}" and tab.texts(css(".ending"))[0] == "Lasts"
+}
+
+test "an hour that cost nothing says when the limit pulls its painted bid back" {
+  set_time_limit(120s)
+  tab = open_report(split_report.replace(",23,100,10,", ",23,100,0,"), 1000)
+  enter_limit(tab, "30")
+  paint(tab, "+60%", 23, 23)
+  expect suggestion_at(tab, 23) == "+30%, since your 30% limit pulls your own bid back."
+  expect suggestion_at(tab, 20) == "+30%, held back by your 30% limit."
+  expect tab.texts(css("#offer")) == ["Would sell $1,096.80 for $230.79"]
+  paint(tab, "+20%", 23, 23)
+  expect suggestion_at(tab, 23) == "None, since its clicks cost nothing."
+}
+
+test "in a week with no sales, no bid is said to come from its return" {
+  set_time_limit(120s)
+  tab = open_report("Day,Hour,Clicks,Cost,Sales\nMon,9,100,10,0\nMon,20,100,10,0", 100, weeks: 1)
+  paint(tab, "+60%", 9, 9)
+  expect suggestion_at(tab, 20) == "None that would raise Monday's profit at your 100% margin."
+  enter_limit(tab, "30")
+  expect suggestion_at(tab, 9) == "+30%, since your 30% limit pulls your own bid back."
+  expect suggestion_at(tab, 20) == "None, since the week has no sales."
 }
