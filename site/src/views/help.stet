@@ -39,6 +39,14 @@ pub view Help(on.close) {
         "loses no sales. The margin doesn't affect forecasts, good hours or merging."
       </p>
       <p>
+        <b>"Largest suggested change"</b>
+        " is a multiple of 10 from 10 to 100. A suggested bid that's beyond it, up or down, becomes "
+        "the limit, and the deepest cut is still −90%. Each day is paced with these limited bids, so "
+        "a tight limit may leave it running dry. On a day that's changed, a bid of yours that would "
+        "be kept is pulled back to the limit too, unless its hour is hatched, unseen or Off. You can "
+        "still paint any bid, and merging doesn't depend on the limit."
+      </p>
+      <p>
         <b>"Reports"</b>
         " can have dates like 2027-01-31, 31 Jan 2027 or Jan 31, 2027. Dates like 1/31/2027 need a "
         "day over 12 to show their order, or else a column of weekdays. A date with no rows is a "
@@ -75,7 +83,7 @@ pub view Help(on.close) {
         <b>"Your work"</b>
         " is saved in this browser, and a notice tells you if it can't be read back. Undo covers "
         "your report with its old budget, your bids and your budgets, but not the curve, the evidence "
-        "settings, the margin or the traffic in unseen hours."
+        "settings, the margin, the largest suggested change or the traffic in unseen hours."
       </p>
       <h3>"Keys"</h3>
       <p>

@@ -1,4 +1,4 @@
-import test_tabs { BrowserTab, css, open_tab }
+import test_tabs { BrowserTab, css, open_tab, role }
 import ../fixtures { split_report }
 import ./steps { enter_limit, open_report, paint, painted_hours }
 
@@ -78,4 +78,11 @@ test "the limit is a multiple of 10 from 10 to 100, and the last good one is sav
   expect tab.is_disabled("Undo")
   tab.reload()
   expect tab.value("Largest suggested change") == "30" and tab.texts(css("#offer")) == offer
+}
+
+test "How it works explains the limit" {
+  set_time_limit(120s)
+  tab = open_tab("/")
+  tab.click("How it works")
+  expect tab.has_text(role(:dialog, "How it works"), "Largest suggested change is a multiple of 10")
 }
