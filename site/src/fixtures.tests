@@ -28,7 +28,11 @@ pub fn small_campaign(budget: Figure) -> Campaign {
 pub fn split_campaign(budget: Figure) -> Campaign {
   var report = Report.empty()
   for slot in 0..24 {
-    report.hours[slot] = Tally { clicks: 100, cost: 1000, sales: if slot < 12 { 1000 } else { 7000 } }
+    report.hours[slot] = Tally {
+      clicks: 100,
+      cost: 1000,
+      sales: if slot < 12 { 1000 } else { 7000 },
+    }
   }
 
   Campaign { ..small_campaign(budget), report, pooling: Pooling {} }

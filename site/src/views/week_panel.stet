@@ -13,7 +13,9 @@ pub view WeekPanel() {
   var layer = Layer.bids
 
   fn apply_suggestions() {
-    plan.change_schedule(saved => advice.suggest(plan.campaign, saved, plan.margin, plan.limit).schedule)
+    plan.change_schedule(
+      saved => advice.suggest(plan.campaign, saved, plan.margin, plan.limit).schedule
+    )
     @layer = :bids
   }
 
