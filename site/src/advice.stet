@@ -100,6 +100,11 @@ pub fn suggest(campaign: Campaign, painted: Schedule, margin: Margin, limit: Lim
     bid == painted.bids[slot] or (bid >= deepest_cut and bid % 10 == 0)
   }
 
+  // Every bid that's changed ends up within the limit.
+  claim every slot, bid in result.schedule.bids {
+    bid == painted.bids[slot] or -limit <= bid <= limit
+  }
+
   claim result.verdicts.size == days_in_week
   claim every day: Day {
     result.verdicts[Int(day)] == verdict_on(campaign, painted, day, margin, limit)
@@ -166,6 +171,32 @@ pub proof fn a_changed_day_does_better(
   }
 }
 
+// Nobody has to hunt for large bids on a day that's changed, apart from the flagged and the off.
+pub proof fn a_changed_day_is_within_the_limit(
+  campaign: Campaign,
+  painted: Schedule,
+  slot: Slot,
+  margin: Margin,
+  limit: Limit,
+) {
+  spec suggested = suggest(campaign, painted, margin, limit).schedule
+  claim if not suggested.agrees_on(day_of(slot), painted) and may_change(campaign, painted, slot) {
+    -limit <= suggested.bids[slot] <= limit
+  }
+}
+
+// Pacing and offering only see the limit through these bids, so at 100 it changes no answer.
+pub proof fn a_limit_of_100_changes_nothing(
+  campaign: Campaign,
+  painted: Schedule,
+  slot: Slot,
+  pace: Pace,
+) {
+  claim paced(campaign, painted, day_of(slot), pace, 100).bids[slot]
+    == unlimited_bid(campaign, slot, painted.bids[slot], pace)
+  claim not is_held_back(campaign, painted, slot, 100)
+}
+
 fn verdict_on(
   campaign: Campaign,
   painted: Schedule,
@@ -191,6 +222,10 @@ fn verdict_on(
 
 // Whether the limit altered this hour's bid at its day's pace, even if the day is then left alone.
 pub fn is_held_back(campaign: Campaign, painted: Schedule, slot: Slot, limit: Limit) -> Bool {
+  spec lasting = lasting_pace(campaign, painted, day_of(slot), limit)
+  spec unlimited = unlimited_bid(campaign, slot, painted.bids[slot], lasting)
+  claim result == (may_change(campaign, painted, slot) and not (-limit <= unlimited <= limit))
+
   day = day_of(slot)
   pace = lasting_pace(campaign, painted, day, limit)
   paced(campaign, painted, day, pace, limit).bids[slot]
