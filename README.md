@@ -32,6 +32,8 @@ The owner has added these.
 - **Suggesting, merging and “Reset to 0%” never turn on an hour that you turned off.** (`advice.stet`, `simplify.stet`, `campaign.stet`)
 - **An estimate never passes for evidence.** Suggesting and merging never change an unseen hour, it's always thin and never gets a star, and “Traffic in unseen hours” never changes a pool, or which hours are thin or good. (`advice.stet`, `simplify.stet`, `campaign.stet`)
 - **Giving an old budget never lowers what a seen hour wants,** and one that cuts no date leaves every hour seen, and wanting what it did. The first part relies on no hour being seen on more dates than the report covers, which is checked whenever a report is made or opened. (`forecast.stet`)
+- **Every bid that the suggestions change ends up within your limit.** On a day that they change, so does every other bid, unless its hour is thin or off. (`advice.stet`)
+- **With the limit at 100, it alters no bid at any pace,** and no hour counts as held back. (`advice.stet`)
 
 The page's other answers are proved this far.
 
@@ -42,7 +44,7 @@ The page's other answers are proved this far.
 - **A day runs dry** exactly when its hours want more than its budget, at the first minute that it can't pay for in full. Any money at all buys an hour's first minute, though. (`forecast.stet`)
 - **A seen hour's pool** is the narrowest that has the minimum, and its clicks, cost and sales come from the same hours. An hour is thin exactly when it's unseen, or its widest allowed pool falls short. “Reset to 0%” clears the thin hours that aren't off, and no others. (`evidence.stet`, `campaign.stet`)
 - **The good hours** are exactly those that have clicks of their own, and a pool that isn't thin, cost something and beats the week's return. **The missed ones** are exactly the good hours that want something and come after the money is gone, each counted once. Adding up their sales is only tested. (`campaign.stet`)
-- **The suggested bids** are those that the rule below gives. A day that's changed lasts until midnight if any pace would let it, and doesn't lose sales by spending nothing. A day isn't left alone if that rule would offer its bids, and the reason for leaving one is true. Putting that reason into words is only tested. None of this makes them the best bids there are. (`advice.stet`)
+- **The suggested bids** are those that the rule below gives. A day that's changed lasts until midnight if any pace would let it, and doesn't lose sales by spending nothing. A day isn't left alone if that rule would offer its bids, and the reason for leaving one is true. An hour counts as held back exactly when the limit altered its bid at its day's pace. Putting those into words is only tested. None of this makes them the best bids there are. (`advice.stet`)
 - **Merging** only changes a day that has too many ranges and then fits, and never makes a day run dry earlier. A day with no hour that's thin or off always fits. It only gives up once each pair of neighboring ranges has one that's off, or a thin hour in both, or a thin hour whose higher bid would run the day dry earlier. Judging whether a day fits in six ranges, and choosing which to merge and at what bid, are only tested. A merged day may sell less. (`simplify.stet`)
 
 A proof is about a call that returns. That counting dates, suggesting, merging and adding up totals always finish, with no overflow, is only tested. An overflow would be caught at run time.
@@ -50,7 +52,8 @@ A proof is about a call that returns. That counting dates, suggesting, merging a
 The rest is only tested.
 
 - **Reading a report.** Generated rows are written with each separator, notation, currency and form of day and hour, and read back. Each figure has to land in its own hour, and each weekday has to count as often as the calendar has it. Dates with slashes, currency codes and notes below the figures are generated too. Other headings and refusals have examples. No real platform's export has been tried.
-- **Work that was saved before there was a margin or an old budget opens whole,** with no old budget, 100 for each setting that it lacks, and no notice. That has to hold too.
+- **Work that was saved before there was a margin, a limit or an old budget opens whole,** with no old budget, 100 for each setting that it lacks, and no notice. That has to hold too.
+- **Changing the limit alone never changes your bids, their forecast or the export.** That has to hold too. The functions that forecast, merge and export aren't given the limit.
 - **The default budget,** and the count of bids that rest on too little evidence.
 - **The page itself,** in Chromium: which values it passes to the rules, and all that it draws, saves and does with a pointer or a key.
 
@@ -62,7 +65,7 @@ The rest is only tested.
 - **A painted bid that a day's suggestions would keep** is pulled back to the limit too. That's one whose pool cost nothing, or any in a week with no sales.
 - **Some painted bids stay beyond the limit,** because the rules above outrank it. A thin or unseen hour keeps its bid, an hour that's Off stays off, and a day is left alone unless its limited bids raise its profit. Bids on thin and unseen hours are flagged, and “Reset to 0%” clears those that aren't Off.
 - **A day's pace** is chosen with the limited bids, so a tight limit may leave a day running dry.
-- **An hour's details name the limit** when its bid, at its day's pace, would otherwise be beyond it. On a day that's left alone, they say that there's none within the limit.
+- **An hour's details name the limit** when its suggested bid, at its day's pace, would otherwise be beyond it. On a day that's left alone, they say that there's none within the limit.
 
 ## Hours that the old budget cut off
 
