@@ -96,10 +96,10 @@ fn suggestion_for(slot: Slot) -> Text {
     :paced(_) if has_no_return => "None, since the week has no sales."
     :paced(100) if is_held_back => "{bid}, held back by {limit}."
     :paced(100) => "{bid}, in line with its return."
-    :paced(pace) => {
-      source = if is_held_back { "held back by {limit}" } else { "from its return" }
-      "{bid}, {source}, with {day.title}'s bids scaled to {pace}% to stretch the budget."
-    }
+    :paced(pace) if is_held_back =>
+      "{bid}, held back by {limit}, with {day.title}'s bids scaled to {pace}%."
+    :paced(pace) =>
+      "{bid}, from its return, with {day.title}'s bids scaled to {pace}% to stretch the budget."
     :no_more_profit =>
       "None{within} that would raise {day.title}'s profit at your {plan.margin}% margin."
     :stops_spending => "None{within}, since {day.title} would spend nothing and lose sales."

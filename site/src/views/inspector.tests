@@ -102,9 +102,9 @@ test "an hour names the limit only if that held its bid back" {
   set_time_limit(120s)
   tab = open_report(split_report, 240)
   enter_limit(tab, "30")
-  pacing = "with Monday's bids scaled to 71% to stretch the budget."
-  expect suggestion_at(tab, 9) == "−30%, held back by your 30% limit, {pacing}"
-  expect suggestion_at(tab, 20) == "+20%, from its return, {pacing}"
+  pacing = "with Monday's bids scaled to 71%"
+  expect suggestion_at(tab, 9) == "−30%, held back by your 30% limit, {pacing}."
+  expect suggestion_at(tab, 20) == "+20%, from its return, {pacing} to stretch the budget."
   expect tab.texts(css("#offer")) == ["Would sell $1,044.72 for $226.80"]
 
   tab.click("Apply suggestions")
