@@ -20,7 +20,15 @@ It's written in Stet, whose pages are experimental. It has only been tried in Ch
 
 ## The rules, and what's proved
 
-These are proved for every input, of the functions that the page calls. The brief has three rules.
+These rules are proved for every input, of the functions that the page calls, except where a part is said to be only tested. They use a few words of their own:
+
+- An hour's *pool* is its figures, with its neighbors' added if it has too few clicks.
+- An hour is *unseen* if your old budget cut it off on every date, and *seen* otherwise.
+- An hour is *thin* if it's unseen, or even its widest pool has fewer clicks than your minimum.
+- What an hour *wants* is the clicks, cost and sales that it would have with no budget to stop it.
+- A day's *pace* is the percentage that its suggested bids are scaled to, to stretch its budget.
+
+The brief has three rules.
 
 - **Forecast spending never exceeds a day's budget by a cent,** estimates included. (`campaign.stet`, `forecast.stet`)
 - **No change is recommended where even the pooled clicks fall below the minimum.** Neither the suggestions nor the merging alter such an hour, or one that you turned off, and neither turns an hour off. That the Suggested tab shows no bid there is only tested. (`advice.stet`, `simplify.stet`)
@@ -30,22 +38,23 @@ The owner has added these.
 
 - **A suggestion only changes a day if that raises its forecast profit at your margin.** (`advice.stet`)
 - **Suggesting, merging and “Reset to 0%” never turn on an hour that you turned off.** (`advice.stet`, `simplify.stet`, `campaign.stet`)
-- **An estimate never passes for evidence.** Suggesting and merging never change an unseen hour, it's always thin and never gets a star, and “Traffic in unseen hours” never changes a pool, or which hours are thin or good. (`advice.stet`, `simplify.stet`, `campaign.stet`)
-- **Giving an old budget never lowers what a seen hour wants,** and one that cuts no date leaves every hour seen, and wanting what it did. The first part relies on no hour being seen on more dates than the report covers, which is checked whenever a report is made or opened. (`forecast.stet`)
-- **Every bid that the suggestions change ends up within your limit.** On a day that they change, so does every other bid, unless its hour is thin or off. (`advice.stet`)
-- **With the limit at 100, it alters no bid at any pace,** and no hour counts as held back. (`advice.stet`)
+- **An estimate never passes for evidence.** An unseen hour is always thin, never gets a star, and is never changed by suggesting or merging. “Traffic in unseen hours” never changes a pool, or which hours are thin or good. (`advice.stet`, `simplify.stet`, `campaign.stet`)
+- **Giving an old budget never lowers what a seen hour wants.** If it cuts no date, every hour is seen, and wants what it did before. The rule relies on no hour being seen on more dates than the report covers, which is checked whenever a report is made or opened. (`forecast.stet`)
+- **Every bid that the suggestions change ends up within your limit.** On a day that they change, so does every other bid, unless its hour is thin or off. A day that they leave alone keeps its bids, however large, and merging isn't held to the limit. (`advice.stet`)
+- **A limit of 100 holds no bid back,** at any pace. (`advice.stet`)
 
 The page's other answers are proved this far.
 
 - **Each day spends its own budget on its own figures, estimates and bids, in time order.** An hour gets all that it wants, or the share of its clicks and sales that the money left buys, or nothing. No money is held back, the totals add up, and no report can make an hour's figures overflow. (`campaign.stet`, `forecast.stet`)
 - **What an hour wants** is its average over the dates that saw it, or else the estimate that's described below, moved along the curve and rounded down once. An hour that's off wants nothing, and an unchanged one its average or estimate. However you drag the curve, it goes through its points, and a higher bid never wants fewer clicks or less money. Between two points it's a straight line, and the price of a click moves by its share of the bid. (`forecast.stet`, `estimate.stet`, `curve.stet`)
-- **The dates that saw each hour** are counted by the rule below, from each date's cost and its last hour with any. Finding those two in the rows is only tested, against a walk through the calendar. So is the dialog's count of cut dates. (`cutoff.stet`)
-- **A day's ending counts as estimated** exactly when the rule below says so, and the estimated sales are just those of the unseen hours. (`campaign.stet`)
+- **The dates that saw each hour** are counted as “Hours that the old budget cut off” says, from each date's cost and its last hour with any. Finding those two in the rows is only tested, against a walk through the calendar. So is the dialog's count of cut dates. (`cutoff.stet`)
+- **A day's ending counts as estimated** exactly when the day has an unseen hour that isn't off, and doesn't run dry in a seen hour. The estimated sales are just those of the unseen hours. (`campaign.stet`)
 - **A day runs dry** exactly when its hours want more than its budget, at the first minute that it can't pay for in full. Any money at all buys an hour's first minute, though. (`forecast.stet`)
-- **A seen hour's pool** is the narrowest that has the minimum, and its clicks, cost and sales come from the same hours. An hour is thin exactly when it's unseen, or its widest allowed pool falls short. “Reset to 0%” clears the thin hours that aren't off, and no others. (`evidence.stet`, `campaign.stet`)
+- **A seen hour's pool** is the narrowest that has the minimum, and its clicks, cost and sales come from the same hours. The thin hours are exactly those described above. “Reset to 0%” clears the thin hours that aren't off, and no others. (`evidence.stet`, `campaign.stet`)
 - **The good hours** are exactly those that have clicks of their own, and a pool that isn't thin, cost something and beats the week's return. **The missed ones** are exactly the good hours that want something and come after the money is gone, each counted once. Adding up their sales is only tested. (`campaign.stet`)
-- **The suggested bids** are those that the rule below gives. A day that's changed lasts until midnight if any pace would let it, and doesn't lose sales by spending nothing. A day isn't left alone if that rule would offer its bids, and the reason for leaving one is true. An hour counts as held back exactly when the limit altered its bid at its day's pace. Putting those into words is only tested. None of this makes them the best bids there are. (`advice.stet`)
-- **Merging** only changes a day that has too many ranges and then fits, and never makes a day run dry earlier. A day with no hour that's thin or off always fits. It only gives up once each pair of neighboring ranges has one that's off, or a thin hour in both, or a thin hour whose higher bid would run the day dry earlier. Judging whether a day fits in six ranges, and choosing which to merge and at what bid, are only tested. A merged day may sell less. (`simplify.stet`)
+- **The suggested bids** and the days that get them follow the rules under “Where the brief was silent”. A day that's changed lasts until midnight if any pace would let it, and doesn't lose sales by spending nothing. If a day is left alone, the reason given is true. An hour counts as held back exactly when the limit altered its bid at its day's pace. The wording of those explanations is only tested. None of this makes them the best bids there are. (`advice.stet`)
+- **Merging** only changes a day that has too many ranges, and only if the day ends up fitting. A day with no thin or off hour always does. Merging only gives up once every remaining pair of neighboring ranges is blocked: one is off, both have a thin hour, or the higher one has a thin hour and raising the other would run the day dry earlier. Counting whether a day fits in six ranges is only tested, and so is choosing which to merge and at what bid. (`simplify.stet`)
+- **Merging never makes a day run dry earlier,** though the day may sell less. It's proved that the merged day passes the page's own comparison of the two times. That comparison is only tested. (`simplify.stet`)
 
 A proof is about a call that returns. That counting dates, suggesting, merging and adding up totals always finish, with no overflow, is only tested. An overflow would be caught at run time.
 
