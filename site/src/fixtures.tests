@@ -133,6 +133,11 @@ pub const split_report = dated_headings
   + rows_on("2026-12-07", 0, 11, "100,10,10")
   + rows_on("2026-12-07", 12, 23, "100,10,70")
 
+// A Monday that runs from 09:00 to 17:00, and sells better after lunch.
+pub const office_report = dated_headings
+  + rows_on("2026-12-07", 9, 12, "100,10,10")
+  + rows_on("2026-12-07", 13, 16, "100,10,70")
+
 // A Monday that has spent $240 by noon, and has nothing after that.
 pub const short_report = dated_headings
   + rows_on("2026-12-07", 0, 5, "100,10,40")

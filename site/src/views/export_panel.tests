@@ -1,7 +1,18 @@
-import test_tabs { css, open_tab }
-import ./steps { open_small_week, paint }
+import test_tabs { BrowserTab, css, open_tab }
+import ../fixtures { office_report }
+import ./steps { open_report, open_small_week, paint }
 
 with test_tabs
+
+fn listed_ranges(tab: BrowserTab) -> List<Text> {
+  tab.texts(css("#export tbody td")).chunks(4).map(row => row.join("|"))
+}
+
+// The count in the warning about empty hours, or none if there's no warning.
+fn warned_hours(tab: BrowserTab) -> Text? {
+  warning = try tab.texts(css("#export #empty-hours")).first()
+  "{try warning.words().list().first_where(word => word.to_int() is not none)}"
+}
 
 test "the table, the file and the clipboard all have the painted ranges" {
   tab = open_small_week()
@@ -43,4 +54,64 @@ test "a day that can't be merged says why" {
   tab = open_small_week()
   for hour in [1, 3, 5] { paint(tab, "+20%", hour, hour) }
   expect tab.has_text(css("#crowded"), "repaint") and not tab.is_visible("Merge similar hours")
+}
+
+test "an office-hours campaign is warned that its schedule would run all week" {
+  set_time_limit(120s)
+  tab = open_report(office_report, 1000)
+  expect tab.texts(css("#empty-hours")) == [
+    "This schedule would run ads in 160 empty hours, where your report has no clicks and no cost. "
+      + "The forecast counts no spend there. If your ads weren't scheduled then, paint those hours Off.",
+  ]
+
+  other_days = Day.all[1..].map(day => "{day.short}|00:00–24:00|0%|24 empty hours")
+  expect listed_ranges(tab) == ["Mon|00:00–24:00|0%|16 empty hours"] + other_days
+
+  tab.click("Apply suggestions")
+  expect warned_hours(tab) == "160" and tab.texts(css(".now"))[..2] == ["$411.68", "$93.80"]
+  expect listed_ranges(tab)
+    == [
+      "Mon|00:00–07:00|0%|7 empty hours",
+      "Mon|07:00–13:00|−80%|2 empty hours",
+      "Mon|13:00–19:00|+80%|2 empty hours",
+      "Mon|19:00–24:00|0%|5 empty hours",
+    ] + other_days
+}
+
+test "the warning goes once every empty hour is off, and the sample has none" {
+  set_time_limit(120s)
+  tab = open_report(office_report, 1000)
+  tab.resize(1400, 1000)
+  paint(tab, "Off", 0, 8)
+  paint(tab, "Off", 17, 23)
+  expect warned_hours(tab) == "144"
+  expect listed_ranges(tab)[..3] == [
+    "Mon|00:00–09:00|Off|7 thin hours",
+    "Mon|09:00–17:00|0%|",
+    "Mon|17:00–24:00|Off|5 thin hours",
+  ]
+
+  tab.drag(css("#hour-24"), css("#hour-167"))
+  expect warned_hours(tab) is none
+  tab.click("Undo")
+  expect warned_hours(tab) == "144"
+
+  for _ in 0..3 { tab.click("Undo") }
+  expect tab.is_visible("Sample data") and not tab.has_text(css("#export"), "empty")
+}
+
+test "an unseen hour isn't empty" {
+  set_time_limit(120s)
+  tab = open_report(office_report, 1000, old_budget: 80)
+  expect warned_hours(tab) == "153" and listed_ranges(tab)[0] == "Mon|00:00–24:00|0%|9 empty hours"
+}
+
+test "an hour with only a cost isn't empty, and one with only sales is" {
+  set_time_limit(120s)
+  tab = open_report("{office_report}2026-12-07,3,0,5,0\n2026-12-07,4,0,0,40", 1000)
+  expect warned_hours(tab) == "159"
+  paint(tab, "Off", 3, 3)
+  expect warned_hours(tab) == "159"
+  paint(tab, "Off", 4, 4)
+  expect warned_hours(tab) == "158"
 }
