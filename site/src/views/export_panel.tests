@@ -1,5 +1,9 @@
+import json
+import random
 import test_tabs { BrowserTab, css, open_tab }
-import ../fixtures { office_report }
+import ../fixtures { office_report, varied_week }
+import ../report { Report, Tally }
+import ../schedule { Block, Schedule }
 import ./steps { open_report, open_small_week, paint }
 
 with test_tabs
@@ -114,4 +118,57 @@ test "an hour with only a cost isn't empty, and one with only sales is" {
   expect warned_hours(tab) == "159"
   paint(tab, "Off", 4, 4)
   expect warned_hours(tab) == "158"
+}
+
+// Some weeks have many hours with no traffic, and others have one or none. The schedule has few
+// ranges, since a long list only draws those in sight.
+fn gappy_week(seed: u32) -> (Report, Schedule) {
+  var noise = random.new(Int(seed)), report = varied_week(seed).0.report
+  rarity = [2, 10, 200][seed % 3]
+  for edit tally in report.hours {
+    tally = Tally { clicks: noise.below(2), cost: noise.below(2), sales: noise.below(2) }
+    if noise.below(rarity) > 0 and tally.cost == 0 { tally.clicks = 1 }
+  }
+
+  var schedule = Schedule.unchanged()
+  for bid in [[-90, 5, 100][noise.below(3)], -100] {
+    day = noise.below(6) * 24
+    block = Block { anchor: day + noise.below(24), corner: day + noise.below(48) }
+    schedule = schedule.painted(block, bid)
+  }
+
+  (report, schedule)
+}
+
+test "the warning and each range count the empty hours that the copied schedule runs in" {
+  set_time_limit(120s)
+  tab = open_tab("/")
+  for seed in 0..18 {
+    (report, schedule) = gappy_week(u32(seed))
+    work = `{"budgets":[1,1,1,1,1,1,1],"report":`
+      + "{json.encode(report)},\"schedule\":{json.encode(schedule)}}"
+    tab.store(:local, "work", work)
+    tab.click("Copy")
+
+    copied = tab.copied() else panic("the schedule should be copied")
+    counts = copied.lines()[1..].map(line => {
+      [title, start, end, bid] = line.split('\t').list() else panic("a range has four cells")
+      midnight = (Day.all.find_where(day => day.title == title) else panic("a day")) * 24
+      [from, to] = [start, end].map(time => time.first_bytes(2).to_int() else panic("an hour"))
+        else panic("two times")
+      List.filled_by(to - from, at => midnight + from + at).count(slot => {
+        is_seen = report.cutoff?.dates_seen[slot] != 0
+        bid != "-100%" and is_seen and report.hours[slot].clicks + report.hours[slot].cost == 0
+      })
+    })
+
+    expect warned_hours(tab) == if counts.sum() > 0 { some("{counts.sum()}") } else { none }
+    cautions = tab.texts(css("#export tbody td")).chunks(4).map(row => row[3])
+    expect cautions.size == counts.size
+    for at, count in counts {
+      words = cautions[at].words().list()
+      expect words.find("empty").map(after => "{words[after - 1]}")
+        == if count > 0 { some("{count}") } else { none }
+    }
+  }
 }
