@@ -14,7 +14,7 @@ It's written in Stet, whose pages are experimental. It has only been tried in Ch
 1. **Paste a report,** or play with the sample. It needs columns for a day or date, an hour, clicks, cost and sales. If your ads ran dry while it ran, give your old daily budget too.
 2. **Set each day's budget, your profit margin and the largest change to suggest,** and drag the curve to match how your clicks follow bids.
 3. **Pick a brush, and drag across the hours.** The forecast moves as you drag. The tabs show each hour's return, the evidence behind it and the suggested bids, which one button applies.
-4. **Download or copy the schedule.** If a day has more than the six ranges that Google Ads takes, the page offers to merge similar hours.
+4. **Download or copy the schedule.** If it would run ads in hours where your report has no clicks and no cost, a warning counts them. If a day has more than the six ranges that Google Ads takes, the page offers to merge similar hours.
 
 "How it works" explains the model and lists the keys. On a phone, tap an hour or start a drag sideways, since a swipe up or down scrolls.
 
@@ -25,6 +25,7 @@ These rules are proved for every input, of the functions that the page calls, ex
 - An hour's *pool* is its figures, with its neighbors' added if it has too few clicks.
 - An hour is *unseen* if your old budget cut it off on every date, and *seen* otherwise.
 - An hour is *thin* if it's unseen, or even its widest pool has fewer clicks than your minimum.
+- An hour is *empty* if the report has no clicks and no cost for it, unless it's unseen.
 - What an hour *wants* is the clicks, cost and sales that it would have with no budget to stop it.
 - A day's *pace* is the percentage that its suggested bids are scaled to, to stretch its budget.
 
@@ -42,6 +43,7 @@ The owner has added these.
 - **Giving an old budget never lowers what a seen hour wants.** If it cuts no date, every hour is seen, and wants what it did before. The rule relies on no hour being seen on more dates than the report covers, which is checked whenever a report is made or opened. (`forecast.stet`)
 - **Every bid that the suggestions change ends up within your limit.** On a day that they change, so does every other bid, unless its hour is thin or off. A day that they leave alone keeps its bids, however large, and merging isn't held to the limit. (`advice.stet`)
 - **A limit of 100 holds no bid back,** at any pace. (`advice.stet`)
+- **You're warned exactly when the schedule would run ads in an empty hour.** The warning's count is of the empty hours that aren't Off, and is above zero exactly when an exported range that isn't Off has one. Each such range counts its own, and the forecast spends nothing in them. That the page shows those counts is only tested, against the copied schedule. (`empty_hours.stet`)
 
 The page's other answers are proved this far.
 
@@ -89,6 +91,12 @@ A campaign that runs dry has few evenings in its report, or none. Give the **Old
 - **A day's ending says “(est.)”** if the day has an unseen hour that isn't Off, unless it runs dry in a seen hour. The weekly sales and the suggestions' offer say how much of their sales comes from unseen hours, if any does.
 
 **Its limits.** There's one old budget for the whole report. A cut date's last hour counts as whole, though the ads may have stopped partway through it. A report without dates hides which weeks were cut. And the estimate is a guess.
+
+## Empty hours
+
+The export covers the whole week, so it can run ads in hours when yours never ran, and for which the forecast counts no spend. While any empty hour isn't Off, whatever its bid, a warning beside “Download CSV” and “Copy” counts those hours. Each range that isn't Off gives its own count under “Caution”, with any thin hours, and that column sorts by the thin hours first. None of this changes a bid, a forecast or the exported text.
+
+**Its limit.** A report can't tell a closed hour from a quiet one, so both are empty, even if a sale came in then. Paint them Off if your ads weren't scheduled then, and otherwise ignore the warning.
 
 ## Where the brief was silent
 

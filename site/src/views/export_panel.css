@@ -11,6 +11,10 @@
   text-align: center;
 }
 
+/* Two cautions go one above the other, and their row stays as tall as the rest. */
+.cautions { display: grid; justify-items: end; gap: 2px; margin-block: -0.6rem; }
+.cautions .badge { padding-block: 0; line-height: 1.1rem; }
+
 @media screen {
   .ranges { max-height: 24rem; }
 }

@@ -4,15 +4,17 @@ import fields
 import icons { Icon }
 import extra/data_table
 import widgets/toasts
+import ../empty_hours { running_in_range, running_in_week }
 import ../plan
 import ../ranges { TimeRange }
 import ../schedule { Bid }
 import ../simplify { is_crowded, max_ranges_a_day, simplified }
-import ../week { Day, clock, slot_at }
+import ../week { Day, clock, hours_in_day, slot_at }
 import ../wording
 import ./bid_tag { BidTag }
 
-data RangeRow { day: Day, hours: Text, bid: Bid, thin_hours: Int }
+// `caution` is what its column sorts by: the thin hours, and then the empty ones.
+data RangeRow { day: Day, hours: Text, bid: Bid, thin_hours: Int, empty_hours: Int, caution: Int }
 RangeRow is fields.Fields
 
 live exported = ranges.of_week(plan.saved_schedule)
@@ -23,11 +25,14 @@ fn row_for(range: TimeRange) -> RangeRow {
     if range.bid != 0 and plan.campaign.is_thin(slot_at(range.day, hour)) { thin_hours += 1 }
   }
 
+  empty_hours = running_in_range(plan.campaign.report, range)
   RangeRow {
     day: range.day,
     hours: "{clock(range.from)}–{clock(range.to)}",
     bid: range.bid,
     thin_hours,
+    empty_hours,
+    caution: thin_hours * (hours_in_day + 1) + empty_hours,
   }
 }
 
@@ -59,10 +64,22 @@ pub view ExportPanel() {
         <button on.click={download_schedule()}><Icon name={icons.download}/>"Download CSV"</button>
         <button on.click={copy_schedule()}><Icon name={icons.copy_icon}/>"Copy"</button>
       </div>
+      <EmptyHoursWarning/>
       <CrowdingWarning/>
     </div>
     <RangeTable/>
   </section>
+}
+
+view EmptyHoursWarning() {
+  live count = running_in_week(plan.campaign.report, plan.saved_schedule)
+
+  if @count == 0 { return }
+  <p id="empty-hours" class="alert warning" role="status">
+    "This schedule would run ads in {@count.with_noun("empty hour", "empty hours")}, where your "
+    "report has no clicks and no cost. The forecast counts no spend there. If your ads weren't "
+    "scheduled then, paint {if @count == 1 { "that hour" } else { "those hours" }} Off."
+  </p>
 }
 
 view CrowdingWarning() {
@@ -93,7 +110,7 @@ view RangeTable() {
     data_table.column("day", "Day"),
     data_table.column("hours", "Hours"),
     data_table.column("bid", "Bid"),
-    data_table.column("thin_hours", "Caution"),
+    data_table.column("caution", "Caution"),
   ]
   live rows = @exported.map(range => row_for(range))
   live table =
@@ -105,10 +122,20 @@ view RangeTable() {
         "day" => "{row.day.short}"
         "hours" => "{row.hours}"
         "bid" => <BidTag class="bid" bid={row.bid}>{wording.bid(row.bid)}</BidTag>
-        else => if row.thin_hours > 0 {
-          <span class="badge warning">{row.thin_hours.with_noun("thin hour", "thin hours")}</span>
-        }
+        else => <Cautions row={row}/>
       }
     }
   </data_table.Table>
+}
+
+view Cautions(row: RangeRow) {
+  <span class="cautions">
+    if row.thin_hours > 0 {
+      <span class="badge warning">{row.thin_hours.with_noun("thin hour", "thin hours")}</span>
+    }
+    if row.thin_hours > 0 and row.empty_hours > 0 { " " }
+    if row.empty_hours > 0 {
+      <span class="badge warning">{row.empty_hours.with_noun("empty hour", "empty hours")}</span>
+    }
+  </span>
 }

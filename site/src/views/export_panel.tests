@@ -23,8 +23,11 @@ test "the table, the file and the clipboard all have the painted ranges" {
   paint(tab, "−20%", 5, 11)
   paint(tab, "Off", 9, 9)
   expect tab.is_visible("Your schedule, in 11 ranges")
-  expect tab.texts(css("#export tbody td"))[..12].chunks(4).map(row => row.join("|"))
-    == ["Mon|00:00–05:00|0%|", "Mon|05:00–09:00|−20%|2 thin hours", "Mon|09:00–10:00|Off|"]
+  expect listed_ranges(tab)[..3] == [
+    "Mon|00:00–05:00|0%|4 empty hours",
+    "Mon|05:00–09:00|−20%|2 thin hours 4 empty hours",
+    "Mon|09:00–10:00|Off|",
+  ]
 
   tab.click("Download CSV")
   file = tab.downloads()[0].text()
@@ -118,6 +121,26 @@ test "an hour with only a cost isn't empty, and one with only sales is" {
   expect warned_hours(tab) == "159"
   paint(tab, "Off", 4, 4)
   expect warned_hours(tab) == "158"
+}
+
+test "a range's two cautions both show whole" {
+  set_time_limit(120s)
+  tab = open_report(office_report, 1000)
+  tab.drag(css("#hour-24"), css("#hour-47"))
+  expect listed_ranges(tab)[1] == "Tue|00:00–24:00|−40%|24 thin hours 24 empty hours"
+  for width in [320, 880, 1400] {
+    tab.resize(width, 800)
+    expect not tab.overflows_horizontally(css("#export td"))
+  }
+}
+
+test "Caution sorts by thin hours, and then by empty ones" {
+  set_time_limit(120s)
+  tab = open_report(office_report, 1000)
+  paint(tab, "Off", 0, 0)
+  tab.click(css("#export th button", text: "Caution"))
+  expect listed_ranges(tab).map(row => row.cut_last('|').1 else "")
+    == ["15 empty hours"] + List.filled(6, "24 empty hours") + ["1 thin hour"]
 }
 
 // Some weeks have many hours with no traffic, and others have one or none. The schedule has few

@@ -72,6 +72,13 @@ pub view Help(on.close) {
         "runs dry in a seen hour."
       </p>
       <p>
+        <b>"Empty hours"</b>
+        " have no clicks and no cost in your report, and aren't unseen. The forecast counts no spend "
+        "in them, but the exported schedule runs ads there unless they're Off, so a warning counts "
+        "them. A report can't tell a closed hour from a quiet one, so paint them Off if your ads "
+        "weren't scheduled then."
+      </p>
+      <p>
         <b>"What it can't know."</b>
         " Without an old budget, evenings that were cut off look like no demand. With one, the "
         "estimate is still a guess. There's one old budget for the whole report, a cut date's last "
