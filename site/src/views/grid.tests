@@ -1,4 +1,4 @@
-import test_tabs { css, open_tab }
+import test_tabs { css, open_tab, wait }
 import ./steps { paint, painted_hours }
 
 with test_tabs
@@ -120,5 +120,23 @@ test "the keys keep the cursor in sight" {
     cursor = tab.bounding_box(css(".cell.current"))
     expect 0.0 <= cursor.y and cursor.y + cursor.height <= F64(height)
     expect not cursor.overlaps(tab.bounding_box(css(".day-labels")))
+  }
+}
+
+test "a click straight after typing a budget paints the hour that was pressed" {
+  set_time_limit(120s)
+  tab = open_tab("/")
+  tab.resize(each(700, 320), 1024)
+  tab.click("Apply suggestions")
+  tab.type("Monday's budget", "900")
+  expect tab.texts(css("#hour-52, #hour-53")) == ["", "−50"]
+  tab.hover(css("#hour-53"))
+  tab.pointer_down()
+  wait(100ms)
+  tab.pointer_up()
+  for _ in 0..2 {
+    expect tab.texts(css("#hour-52, #hour-53")) == ["", "−40"]
+    expect tab.value("Monday's budget") == "900.00"
+    tab.reload()
   }
 }
