@@ -1,4 +1,5 @@
-import test_tabs { css, open_tab, wait }
+import random
+import test_tabs { BrowserTab, css, open_tab, wait }
 import ./steps { paint, painted_hours }
 
 with test_tabs
@@ -139,4 +140,64 @@ test "a click straight after typing a budget paints the hour that was pressed" {
     expect tab.value("Monday's budget") == "900.00"
     tab.reload()
   }
+}
+
+// Points at a place in the window, wherever the grid has got to.
+fn point_in_window(tab: BrowserTab, x: F64, y: F64) {
+  grid = tab.bounding_box(css("#hours"))
+  tab.point_at(css("#hours"), x - grid.x, y - grid.y)
+}
+
+test "a click paints only the hour that was pressed, however the page moves or the hand shakes" {
+  set_time_limit(120s)
+  width = each(320, 390, 700, 860, 900, 1400)
+  tab = open_tab("/")
+  tab.resize(width, 3200)
+  tab.click("Apply suggestions")
+  tab.type("Bid change", "85")
+  (work, before) = (tab.stored(:local, "work"), tab.texts(css(".cell")))
+  var noise = random.new(width)
+
+  // Each entry changes the words above the grid, and is only taken at the press.
+  for (field, entry) in [
+    ("Monday's budget", "900"),
+    ("Sunday's budget", "8888888"),
+    ("Friday's budget", "400"),
+    ("Minimum clicks", "5"),
+  ] {
+    tab.store(:local, "work", work)
+    tab.type(field, entry)
+
+    // The gap round a cell belongs to its hour too.
+    slot = noise.below(168)
+    cell = tab.bounding_box(css("#hour-{slot}"))
+    x = cell.x + [-0.4, cell.width / 2.0, cell.width - 1.0][noise.below(3)]
+    y = cell.y + [-0.4, cell.height / 2.0, cell.height - 1.0][noise.below(3)]
+    point_in_window(tab, x, y)
+    tab.pointer_down()
+    shake = [-4.0, 0.0, 4.0][noise.below(3)]
+    point_in_window(tab, x + shake, y + shake)
+    tab.pointer_up()
+
+    expect tab.texts(css(".cell"))
+      == List<Text>.filled_by(168, at => if at == slot { "+85" } else { before[at] })
+    expect tab.value(field).trim_suffix(".00") == entry
+  }
+}
+
+test "a drag goes from the hour that was pressed to the one under the pointer, though the page moves" {
+  set_time_limit(120s)
+  tab = open_tab("/")
+  tab.resize(700, 1024)
+  tab.click("Apply suggestions")
+  tab.type("Bid change", "85")
+  tab.type("Monday's budget", "900")
+  tab.hover(css("#hour-53"))
+  tab.pointer_down()
+  tab.point_at(css("#hour-55"), 5.0, 15.0)
+  expect tab.count(css(".cell", text: "+85")) == 3
+  tab.point_at(css("#hour-54"), 5.0, 15.0)
+  tab.pointer_up()
+  expect tab.count(css(".cell", text: "+85")) == 2
+  expect tab.texts(css("#hour-53, #hour-54")) == ["+85", "+85"]
 }
