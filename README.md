@@ -65,6 +65,7 @@ The rest is only tested.
 - **Reading a report.** Generated rows are written with each separator, notation, currency and form of day and hour, and read back. Each figure has to land in its own hour, and each weekday has to count as often as the calendar has it. Dates with slashes, currency codes and notes below the figures are generated too. Other headings and refusals have examples. No real platform's export has been tried.
 - **Work that was saved before there was a margin, a limit or an old budget opens whole,** with no old budget, 100 for each setting that it lacks, and no notice. That has to hold too.
 - **Changing the limit alone never changes your bids, their forecast or the export.** That has to hold too. The functions that forecast, merge and export aren't given the limit.
+- **A click paints only the hour that was under the pointer when you pressed,** at any width, even if the page then moves. That has to hold too. A press only becomes a drag once the pointer has moved more than 8 pixels. It's tried on drawn hours at six widths, with an entry left in a field.
 - **The default budget,** and the count of bids that rest on too little evidence.
 - **The page itself,** in Chromium: which values it passes to the rules, and all that it draws, saves and does with a pointer or a key.
 

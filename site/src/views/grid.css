@@ -40,6 +40,9 @@
 
 [role="row"] { display: contents; }
 
+/* This takes a press on its cell, or on the gap round it. */
+.target { display: grid; grid-template: minmax(0, 1fr) / minmax(0, 1fr); }
+
 /* On a phone, the days go across and the hours go down. */
 @media (max-width: 860px) {
   .board {

@@ -23,33 +23,47 @@ pub view Grid(layer: Layer) {
   </div>
 }
 
-view Hours(layer: Layer) {
-  // The pointer that's painting. Any other is ignored until it lifts.
-  var pointer: Int? = none
+// A click may wander by this many pixels, which is less than half of the smallest cell.
+const click_slack = 8.0
 
-  fn press(event: PointerEvent) {
-    if event.button != 0 or @pointer is not none { return }
-    @pointer = event.id
+// `x` and `y` say where in the window the pointer went down.
+data Press { pointer: Int, x: F64, y: F64, is_drag: Bool = false }
+
+view Hours(layer: Layer) {
+  // The press that's painting. Any other pointer is ignored until it lifts.
+  var held: Press? = none
+
+  // A press takes what was typed in a field, which may move the grid before this runs. So the hour
+  // comes from the element that was hit, and not from the pointer's position.
+  fn press(event: PointerEvent, slot: Slot) {
+    if event.button != 0 or @held is not none { return }
+    @held = Press { pointer: event.id, x: event.client_x, y: event.client_y }
     brush.cancel_stroke()
-    brush.move_to(slot_under(event))
+    brush.move_to(slot)
     brush.begin_stroke()
   }
 
   fn follow(event: PointerEvent) {
-    if @pointer == event.id { brush.move_to(slot_under(event)) }
+    start = @held else return
+    if start.pointer != event.id { return }
+    distance = max((event.client_x - start.x).abs(), (event.client_y - start.y).abs())
+    if not start.is_drag and distance <= click_slack { return }
+    @held = Press { ..start, is_drag: true }
+    brush.move_to(slot_under(event))
   }
 
   fn lift(event: PointerEvent) {
-    if @pointer != event.id { return }
-    @pointer = none
+    if @held?.pointer != event.id { return }
+    @held = none
     brush.finish_stroke()
   }
 
   fn abandon() {
-    @pointer = none
+    @held = none
     brush.cancel_stroke()
   }
 
+  // With on.pointerdown beside on.pointermove, the grid follows a drag beyond its edges.
   <div
     id="hours"
     role="grid"
@@ -57,7 +71,7 @@ view Hours(layer: Layer) {
     aria-label="Bids by hour"
     aria-multiselectable="true"
     aria-activedescendant="hour-{brush.cursor}"
-    on.pointerdown={press(event)}
+    on.pointerdown={}
     on.pointermove={follow(event)}
     on.pointerup={lift(event)}
     on.pointercancel={abandon()}
@@ -67,7 +81,12 @@ view Hours(layer: Layer) {
   >
     for day in Day.all {
       <div role="row">
-        for hour in 0..hours_in_day { <Cell slot={slot_at(day, hour)} layer={layer}/> }
+        for hour in 0..hours_in_day {
+          slot = slot_at(day, hour)
+          <div class="target" role="none" on.pointerdown={press(event, slot)}>
+            <Cell slot={slot} layer={layer}/>
+          </div>
+        }
       </div>
     }
   </div>

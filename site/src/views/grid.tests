@@ -137,9 +137,12 @@ test "a click straight after typing a budget paints the hour that was pressed" {
   tab.pointer_up()
   for _ in 0..2 {
     expect tab.texts(css("#hour-52, #hour-53")) == ["", "−40"]
-    expect tab.value("Monday's budget") == "900.00"
+    tab.type("Day to chart", "monday")
+    expect tab.is_visible("Budget $900.00")
     tab.reload()
   }
+
+  expect tab.value("Monday's budget") == "900.00"
 }
 
 // Points at a place in the window, wherever the grid has got to.
