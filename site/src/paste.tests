@@ -284,6 +284,19 @@ test "two codes refuse the report, wherever they are" {
   expect refusal(text) == "This names both EUR and USD, but a report has to be in one currency."
 }
 
+test "every currency column counts, and a blank cell says nothing" {
+  account = each("Account currency", "Account currency code")
+  top = "Currency,{account},Date,Hour,Clicks,Cost,Sales\n"
+  for code in ["USD", ""] {
+    rows = "{code},USD,2026-12-07,9,100,50.00,200.00\n{code},INR,2026-12-07,10,100,4000.00,16000.00"
+    expect refusal("{top}{rows}")
+      == "Line 3 has INR after USD, but a report has to be in one currency."
+  }
+
+  expect wording.reading(read("{top},JPY,2026-12-07,9,100,50.00,200.00"))
+    .contains(", JPY 50.00 of cost")
+}
+
 test "other words after a heading aren't taken for a code" {
   cost = each("Cost (net)", "Cost (MICROS)", "Cost (000)", "Cost ()", "Cost per click (USD)")
   expect refusal("Day,Hour,Clicks,{cost},Sales\nMon,0,1,2,3")
