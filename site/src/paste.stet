@@ -39,7 +39,7 @@ const hour_names = ["hour", "hour of the day", "hour of day", "time", "start tim
 const cost_names = ["cost", "costs", "spend", "amount spent"]
 const revenue_names = ["conv. value", "conversion value", "revenue", "total sales", "sales"]
 const count_names = ["conversions", "conv.", "orders", "purchases", "sales"]
-const currency_names = ["currency code", "currency", "account currency"]
+const currency_names = ["currency code", "currency", "account currency", "account currency code"]
 
 pub fn read(text: Str, options: Options = Options {}) -> Reading fails Problem {
   separator = separator_of(text)
@@ -131,10 +131,18 @@ fn split_rows(text: Str, separator: csv.Separator) -> List<Row> {
   }
 }
 
+fn is_named(heading: Str, name: Str) -> Bool {
+  heading.equals_no_case_ascii(name) or money_heading(heading)?.name == name
+}
+
+// The first column for each name, in the order of the names.
 fn Row.columns_named(self, names: [Str]) -> List<Size> {
-  names.filter_map(name => @cells.find_where(cell => {
-    cell.equals_no_case_ascii(name) or money_heading(cell)?.name == name
-  }))
+  names.filter_map(name => @cells.find_where(cell => is_named(cell, name)))
+}
+
+fn Row.every_column_named(self, names: [Str]) -> List<Size> {
+  columns = List<Size>.filled_by(@cells.size, at => at)
+  columns.filter(at => names.any(name => is_named(@cells[at], name)))
 }
 
 fn Row.has_column(self, names: [Str]) -> Bool { not @columns_named(names).is_empty() }
@@ -321,7 +329,7 @@ fn currency_of(rows: [Row], header: Row, columns: Columns) -> Currency {
 
 fn named_currency(rows: [Row], header: Row) -> Currency? {
   var named = header.cells.filter_map(cell => money_heading(cell)?.currency)
-  if currency_in_column(rows, header) is some(currency) { named.push(currency) }
+  if currency_in_columns(rows, header) is some(currency) { named.push(currency) }
   first = try named.first()
   second = named.first_where(currency => currency != first) else return first
   fail Problem {
@@ -329,14 +337,23 @@ fn named_currency(rows: [Row], header: Row) -> Currency? {
   }
 }
 
-fn currency_in_column(rows: [Row], header: Row) -> Currency? {
-  column = try header.columns_named(currency_names).first()
-  check_marks_agree(
-    rows,
-    row => [row.cells[column].upper_ascii()].filter(code => not code.is_empty()),
-  )
-  filled = try rows.first_where(row => not row.cells[column].is_empty())
-  Currency.from_code(filled.cells[column].upper_ascii())
+fn currency_in_columns(rows: [Row], header: Row) -> Currency? {
+  columns = header.every_column_named(currency_names)
+
+  // A word such as "Euro" is no code, but it still has to be the same all down its column.
+  for column in columns {
+    check_marks_agree(
+      rows,
+      row => [row.cells[column].upper_ascii()].filter(mark => not mark.is_empty()),
+    )
+  }
+
+  check_marks_agree(rows, row => row.currencies(columns).map(currency => "{currency.code()}"))
+  (try rows.first_where(row => not row.currencies(columns).is_empty())).currencies(columns).first()
+}
+
+fn Row.currencies(self, columns: [Size]) -> List<Currency> {
+  columns.filter_map(at => Currency.from_code(@cells[at].upper_ascii()))
 }
 
 // Under any other heading, only a well-known code counts, since SEO or MON is no currency.

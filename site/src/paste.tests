@@ -297,6 +297,13 @@ test "every currency column counts, and a blank cell says nothing" {
     .contains(", JPY 50.00 of cost")
 }
 
+test "a currency's name doesn't clash with its code in another column" {
+  top = "Currency,Currency code,{headings}Euro,EUR,Mon,0,1,2,3\n"
+  expect read(top).report.currency == :euro
+  expect refusal("{top}Rupee,,Mon,1,1,2,3")
+    == "Line 3 has RUPEE after EURO, but a report has to be in one currency."
+}
+
 test "other words after a heading aren't taken for a code" {
   cost = each("Cost (net)", "Cost (MICROS)", "Cost (000)", "Cost ()", "Cost per click (USD)")
   expect refusal("Day,Hour,Clicks,{cost},Sales\nMon,0,1,2,3")
