@@ -304,6 +304,17 @@ test "a currency's name doesn't clash with its code in another column" {
     == "Line 3 has RUPEE after EURO, but a report has to be in one currency."
 }
 
+test "a campaign's name isn't taken for its currency" {
+  top = "Campaign,Date,Hour,Clicks,Cost,Sales\n"
+  (first, second) = each(("EUR", "UK"), ("UK", "EUR"))
+  text = "{top}{first},2026-12-07,9,100,£50.00,£200.00\n{second},2026-12-07,10,100,£50.00,£200.00"
+  expect wording.reading(read(text)).contains(", £100.00 of cost and £400.00 of sales")
+  expect wording.reading(read(text.replace("£", "")))
+    .contains(", $100.00 of cost and $400.00 of sales")
+  expect wording.reading(read("{top}USD,2026-12-07,9,100,€50.00,€200.00"))
+    .contains(", €50.00 of cost and €200.00 of sales")
+}
+
 test "other words after a heading aren't taken for a code" {
   cost = each("Cost (net)", "Cost (MICROS)", "Cost (000)", "Cost ()", "Cost per click (USD)")
   expect refusal("Day,Hour,Clicks,{cost},Sales\nMon,0,1,2,3")
