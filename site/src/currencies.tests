@@ -4,9 +4,12 @@ import ./paste
 
 const code_headings = ["Currency", "Currency code", "Account currency", "Account currency code"]
 const codes = ["USD", "EUR", "GBP", "INR", "JPY", "CAD"]
+const symbols = ["$", "€", "£", "₹"]
+const campaigns = ["Shoes", "USD", "EUR", "GBP", "INR", "JPY", "€ sale", "Cost (EUR)", "Currency"]
 
-// `lines` begins with the headings. `codes` has those that were put where they count.
-data Drawn { lines: List<List<Text>>, codes: Set<Text> }
+// `lines` begins with the headings. `codes` and `symbols` have those that were put where they
+// count.
+data Drawn { lines: List<List<Text>>, codes: Set<Text>, symbols: Set<Text> }
 
 // A mark is mostly the report's usual one or none, so that many reports have just one currency.
 fn draw_mark(edit noise: random.Rng, marks: [Str], usual: Int, edit seen: Set<Text>) -> Text {
@@ -18,23 +21,31 @@ fn draw_mark(edit noise: random.Rng, marks: [Str], usual: Int, edit seen: Set<Te
 }
 
 fn draw_report(seed: u32) -> Drawn {
-  var noise = random.new(Int(seed)), named = Set<Text>()
+  var noise = random.new(Int(seed)), named = Set<Text>(), written = Set<Text>()
   usual = noise.below(codes.size)
 
-  var headings: List<Text> = ["Date", "Hour", "Clicks"]
-  for name in ["Cost", "Sales"] {
-    code = draw_mark(edit noise, codes, usual, edit named)
+  var headings: List<Text> = ["Campaign", "Date", "Hour", "Clicks"]
+  money_names = ["Cost", "Sales", "Cost"][..2 + noise.below(2)]
+  for name in money_names {
+    code = if noise.below(2) == 0 { draw_mark(edit noise, codes, usual, edit named) } else { "" }
     headings.push(if code.is_empty() { "{name}" } else { "{name} ({code})" })
   }
 
-  code_columns = noise.below(4)
+  code_columns = max(0, noise.below(5) - 1)
   for _ in 0..code_columns {
     headings.push(code_headings[noise.below(code_headings.size)])
   }
 
   var lines: List<List<Text>> = [headings]
   for hour in 0..=noise.below(4) {
-    var row: List<Text> = ["2026-12-07", "{hour}", "100", "50.00", "200.00"]
+    // A campaign named Total has its figures skipped, so one row always has another name.
+    is_total = hour > 0 and noise.below(3) == 0
+    campaign = if is_total { "Total" } else { campaigns[noise.below(campaigns.size)] }
+    var row: List<Text> = [campaign, "2026-12-07", "{hour}", "100"]
+    for _ in money_names {
+      row.push("{draw_mark(edit noise, symbols, usual % symbols.size, edit written)}50.00")
+    }
+
     for _ in 0..code_columns {
       code = draw_mark(edit noise, codes, usual, edit named)
       row.push(if noise.below(4) == 0 { code.lower_ascii() } else { code })
@@ -43,7 +54,7 @@ fn draw_report(seed: u32) -> Drawn {
     lines.push(row)
   }
 
-  Drawn { lines, codes: named }
+  Drawn { lines, codes: named, symbols: written }
 }
 
 // The report's text, with its rows and its columns in any order.
@@ -55,10 +66,27 @@ fn Drawn.shuffled(self, seed: u32) -> Text {
   lines.join("\n")
 }
 
+// A blank stands for no code, or no symbol.
+table outcome(code: Str, symbol: Str) -> Str {
+  ""                      | "" or "$" => "USD"
+  ""                      | "€"       => "EUR"
+  ""                      | "£"       => "GBP"
+  ""                      | "₹"       => "INR"
+  _                       | "" or "$" => code
+  "EUR"                   | "€"       => code
+  "INR"                   | "₹"       => code
+  "GBP" or "JPY" or "CAD" | "£"       => code
+  _                       | _         => "refused"
+}
+
 fn Drawn.expected(self) -> Text {
-  if @codes.size > 1 { return "refused" }
-  for code in @codes { return code }
-  "USD"
+  if @codes.size > 1 or @symbols.size > 1 { return "refused" }
+  outcome(only(@codes), only(@symbols))
+}
+
+fn only(marks: Set<Text>) -> Text {
+  for mark in marks { return mark }
+  ""
 }
 
 fn currency_read(text: Str) -> Text {
@@ -69,7 +97,7 @@ fn currency_read(text: Str) -> Text {
   reading.report.currency.code()
 }
 
-test "two codes refuse a report and one gives its currency, in any order of rows and columns" (
+test "only codes and symbols decide the currency, whatever the campaigns and the order" (
   seed: u32,
   orders: (u32, u32),
 ) {
