@@ -63,7 +63,7 @@ pub fn read(text: Str, options: Options = Options {}) -> Reading fails Problem {
   notation = cells.guess_notation(figures) else usual_notation(separator, rows, columns)
   order = date_order(rows, columns.day)
   dates = date_span(rows, columns.day, order)
-  currency = currency_of(rows, lines[header_at], columns)
+  currency = currency_of(lines[header_at + 1..], lines[header_at], columns)
 
   var report = Report { ..Report.empty(options.weeks), currency }
   if dates is some((from, to)) { report.days_covered = count_weekdays(from, to) }
@@ -316,15 +316,30 @@ fn count_weekdays(from: Date, to: Date) -> List<Occurrences> {
 }
 
 // Some reports put a symbol on each amount, and others name the currency by its code.
-fn currency_of(rows: [Row], header: Row, columns: Columns) -> Currency {
+fn currency_of(lines: [Row], header: Row, columns: Columns) -> Currency {
+  // An hour's row counts even if it's skipped as a total, since that may be a campaign's name.
+  rows = lines.filter(row => {
+    row.cells.size == header.cells.size and cells.read_hour(row.cells[columns.hour]) is not none
+  })
+
   named = named_currency(rows, header)
-  check_marks_agree(rows, row => row.symbols(columns))
+  amounts = header.with_namesakes([columns.clicks, columns.cost, columns.sales])
+  check_marks_agree(rows, row => row.symbols(amounts).map(currency => "{currency.symbol()}"))
 
   // The symbols agree, so one row that has any stands for them all.
-  marked = rows.first_where(row => not row.symbols(columns).is_empty()) else rows[0]
-  currency = named else return implied_currency(rows[0], marked.symbols(columns))
-  marked.check_symbols_fit(currency, columns)
+  marked =
+    rows.first_where(row => not row.symbols(amounts).is_empty()) else return named else :dollar
+  shown = marked.symbols(amounts)[0]
+  currency = named else return shown
+  marked.check_symbol_fits(shown.symbol(), currency)
   currency
+}
+
+// Only the first of two columns with one name is read, but their order mustn't pick the currency.
+fn Row.with_namesakes(self, columns: [Size]) -> List<Size> {
+  columns.flat_map(at => @every_column_named([
+    money_heading(@cells[at])?.name else @cells[at].lower_ascii(),
+  ]))
 }
 
 fn named_currency(rows: [Row], header: Row) -> Currency? {
@@ -340,12 +355,13 @@ fn named_currency(rows: [Row], header: Row) -> Currency? {
 fn currency_in_columns(rows: [Row], header: Row) -> Currency? {
   columns = header.every_column_named(currency_names)
 
-  // A word such as "Euro" is no code, but it still has to be the same all down its column.
+  // A word such as "Euro" is no code, but it still has to be the same all down its column. A row of
+  // totals may have its label or a dash there.
   for column in columns {
-    check_marks_agree(
-      rows,
-      row => [row.cells[column].upper_ascii()].filter(mark => not mark.is_empty()),
-    )
+    check_marks_agree(rows, row => {
+      if row.cells[column].is_empty() or row.total_label() is not none { return [] }
+      [row.cells[column].upper_ascii()]
+    })
   }
 
   check_marks_agree(rows, row => row.currencies(columns).map(currency => "{currency.code()}"))
@@ -356,31 +372,20 @@ fn Row.currencies(self, columns: [Size]) -> List<Currency> {
   columns.filter_map(at => Currency.from_code(@cells[at].upper_ascii()))
 }
 
-// Under any other heading, only a well-known code counts, since SEO or MON is no currency.
-fn implied_currency(first: Row, symbols: [Text]) -> Currency {
-  found = currencies_with_symbols.first_where(currency => {
-    first.cells.has(currency.code()) or symbols.has(currency.symbol())
-  })
-
-  found else :dollar
-}
-
 // Many currencies are written with $, and some with £, so those say little against a code.
-fn Row.check_symbols_fit(self, currency: Currency, columns: Columns) {
-  for symbol in @symbols(columns) {
-    is_shared = symbol == "$" or (symbol == "£" and currency is :other(_))
-    if is_shared or symbol == currency.symbol() { continue }
-    fail Problem {
-      reason: "Line {@line} has {symbol}, unlike the currency code, but a report has to be in one currency.",
-    }
+fn Row.check_symbol_fits(self, symbol: Str, currency: Currency) {
+  is_shared = symbol == "$" or (symbol == "£" and currency is :other(_))
+  if is_shared or symbol == currency.symbol() { return }
+  fail Problem {
+    reason: "Line {@line} has {symbol}, unlike the currency code, but a report has to be in one currency.",
   }
 }
 
-fn Row.symbols(self, columns: Columns) -> List<Text> {
-  written = @figures(columns).join("")
-  currencies_with_symbols
-    .map(currency => "{currency.symbol()}")
-    .filter(symbol => written.contains(symbol))
+// The currencies whose symbols are in these columns.
+fn Row.symbols(self, columns: [Size]) -> List<Currency> {
+  currencies_with_symbols.filter(currency => {
+    columns.any(at => @cells[at].contains(currency.symbol()))
+  })
 }
 
 fn check_marks_agree(rows: [Row], marks_in: fn(Row) -> List<Text>) {

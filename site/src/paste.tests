@@ -315,6 +315,16 @@ test "a campaign's name isn't taken for its currency" {
     .contains(", €50.00 of cost and €200.00 of sales")
 }
 
+test "a total only has a say in the currency if it could be a campaign's row" {
+  top = "Currency,Campaign,{headings}GBP,Shoes,Mon,9,1,2,3\n"
+  for total in ["EUR,Total,,,1,€2,€3", "--,Total,Mon,9,1,2,3", "Total,,Mon,9,1,2,3", "Total,1,€2"] {
+    expect read("{top}{total}").report.currency == :pound
+  }
+
+  expect refusal("{top}EUR,Total,Mon,9,1,2,3")
+    == "Line 3 has EUR after GBP, but a report has to be in one currency."
+}
+
 test "other words after a heading aren't taken for a code" {
   cost = each("Cost (net)", "Cost (MICROS)", "Cost (000)", "Cost ()", "Cost per click (USD)")
   expect refusal("Day,Hour,Clicks,{cost},Sales\nMon,0,1,2,3")
