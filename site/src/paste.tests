@@ -66,6 +66,14 @@ test "a missing part is named" {
   expect refusal("Day,Hour,Clicks,Cost,Orders\nMon,0,1,1,1").contains("enter the value of one sale")
 }
 
+test "a title that mentions clicks is skipped" {
+  title = each("Clicks, cost and sales by hour", "Clicks", "Sorted by,Clicks")
+  reading = read("{title}\nDate,Hour,Clicks,Cost,Sales\n2026-12-07,9,100,50.00,200.00")
+  expect reading.row_count == 1 and wording.reading(reading).contains(", $50.00 of cost")
+  expect refusal("{title}\nDate,Clicks,Cost,Sales\n2026-12-07,100,50.00,200.00")
+    == "There's no column headed Hour."
+}
+
 test "a bad row refuses the report, and its line is named" {
   (row, reason) = each(
     ("Mon,24,1,1,1", "Line 4: “24” isn't an hour from 0 to 23."),
