@@ -1,3 +1,4 @@
+import random
 import ./exports { Entry, Style, Symbol, date_on }
 import ./week { Hour }
 import ./wording
@@ -72,6 +73,50 @@ test "a title that mentions clicks is skipped" {
   expect reading.row_count == 1 and wording.reading(reading).contains(", $50.00 of cost")
   expect refusal("{title}\nDate,Clicks,Cost,Sales\n2026-12-07,100,50.00,200.00")
     == "There's no column headed Hour."
+}
+
+// Each title is made of headings and other words, with any separator, and lacks a day, an hour or
+// clicks.
+fn titles_from(seed: u32) -> Text {
+  var noise = random.new(Int(seed)), titles = ""
+  for _ in 0..noise.below(5) {
+    var words: List<Text> = [
+      ["Date", "Day"][noise.below(2)],
+      ["Hour", "Time"][noise.below(2)],
+      "Clicks",
+    ]
+    _ = words.remove(noise.below(3))
+    words.extend(["Cost (EUR)", "Sales", "Currency", "Sorted by", "Total", "last week"])
+    noise.shuffle(edit words)
+    titles.add(words[..=noise.below(words.size)].join([",", ", ", ";", "\t"][noise.below(4)]))
+    titles.add(["\n", "\n\n", "\n2026-12-01 to 2026-12-07\n"][noise.below(3)])
+  }
+
+  titles
+}
+
+test "whatever is above the headings changes nothing" (rows: Rows, style: Style, seed: u32) {
+  entries = entries_from(rows, 0, false).map(entry => Entry { ..entry, cost: 150 })
+  text = Style { ..style, is_from_excel: false }.write(entries)
+  expect read("{titles_from(seed)}{text}") == read(text)
+}
+
+test "a refusal names the column that the headings lack, whatever is above them" (
+  rows: Rows,
+  style: Style,
+  seed: u32,
+) {
+  text = Style { ..style, is_from_excel: false, has_title_and_total: false }.write(
+    entries_from(rows, 0, false),
+    ["Clicks", "Clicks, cost, hour"],
+  )
+  for (heading, named) in [
+    ("Day", "Day or Date"), ("Hour", "Hour"), ("Clicks", "Clicks"), ("Cost", "Cost or Spend"),
+  ] {
+    (top, some(rest)) = text.cut('\n') else panic("there should be rows")
+    expect refusal("{titles_from(seed)}{top.replace(heading, "Other")}\n{rest}")
+      == "There's no column headed {named}."
+  }
 }
 
 test "a bad row refuses the report, and its line is named" {
