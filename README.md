@@ -62,7 +62,7 @@ A proof is about a call that returns. That counting dates, suggesting, merging a
 
 The rest is only tested.
 
-- **Reading a report.** Generated rows are written with each separator, notation, currency and form of day and hour, and read back. Each figure has to land in its own hour, and each weekday has to count as often as the calendar has it. Dates with slashes, currency codes and notes below the figures are generated too. Other headings and refusals have examples. No real platform's export has been tried.
+- **Reading a report.** Generated rows are written with each separator, notation, currency and form of day and hour, and read back. Each figure has to land in its own hour, and each weekday has to count as often as the calendar has it. Dates with slashes, currency codes, titles and notes below the figures are generated too. Other headings and refusals have examples. No real platform's export has been tried.
 - **The order of a report's rows or columns, and its campaigns' names, never change its currency, and two different codes always refuse it.** That has to hold too. It's tried on generated reports that mix codes, symbols and such names, in shuffled orders.
 - **Work that was saved before there was a margin, a limit or an old budget opens whole,** with no old budget, 100 for each setting that it lacks, and no notice. That has to hold too.
 - **Changing the limit alone never changes your bids, their forecast or the export.** That has to hold too. The functions that forecast, merge and export aren't given the limit.
@@ -103,7 +103,8 @@ The export covers the whole week, so it can run ads in hours when yours never ra
 ## Where the brief was silent
 
 - **Sales are money.** If your report counts them, give the value of one sale.
-- **A report** may be separated by commas, semicolons or tabs, and have decimal points or commas, in $, €, £ or ₹. Headings, weekdays and months are in English. Digits are grouped in threes or not at all, so ₹1,25,000 is refused, as is a negative figure. .50 needs no zero. Titles are skipped, rows for the same hour are added up, and missing hours are zero. A start date or time is only used if no other column gives the day or the hour. One bad row, or a second currency, refuses the report, and its line is named.
+- **A report** may be separated by commas, semicolons or tabs, and have decimal points or commas, in $, €, £ or ₹. Headings, weekdays and months are in English. Digits are grouped in threes or not at all, so ₹1,25,000 is refused, as is a negative figure. .50 needs no zero. Rows for the same hour are added up, and missing hours are zero. A start date or time is only used if no other column gives the day or the hour. One bad row, or a second currency, refuses the report, and its line is named.
+- **The headings** are the first line with columns for a day or date, an hour and clicks, and everything above it is skipped. If no line has all three, the refusal names one that the likeliest line lacks. That's one straight above figures if possible, then the one with the most known headings, and then the last.
 - **Dates** are like 2027-01-31, Jan 31, 2027, 31 January 2027 or 1/31/2027. A year has four digits, and a month's name is in full or in three letters. A date with no rows is a quiet day, unless its weekday has a cut date.
 - **Dates with slashes have to show their order.** If one's first number is over 12, all are day first, and if one's second is, all are month first. If neither or both happen, a column of weekdays is used, or else the report is refused. So a report that stays within a month's first twelve days needs weekdays, or another form of date.
 - **The currency** is the three-letter code after a cost or sales heading, as in “Cost (USD)”, or in any column headed Currency, Currency code, Account currency or Account currency code. Every such column counts, and a blank cell says nothing. Two different codes refuse the report, as does a symbol that can't be the code's. $ goes with any code, and £ with any but USD, EUR and INR. A code anywhere else, such as a campaign's name, says nothing. With no code, it's the amounts' symbol, or else dollars. If two columns have the same heading, the first is read, but the symbols of both count. USD, EUR, GBP and INR are shown as their symbols, and any other as in JPY 400.00. In a heading, those others have to be in capitals, so that “Cost (net)” isn't taken for one.

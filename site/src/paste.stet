@@ -33,6 +33,8 @@ data Row { line: Int, cells: List<Text> }
 data Columns { day: Size, hour: Size, clicks: Size, cost: Size, sales: Size }
 data MoneyHeading { name: Text, currency: Currency }
 
+const separators: List<csv.Separator> = [',', ';', '\t', '|']
+
 // The headings that each column may have, with the most fitting first.
 const day_names = ["date", "day", "day of the week", "day of week", "weekday"]
 const hour_names = ["hour", "hour of the day", "hour of day", "time", "start time"]
@@ -46,8 +48,7 @@ pub fn read(text: Str, options: Options = Options {}) -> Reading fails Problem {
   lines = split_rows(text, separator)
 
   // A platform's export has a title above its headings, and totals and notes below its rows.
-  header_at = lines.find_where(row => row.has_column(["clicks"]))
-    else fail Problem { reason: "Start with a row of headings: Day, Hour, Clicks, Cost and Sales." }
+  header_at = lines.find_where(row => row.missing_heading() is none) else fail no_headings(lines)
   (rows, notes) = split_off_notes(lines[header_at + 1..].filter(row => row.total_label() is none))
   totals = lines[header_at + 1..].filter_map(row => row.total_label())
   if rows.is_empty() {
@@ -106,12 +107,57 @@ fn separator_of(text: Str) -> csv.Separator {
 
     // A quoted cell may go on to the next line, so a line that fails by itself isn't a fault.
     rows = split_rows(line, separator) catch _ { continue }
-    if rows.any(row => row.has_column(["clicks"]) and row.has_column(hour_names)) {
-      return separator
-    }
+    if rows.any(row => row.missing_heading() is none) { return separator }
   }
 
-  csv.guess_separator(text)
+  // The report will likely be refused, and the reason has to be about its headings, not a title.
+  guesses = separators.filter(separator => text.has(separator)).filter_map(separator => {
+    lines = split_rows(text, separator) catch _ { return none }
+    (separator, (try likeliest_headings(lines)).rank())
+  })
+
+  guesses.max_by(guess => guess.1)?.0 else csv.guess_separator(text)
+}
+
+// Any line that lacks one of these three is a title, or else headings that won't do.
+fn Row.missing_heading(self) -> Str? {
+  if not @has_column(day_names) and not @has_column(["start date"]) { return "Day or Date" }
+  if not @has_column(hour_names) { return "Hour" }
+  if @has_column(["clicks"]) { none } else { "Clicks" }
+}
+
+fn no_headings(lines: [Row]) -> Problem {
+  if likeliest_headings(lines) is some(guess) and guess.row.missing_heading() is some(title) {
+    return no_column(title)
+  }
+
+  Problem { reason: "Start with a row of headings: Day, Hour, Clicks, Cost and Sales." }
+}
+
+// A line that may have been meant as the headings, and how many of the five it has.
+data Candidate { row: Row, is_above_figures: Bool, known: Int }
+
+fn Candidate.rank(self) -> (Bool, Int, Int) { (@is_above_figures, @known, @row.line) }
+
+fn likeliest_headings(lines: [Row]) -> Candidate? {
+  wanted: [[Str]] = [day_names, hour_names, ["clicks"], cost_names, revenue_names]
+  var candidates = List<Candidate>()
+  for at, row in lines {
+    if row.has_figures() { continue }
+    known = wanted.count(names => row.has_column(names))
+    is_above_figures = lines.get(at + 1)?.has_figures() else false
+    if known > 0 { candidates.push(Candidate { row, is_above_figures, known }) }
+  }
+
+  candidates.max_by(candidate => candidate.rank())
+}
+
+// One number by itself may be a title's, such as a year.
+fn Row.has_figures(self) -> Bool {
+  @cells.count(cell => {
+    cell.bytes.any(byte => byte.is_digit())
+      and not cell.bytes.any(byte => byte is 'a'..='z' | 'A'..='Z')
+  }) > 1
 }
 
 fn split_rows(text: Str, separator: csv.Separator) -> List<Row> {
@@ -199,8 +245,10 @@ fn sales_column(header: Row, options: Options) -> Size {
 }
 
 fn Row.column(self, names: [Str], title: Str) -> Size {
-  @columns_named(names).first() else fail Problem { reason: "There's no column headed {title}." }
+  @columns_named(names).first() else fail no_column(title)
 }
+
+fn no_column(title: Str) -> Problem { Problem { reason: "There's no column headed {title}." } }
 
 // An unquoted 1,234 splits in two, and would shift every figure after it into the wrong column.
 fn Row.check_width(self, header: Row) {

@@ -51,7 +51,8 @@ pub view Help(on.close) {
         " can have dates like 2027-01-31, 31 Jan 2027 or Jan 31, 2027. Dates like 1/31/2027 need a "
         "day over 12 to show their order, or else a column of weekdays. A date with no rows is a "
         "quiet day, unless its weekday has a cut date. A currency's code can have its own column, or "
-        "follow a heading, as in “Cost (USD)”. Totals are skipped, and so are notes below the figures."
+        "follow a heading, as in “Cost (USD)”. Titles and totals are skipped, and so are notes below "
+        "the figures."
       </p>
       <p>
         <b>"Your old budget."</b>
