@@ -122,6 +122,16 @@ The export covers the whole week, so it can run ads in hours when yours never ra
 - **Undo** covers bids, budgets and the report, until you reload or another tab changes those. It doesn't cover the settings, which are the curve, the evidence, the margin, the largest suggested change and the traffic in unseen hours. The page asks before it goes back to the sample, or replaces a curve that you drew.
 - **Damaged saved work** gives way to the sample, and damaged settings to the starting ones. Whichever of the two is sound is kept. A notice says which couldn't be read, and stays while you work, until you dismiss it. After a reload, it's shown if what's saved is still damaged. A page that's already open keeps the work that it has.
 
+## Other limits
+
+- **An unfinished last date counts as whole,** so leave today's rows out. **A mistyped year makes quiet weeks,** so check the first and last dates that the dialog shows.
+- **An old budget may estimate evenings when the ads weren't scheduled.** Those are unseen and not empty, so the export doesn't warn of them. Paint them Off.
+- **Lowering the limit may leave applied suggestions in place.** Use “Clear bids”, paint any Off hours again, and apply the suggestions.
+- **A cell that opens with a quote runs to the closing one,** even across rows, or from a title. Check the dialog's count of rows, and delete any stray quote.
+- **Subtotals are added in,** so delete them first. **A date outranks a weekday or an end date beside it,** so use a report with one day to a row, and delete the dates if it's the weekdays that are right.
+- **Kept budgets aren't converted to a new report's currency.** Give a “Daily budget” when you paste it.
+- **Undo keeps 200 steps.** Keep your report's file, and download a schedule that you may want again.
+
 ## The code
 
 In site/src, `plan`, `brush` and `results` hold the state, and `app` and `views/` draw it. The other files are the rules and the wording, and have no vars or views. `proofs/` there has the lemmas on demand, pacing and merging, and proofs/found, at the top, is written by `stet prove`.
