@@ -375,19 +375,21 @@ fn currency_of(lines: [Row], header: Row, columns: Columns) -> Currency {
   check_marks_agree(rows, row => row.symbols(amounts).map(currency => "{currency.symbol()}"))
 
   // The symbols agree, so one row that has any stands for them all.
-  marked =
-    rows.first_where(row => not row.symbols(amounts).is_empty()) else return named else :dollar
-  shown = marked.symbols(amounts)[0]
-  currency = named else return shown
-  marked.check_symbol_fits(shown.symbol(), currency)
-  currency
+  if rows.first_where(row => not row.symbols(amounts).is_empty()) is some(marked) {
+    shown = marked.symbols(amounts)[0]
+    currency = named else return shown
+    marked.check_symbol_fits(shown.symbol(), currency)
+  }
+
+  named else :dollar
 }
 
 // Only the first of two columns with one name is read, but their order mustn't pick the currency.
 fn Row.with_namesakes(self, columns: [Size]) -> List<Size> {
-  columns.flat_map(at => @every_column_named([
-    money_heading(@cells[at])?.name else @cells[at].lower_ascii(),
-  ]))
+  columns.flat_map(at => {
+    name = money_heading(@cells[at])?.name else @cells[at].lower_ascii()
+    @every_column_named([name])
+  })
 }
 
 fn named_currency(rows: [Row], header: Row) -> Currency? {
@@ -413,7 +415,8 @@ fn currency_in_columns(rows: [Row], header: Row) -> Currency? {
   }
 
   check_marks_agree(rows, row => row.currencies(columns).map(currency => "{currency.code()}"))
-  (try rows.first_where(row => not row.currencies(columns).is_empty())).currencies(columns).first()
+  filled = try rows.first_where(row => not row.currencies(columns).is_empty())
+  filled.currencies(columns).first()
 }
 
 fn Row.currencies(self, columns: [Size]) -> List<Currency> {
