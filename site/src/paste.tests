@@ -483,3 +483,41 @@ test "weekdays are used if later dates leave the order unsettled" {
   reading = read("Date,{headings}{first},Sun,0,3,1,1\n{last},Mon,0,4,1,1")
   expect reading.dates is none and [144, 0].map(slot => reading.report.hours[slot].clicks) == [3, 4]
 }
+
+test "a vertical bar separates cells too" {
+  reading = read("Date|Hour|Clicks|Cost|Sales\n2026-12-07|9|100|50.00|200.00")
+  expect reading.row_count == 1
+  expect wording.reading(reading).contains(", $50.00 of cost and $200.00 of sales")
+}
+
+test "the first of two columns with one heading is read, but the symbols of both count" {
+  text = "Date,Hour,Clicks,Cost,Cost,Sales\n2026-12-07,9,100,50.00,£70.00,200.00"
+  expect wording.reading(read(text)).contains(", £50.00 of cost and £200.00 of sales")
+  expect refusal(text.replace("50.00", "€50.00"))
+    == "Line 2 has £ after €, but a report has to be in one currency."
+}
+
+test "a subtotal is added in, and a grand total is skipped" {
+  rows = ["Shoes", "Subtotal", "Grand total"].map(name => "{name},2026-12-07,9,100,50.00,200.00\n")
+  reading = read("Campaign,Date,Hour,Clicks,Cost,Sales\n{rows.join("")}")
+  expect reading.row_count == 2 and wording.reading(reading).contains(", $100.00 of cost")
+  expect wording.reading(reading).ends_with("Skipped 1 row as totals: “Grand total”.")
+}
+
+test "a date outranks the weekday beside it" {
+  report = read("Day,Date,Hour,Clicks,Cost,Sales\nTuesday,2026-12-07,9,100,50.00,200.00").report
+  expect report.hours[slot_at(:monday, 9)].clicks == 100
+  expect report.hours[slot_at(:tuesday, 9)].clicks == 0
+}
+
+test "a refusal is about the line above figures, or else the one with most headings, or the last" {
+  two_lines = "Hour,Clicks,Cost,Sales\nDate,Clicks"
+  expect refusal("{two_lines}\n2026-12-07,100") == "There's no column headed Hour."
+  expect refusal(two_lines) == "There's no column headed Day or Date."
+  expect refusal("Hour,Clicks\nDate,Clicks") == "There's no column headed Hour."
+}
+
+test "a start date alone doesn't make a line look like the headings" {
+  expect refusal("Start date\n2026-12-07")
+    == "Start with a row of headings: Day, Hour, Clicks, Cost and Sales."
+}

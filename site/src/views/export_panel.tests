@@ -1,7 +1,7 @@
 import json
 import random
 import test_tabs { BrowserTab, css, open_tab }
-import ../fixtures { office_report, varied_week }
+import ../fixtures { dated_headings, office_report, rows_on, varied_week }
 import ../report { Report, Tally }
 import ../schedule { Block, Schedule }
 import ./steps { open_report, open_small_week, paint }
@@ -194,4 +194,47 @@ test "the warning and each range count the empty hours that the copied schedule 
         == if count > 0 { some("{count}") } else { none }
     }
   }
+}
+
+test "README.md's example goes from a report to a schedule as it says" {
+  report = """
+    Date,Hour,Clicks,Cost,Sales
+    2026-12-07,9,100,100.00,150.00
+    2026-12-07,20,100,100.00,650.00
+    """
+
+  tab = open_report(report, 100)
+  expect tab.texts(css(".now"))[..2] == ["$150.00", "$100.00"]
+  expect tab.texts(css(".ending"))[0] == "Dry 20:00"
+  expect tab.count(css(".cell.missed")) == 1 and tab.is_visible(css("#hour-20.missed"))
+
+  tab.click("Apply suggestions")
+  expect tab.texts(css(".now"))[..2] == ["$634.00", "$96.12"]
+  expect tab.texts(css(".ending"))[0] == "Lasts" and warned_hours(tab) == "166"
+
+  tab.click("Download CSV")
+  expect tab.downloads()[0].text().lines()[..7] == [
+    "Day,Start,End,Bid adjustment",
+    "Monday,00:00,07:00,0%",
+    "Monday,07:00,12:00,-80%",
+    "Monday,12:00,18:00,0%",
+    "Monday,18:00,23:00,-10%",
+    "Monday,23:00,24:00,0%",
+    "Tuesday,00:00,24:00,0%",
+  ]
+}
+
+test "one empty hour is warned of in the singular, and leaves no caution once it's off" {
+  days = List.filled_by(7, at => rows_on("2026-12-{(7 + at).zero_pad(2)}", 0, 23, "100,10,40"))
+  tab = open_report(dated_headings + days.join("").replace("2026-12-09,3,100,10,40\n", ""), 240)
+  warning = tab.texts(css("#empty-hours"))[0]
+  expect warning.contains(" 1 empty hour,") and warning.ends_with("paint that hour Off.")
+  expect listed_ranges(tab).filter(row => not row.ends_with("|"))
+    == ["Wed|00:00–24:00|0%|1 empty hour"]
+
+  tab.click(css("button.swatch", text: "Off"))
+  tab.click(css("#hour-51"))
+  expect listed_ranges(tab)[3] == "Wed|03:00–04:00|Off|"
+  expect listed_ranges(tab).all(row => row.ends_with("|"))
+  expect warned_hours(tab) is none and not tab.is_visible(css("#unfounded"))
 }

@@ -204,3 +204,16 @@ test "a drag goes from the hour that was pressed to the one under the pointer, t
   expect tab.count(css(".cell", text: "+85")) == 2
   expect tab.texts(css("#hour-53, #hour-54")) == ["+85", "+85"]
 }
+
+test "a press becomes a drag once it has moved more than 8 pixels" {
+  (distance, expected) = each((8.0, "9:−40"), (9.0, "9:−40 10:−40"))
+  tab = open_tab("/")
+  tab.resize(1400, 1000)
+  cell = tab.bounding_box(css("#hour-9"))
+  (x, y) = (cell.x + cell.width - 2.0, cell.y + cell.height / 2.0)
+  point_in_window(tab, x, y)
+  tab.pointer_down()
+  point_in_window(tab, x + distance, y)
+  tab.pointer_up()
+  expect painted_hours(tab) == expected
+}

@@ -1,6 +1,6 @@
 import test_tabs { css, open_tab }
 import time
-import ../fixtures { mixed_report, short_report }
+import ../fixtures { dated_headings, mixed_report, short_report }
 import ../week { Day }
 import ./steps { open_report, open_small_week, paint, painted_hours, small_report }
 
@@ -224,4 +224,13 @@ test "an old budget is saved and undone with its report, and a blank budget is w
   expect tab.texts(css(".ending"))[0] == "Lasts" and tab.count(css(".cell.unseen")) == 0
   tab.click("Undo")
   expect tab.texts(css(".ending"))[0] == "Dry 12:00 (est.)" and tab.count(css(".cell.unseen")) == 12
+}
+
+test "kept budgets aren't converted to a new report's currency" {
+  tab = open_report("{dated_headings}2026-12-07,9,100,50.00,200.00", 500)
+  tab.click("Paste a report")
+  tab.type("Report", "Currency,{dated_headings}JPY,2026-12-07,9,100,5000,20000")
+  tab.click("Use this report")
+  expect tab.texts(css(".now"))[..2] == ["JPY 2,000.00", "JPY 500.00"]
+  expect tab.texts(css(".ending"))[0] == "Dry 09:06"
 }

@@ -60,7 +60,7 @@ pub fn open_report(
 ) -> BrowserTab {
   tab = open_tab("/")
   tab.click("Paste a report")
-  tab.type("Report", report)
+  tab.paste("Report", report)
   if weeks is some(count) { tab.type(css("#weeks"), "{count}") }
   if old_budget is some(amount) { tab.type(css("#old-budget"), "{amount}") }
   tab.type(css("#daily-budget"), "{daily_budget}")
