@@ -3,7 +3,7 @@ import ./exports { Entry, Style, Symbol, date_on }
 import ./week { Hour }
 import ./wording
 
-const headings = "Day,Hour,Clicks,Cost,Sales\n"
+const heading_row = "Day,Hour,Clicks,Cost,Sales\n"
 
 fn refusal(text: Str) -> Text {
   _ = read(text) catch problem { return problem.reason }
@@ -11,7 +11,7 @@ fn refusal(text: Str) -> Text {
 }
 
 test "rows for the same hour are added up" {
-  reading = read("{headings}Tue,3,10,5.50,20\nTuesday,3am,1,0.25,\n", Options { weeks: 4 })
+  reading = read("{heading_row}Tue,3,10,5.50,20\nTuesday,3am,1,0.25,\n", Options { weeks: 4 })
   expect reading.report.hours[27] == Tally { clicks: 11, cost: 575, sales: 2000 }
   expect reading.report.hours.sum(hour => hour.clicks) == 11
   expect reading.row_count == 2 and reading.report.days_covered == [4, 4, 4, 4, 4, 4, 4]
@@ -49,20 +49,20 @@ test "1.250 isn't taken for one and a quarter, unless another figure says so" {
 }
 
 test "dates say how often each weekday is covered, in whatever order they come" {
-  reading = read("{headings}2027-01-31,1,1,1,1\n2027-01-01,2,7,1,1\n", Options { weeks: 9 })
+  reading = read("{heading_row}2027-01-31,1,1,1,1\n2027-01-01,2,7,1,1\n", Options { weeks: 9 })
   expect reading.report.days_covered == [4, 4, 4, 4, 5, 5, 5]
   expect reading.report.hours[slot_at(:friday, 2)].clicks == 7
 }
 
 test "weekdays are used if the dates beside them are ambiguous" {
-  expect read("Date,{headings}1/2/2027,Sat,0,3,1,1").report.hours[120].clicks == 3
+  expect read("Date,{heading_row}1/2/2027,Sat,0,3,1,1").report.hours[120].clicks == 3
 }
 
 test "a missing part is named" {
   expect refusal("Mon,0,1,1,1")
     == "Start with a row of headings: Day, Hour, Clicks, Cost and Sales."
-  expect refusal(headings) == "There are no rows under the headings."
-  expect refusal("{headings}Total,,1,1,1") == "There are only totals under the headings."
+  expect refusal(heading_row) == "There are no rows under the headings."
+  expect refusal("{heading_row}Total,,1,1,1") == "There are only totals under the headings."
   expect refusal("Day,Hour,Clicks,Sales\nMon,0,1,1") == "There's no column headed Cost or Spend."
   expect refusal("Day,Hour,Clicks,Cost,Orders\nMon,0,1,1,1").contains("enter the value of one sale")
 }
@@ -131,19 +131,19 @@ test "a bad row refuses the report, and its line is named" {
     ("Mon,1,1,\"1,1", "Line 4 has a quotation mark or a line break out of place."),
   )
 
-  expect refusal("{headings}Mon,0,1,1,1\n\n{row}") == reason
+  expect refusal("{heading_row}Mon,0,1,1,1\n\n{row}") == reason
 }
 
 test "a figure that's too large is refused, by itself or times the value of a sale" {
   (sales, sale_value) =
     each((10_000_000_001, 1), (10_000_000_000, 101), (10_000_000_000, 1_000_000_000_000))
-  expect read("{headings}Mon,0,1,1,{sales}", Options { sale_value }) fails Problem {
+  expect read("{heading_row}Mon,0,1,1,{sales}", Options { sale_value }) fails Problem {
     reason: "Line 2 makes an hour's figures too large to forecast.",
   }
 }
 
 test "no cells make the reader panic" (rows: List<List<Text>>) {
-  _ = refusal(headings + rows.map(row => row.join(",")).join("\n"))
+  _ = refusal(heading_row + rows.map(row => row.join(",")).join("\n"))
 }
 
 test "a file may be UTF-8 or UTF-16" {
@@ -226,7 +226,7 @@ test "each weekday counts as often as the calendar has it, or else for the weeks
 }
 
 test "a campaign's start date isn't taken for the day of its clicks" {
-  text = "Start date,{headings}2026-03-04,2027-01-04,9,10,1,2\n2026-03-04,2027-01-05,9,20,1,2"
+  text = "Start date,{heading_row}2026-03-04,2027-01-04,9,10,1,2\n2026-03-04,2027-01-05,9,20,1,2"
   report = read(text).report
   expect [9, 33].map(slot => report.hours[slot].clicks) == [10, 20]
 }
@@ -254,7 +254,7 @@ test "an hour's row of totals isn't added to the rows that it totals" {
 }
 
 test "rupees aren't added to dollars" {
-  expect refusal("Currency code,{headings}USD,Mon,9,10,1,2\nINR,Mon,9,10,800,2000")
+  expect refusal("Currency code,{heading_row}USD,Mon,9,10,1,2\nINR,Mon,9,10,800,2000")
     == "Line 3 has INR after USD, but a report has to be in one currency."
 }
 
@@ -278,13 +278,13 @@ test "a report is accepted just when its rows share a currency" (style: Style, o
 }
 
 test "rupees aren't added to yen, or shown as them" {
-  expect refusal("Currency code,{headings},Mon,9,10,₹1,₹2\nJPY,Mon,9,10,800,2000")
+  expect refusal("Currency code,{heading_row},Mon,9,10,₹1,₹2\nJPY,Mon,9,10,800,2000")
     == "Line 2 has ₹, unlike the currency code, but a report has to be in one currency."
 }
 
 test "a campaign's name may have quotation marks, which a spreadsheet copies as they are" {
   name = each(`27" monitors`, `"Chef" knives`)
-  text = "Campaign,{headings}{name},Mon,9,10,1,2".replace(",", "\t")
+  text = "Campaign,{heading_row}{name},Mon,9,10,1,2".replace(",", "\t")
   expect read(text).report.hours[9] == Tally { clicks: 10, cost: 100, sales: 200 }
 }
 
@@ -309,8 +309,7 @@ test "amounts are shown in the currency that the report names, whichever row nam
   sign = if has_dollar_signs { "$" } else { "" }
   row = "SEO,MON,3,5,{sign}2,{sign}10"
   for heading in ["Currency code", "Currency", "Account currency"] {
-    text =
-      "{heading},Campaign,{headings}{if is_on_first_row { cell } else { "" }},{row}\n{cell},{row}"
+    text = "{heading},Campaign,{heading_row}{if is_on_first_row { cell } else { "" }},{row}\n{cell},{row}"
     expect wording.reading(read(text)).contains(", {prefix}4.00 of cost and {prefix}20.00 of sales")
   }
 }
@@ -351,7 +350,7 @@ test "every currency column counts, and a blank cell says nothing" {
 }
 
 test "a currency's name doesn't clash with its code in another column" {
-  top = "Currency,Currency code,{headings}Euro,EUR,Mon,0,1,2,3\n"
+  top = "Currency,Currency code,{heading_row}Euro,EUR,Mon,0,1,2,3\n"
   expect read(top).report.currency == :euro
   expect refusal("{top}Rupee,,Mon,1,1,2,3")
     == "Line 3 has RUPEE after EURO, but a report has to be in one currency."
@@ -369,7 +368,7 @@ test "a campaign's name isn't taken for its currency" {
 }
 
 test "a total only has a say in the currency if it could be a campaign's row" {
-  top = "Currency,Campaign,{headings}GBP,Shoes,Mon,9,1,2,3\n"
+  top = "Currency,Campaign,{heading_row}GBP,Shoes,Mon,9,1,2,3\n"
   for total in ["EUR,Total,,,1,€2,€3", "--,Total,Mon,9,1,2,3", "Total,,Mon,9,1,2,3", "Total,1,€2"] {
     expect read("{top}{total}").report.currency == :pound
   }
@@ -382,7 +381,7 @@ test "other words after a heading aren't taken for a code" {
   cost = each("Cost (net)", "Cost (MICROS)", "Cost (000)", "Cost ()", "Cost per click (USD)")
   expect refusal("Day,Hour,Clicks,{cost},Sales\nMon,0,1,2,3")
     == "There's no column headed Cost or Spend."
-  expect read("Time (UTC),{headings}5,Mon,0,1,2,3").report.currency == :dollar
+  expect read("Time (UTC),{heading_row}5,Mon,0,1,2,3").report.currency == :dollar
 }
 
 test "notes below the figures are named, and change nothing else" (
@@ -403,11 +402,11 @@ test "notes below the figures are named, and change nothing else" (
 
 test "a line is only skipped if it has one filled cell, and comes after the figures" {
   row = "Mon,0,1,1,1\n"
-  expect read("{headings}{row},,Draft,,\nTotal,,1,1,1").notes == ["Draft"]
-  expect refusal("{headings}{row}Draft\n{row}") == "Line 3 has 1 cell, but there are 5 headings."
-  expect refusal("{headings}{row}Tue,,,,\n{row}") == "Line 3: “” isn't an hour from 0 to 23."
-  expect refusal("{headings}{row}Tue,3") == "Line 3 has 2 cells, but there are 5 headings."
-  expect refusal("{headings}Draft") == "Line 2 has 1 cell, but there are 5 headings."
+  expect read("{heading_row}{row},,Draft,,\nTotal,,1,1,1").notes == ["Draft"]
+  expect refusal("{heading_row}{row}Draft\n{row}") == "Line 3 has 1 cell, but there are 5 headings."
+  expect refusal("{heading_row}{row}Tue,,,,\n{row}") == "Line 3: “” isn't an hour from 0 to 23."
+  expect refusal("{heading_row}{row}Tue,3") == "Line 3 has 2 cells, but there are 5 headings."
+  expect refusal("{heading_row}Draft") == "Line 2 has 1 cell, but there are 5 headings."
 }
 
 test "the commas in a short report's notes aren't taken for its separator" {
@@ -451,10 +450,10 @@ test "dates with slashes are read as they were meant, or else weekdays are, or n
 ) {
   days: List<Int> = [first_day, Int(first_day) + gaps.0, Int(first_day) + gaps.1]
   width = if is_padded { 2 } else { 1 }
-  var slashed = "{headings}"
-  var plain = "{headings}"
-  var weekdays = "{headings}"
-  var both = "Date,{headings}"
+  var slashed = "{heading_row}"
+  var plain = "{heading_row}"
+  var weekdays = "{heading_row}"
+  var both = "Date,{heading_row}"
   for day in days {
     date = date_on(day)
     (first, second) = if is_day_first {
@@ -480,7 +479,7 @@ test "dates with slashes are read as they were meant, or else weekdays are, or n
 
 test "weekdays are used if later dates leave the order unsettled" {
   (first, last) = each(("13/12/2026", "12/14/2026"), ("2026-12-06", "12/7/2026"))
-  reading = read("Date,{headings}{first},Sun,0,3,1,1\n{last},Mon,0,4,1,1")
+  reading = read("Date,{heading_row}{first},Sun,0,3,1,1\n{last},Mon,0,4,1,1")
   expect reading.dates is none and [144, 0].map(slot => reading.report.hours[slot].clicks) == [3, 4]
 }
 
