@@ -4,11 +4,12 @@ import csv
 import time { Date }
 import ./cells { Notation }
 import ./cutoff { Spending }
+import ./paste/currency { currency_of }
 import ./paste/days { count_weekdays, date_order, date_span, day_of_row }
-import ./paste/headings { Columns, Headings, find_headings, separator_of }
+import ./paste/headings { Columns, find_headings, separator_of }
 import ./paste/rows { Problem, Row, split_off_notes, split_rows }
-import ./report { Currency, Figure, Occurrences, Report, Tally, currencies_with_symbols }
-import ./week { Day, days_in_week, slot_at }
+import ./report { Figure, Occurrences, Report, Tally }
+import ./week { Day, slot_at }
 
 pub data Options {
   // How many weeks the rows add up. It's ignored if they have dates.
@@ -128,85 +129,5 @@ fn added(one: Tally, other: Tally) -> Tally? {
     clicks: try Figure.of(one.clicks + other.clicks),
     cost: try Figure.of(one.cost + other.cost),
     sales: try Figure.of(one.sales + other.sales),
-  }
-}
-
-// Some reports put a symbol on each amount, and others name the currency by its code.
-fn currency_of(lines: [Row], headings: Headings, columns: Columns) -> Currency {
-  // An hour's row counts even if it's skipped as a total, since that may be a campaign's name.
-  rows = lines.filter(row => {
-    row.cells.size == headings.width() and cells.read_hour(row.cells[columns.hour]) is not none
-  })
-
-  marked_columns = headings.currency_columns(columns)
-  named = named_currency(rows, headings, marked_columns.codes)
-  amounts = marked_columns.symbols
-  check_marks_agree(rows, row => symbols(row, amounts).map(currency => "{currency.symbol()}"))
-
-  // The symbols agree, so one row that has any stands for them all.
-  if rows.first_where(row => not symbols(row, amounts).is_empty()) is some(marked) {
-    shown = symbols(marked, amounts)[0]
-    currency = named else return shown
-    check_symbol_fits(marked, shown.symbol(), currency)
-  }
-
-  named else :dollar
-}
-
-fn named_currency(rows: [Row], headings: Headings, columns: [Size]) -> Currency? {
-  var named = headings.currencies
-  if currency_in_columns(rows, columns) is some(currency) { named.push(currency) }
-  first = try named.first()
-  second = named.first_where(currency => currency != first) else return first
-  fail Problem {
-    reason: "This names both {first.code()} and {second.code()}, but a report has to be in one currency.",
-  }
-}
-
-fn currency_in_columns(rows: [Row], columns: [Size]) -> Currency? {
-  // A word such as "Euro" is no code, but it still has to be the same all down its column. A row of
-  // totals may have its label or a dash there.
-  for column in columns {
-    check_marks_agree(rows, row => {
-      if row.cells[column].is_empty() or row.total_label() is not none { return [] }
-      [row.cells[column].upper_ascii()]
-    })
-  }
-
-  check_marks_agree(rows, row => currencies(row, columns).map(currency => "{currency.code()}"))
-  filled = try rows.first_where(row => not currencies(row, columns).is_empty())
-  currencies(filled, columns).first()
-}
-
-fn currencies(row: Row, columns: [Size]) -> List<Currency> {
-  columns.filter_map(at => Currency.from_code(row.cells[at].upper_ascii()))
-}
-
-// Many currencies are written with $, and some with £, so those say little against a code.
-fn check_symbol_fits(row: Row, symbol: Str, currency: Currency) {
-  is_shared = symbol == "$" or (symbol == "£" and currency is :other(_))
-  if is_shared or symbol == currency.symbol() { return }
-  fail Problem {
-    reason: "Line {row.line} has {symbol}, unlike the currency code, but a report has to be in one currency.",
-  }
-}
-
-// The currencies whose symbols are in these columns.
-fn symbols(row: Row, columns: [Size]) -> List<Currency> {
-  currencies_with_symbols.filter(currency => {
-    columns.any(at => row.cells[at].contains(currency.symbol()))
-  })
-}
-
-fn check_marks_agree(rows: [Row], marks_in: fn(Row) -> List<Text>) {
-  var expected = ""
-  for row in rows {
-    for mark in marks_in(row) {
-      if expected.is_empty() { expected = mark }
-      if mark == expected { continue }
-      fail Problem {
-        reason: "Line {row.line} has {mark} after {expected}, but a report has to be in one currency.",
-      }
-    }
   }
 }

@@ -1,5 +1,6 @@
 import random
 import ./exports { Entry, Style, Symbol, date_on }
+import ./report { Currency }
 import ./week { Hour }
 import ./wording
 

@@ -1,6 +1,6 @@
 // Draws reports that give their currency in any mix of ways, and works out what each should be.
 import random
-import ./paste
+import ../paste
 
 const code_headings = ["Currency", "Currency code", "Account currency", "Account currency code"]
 const codes = ["USD", "EUR", "GBP", "INR", "JPY", "CAD"]
