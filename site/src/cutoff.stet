@@ -1,5 +1,6 @@
 // Works out which dates an old budget cut short, and so how many dates saw each hour.
-import ./report { Cutoff, DateCount, Occurrences, OldBudget, Report }
+import time { Date }
+import ./report { Cutoff, DateCount, Figure, Occurrences, OldBudget, Report }
 import ./week { Day, Hour, Slot, day_of, hour_of, hours_in_day, hours_in_week, slot_at }
 
 // A date that spent this percentage of its budget is taken to have run out.
@@ -10,6 +11,22 @@ const final_hour = hours_in_day - 1
 // What a date cost, and its last hour with any cost. A date with no cost has none of these. In a
 // report without dates, one stands for all of a weekday's dates, and has their cost together.
 pub data Spending { day: Day, dates: Occurrences, cost: Int, last_hour: Hour }
+
+// Gathers each date's spending from a report's rows. A row with no date adds up `weeks` of them.
+pub type Ledger { weeks: Occurrences, spent: Map<(Day, Date?), Spending> }
+
+pub fn Ledger.new(weeks: Occurrences) -> Ledger { Ledger { weeks, spent: Map() } }
+
+pub fn Ledger.add(edit self, day: Day, date: Date?, hour: Hour, cost: Figure) {
+  if cost == 0 { return }
+  dates = if date is none { @weeks } else { 1 }
+  edit spending =
+    @spent.get_or_insert((day, date), Spending { day, dates, cost: 0, last_hour: hour })
+  spending.cost += cost
+  spending.last_hour = max(spending.last_hour, hour)
+}
+
+pub fn Ledger.by_date(self) -> List<Spending> { @spent.values() }
 
 fn Spending.was_cut(self, old_budget: OldBudget) -> Bool {
   i128(@cost) * 100 >= i128(old_budget) * nearly_all * @dates and @last_hour < final_hour

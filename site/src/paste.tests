@@ -1,7 +1,7 @@
 import random
 import ./exports { Entry, Style, Symbol, date_on }
-import ./report { Currency }
-import ./week { Hour }
+import ./report { Currency, Tally }
+import ./week { Day, Hour }
 import ./wording
 
 const heading_row = "Day,Hour,Clicks,Cost,Sales\n"

@@ -32,8 +32,22 @@ pub fn Row.total_label(self) -> Text? {
   })
 }
 
+// The lines below the headings: the rows of figures, the labels of the totals, and the notes.
+pub data Body { rows: List<Row>, totals: List<Text>, notes: List<Text> }
+
+pub fn sort_out(lines: [Row]) -> Body {
+  (rows, notes) = split_off_notes(lines.filter(row => row.total_label() is none))
+  totals = lines.filter_map(row => row.total_label())
+  if rows.is_empty() {
+    found = if totals.is_empty() { "no rows" } else { "only totals" }
+    fail Problem { reason: "There are {found} under the headings." }
+  }
+
+  Body { rows, totals, notes }
+}
+
 // A line with one filled cell is only a note if it comes after the last row of figures.
-pub fn split_off_notes(take rows: List<Row>) -> (List<Row>, List<Text>) {
+fn split_off_notes(take rows: List<Row>) -> (List<Row>, List<Text>) {
   last = rows.find_last_where(row => row.filled_cells().size > 1) else return (rows, [])
   notes = rows[last + 1..].flat_map(row => row.filled_cells())
   rows.truncate(last + 1)
