@@ -19,13 +19,13 @@ const currency_names = ["currency code", "currency", "account currency", "accoun
 type Role = key | money | stand_in
 
 // A start date is a last resort, since beside another day it's the campaign's and not the row's.
-table Field | role: Role | title: Str | names: [Str] | last_resorts: [Str] = [] {
-  day | :key | "Day or Date" | day_names | ["start date"]
-  hour | :key | "Hour" | hour_names
-  clicks | :key | "Clicks" | ["clicks"]
-  cost | :money | "Cost or Spend" | cost_names
-  revenue | :money | "Sales or Revenue" | revenue_names
-  sale_count | :stand_in | "Sales or Conversions" | count_names
+table Field  | role: Role | title: Str             | names: [Str] | last_resorts: [Str] = [] {
+  day        | :key       | "Day or Date"          | day_names    | ["start date"]
+  hour       | :key       | "Hour"                 | hour_names
+  clicks     | :key       | "Clicks"               | ["clicks"]
+  cost       | :money     | "Cost or Spend"        | cost_names
+  revenue    | :money     | "Sales or Revenue"     | revenue_names
+  sale_count | :stand_in  | "Sales or Conversions" | count_names
 }
 
 fn Field.not_found(self) -> Problem { Problem { reason: "There's no column headed {@title}." } }
@@ -97,7 +97,9 @@ fn likeliest_headings(lines: [Row]) -> Candidate? {
     })
 
     is_above_figures = lines.get(at + 1) is some(below) and has_figures(below)
-    if known > 0 { candidates.push(Candidate { headings, line: row.line, is_above_figures, known }) }
+    if known > 0 {
+      candidates.push(Candidate { headings, line: row.line, is_above_figures, known })
+    }
   }
 
   candidates.max_by(candidate => candidate.rank())
