@@ -1,6 +1,6 @@
 import ./curve { Curve }
 import ./evidence { Pooling }
-import ./fixtures { Sketch, small_campaign, split_campaign, varied_week }
+import ./fixtures { Sketch, campaign_from, even_report, small_campaign, split_report, varied_week }
 import ./report { Figure, Report, Tally, max_figure }
 import ./schedule { Block }
 
@@ -173,18 +173,8 @@ test "a day isn't told to spend $2,033 more to sell $1,325 more" {
     == List.filled(24, 0)
 }
 
-// Each of Monday's hours costs $100 and sells $400, and the other days have nothing.
-fn even_monday(budget: Figure) -> Campaign {
-  var campaign = small_campaign(budget)
-  for slot in 0..24 {
-    campaign.report.hours[slot] = Tally { clicks: 100, cost: 10_000, sales: 40_000 }
-  }
-
-  campaign
-}
-
 test "a day isn't told to give up $728.00 of sales to save $336.56" {
-  expect suggest(even_monday(239_000), Schedule.unchanged(), 100, no_limit).schedule
+  expect suggest(campaign_from(even_report, 239_000), Schedule.unchanged(), 100, no_limit).schedule
     == Schedule.unchanged()
 }
 
@@ -202,7 +192,7 @@ fn sales_and_cost(campaign: Campaign, schedule: Schedule) -> (Int, Int) {
 }
 
 test "a suggested bid that's beyond the limit becomes the limit" {
-  campaign = split_campaign(100_000)
+  campaign = campaign_from(split_report, 100_000)
   (limit, size, totals) =
     each((100, 80, (123_504, 28_140)), (30, 30, (109_680, 24_528)), (10, 10, (100_752, 23_964)))
   suggested = suggest(campaign, Schedule.unchanged(), 100, limit).schedule
@@ -210,7 +200,7 @@ test "a suggested bid that's beyond the limit becomes the limit" {
 }
 
 test "the pace is chosen with the limited bids" {
-  campaign = split_campaign(24_000)
+  campaign = campaign_from(split_report, 24_000)
   advice = suggest(campaign, Schedule.unchanged(), 100, 30)
   expect advice.verdicts[0] == :paced(71) and advice.schedule == split_bids(-30, 20)
   expect campaign.forecast(advice.schedule, :monday).dry_minute() is none
@@ -218,7 +208,7 @@ test "the pace is chosen with the limited bids" {
 }
 
 test "a tight limit may leave a day running dry" {
-  campaign = split_campaign(10_000)
+  campaign = campaign_from(split_report, 10_000)
   advice = suggest(campaign, Schedule.unchanged(), 100, 30)
   expect advice.verdicts[0] == :paced(5) and advice.schedule == split_bids(-30, -30)
   expect campaign.forecast(advice.schedule, :monday).dry_minute() == 16 * 60 + 48
@@ -226,7 +216,7 @@ test "a tight limit may leave a day running dry" {
 }
 
 test "a painted bid that would be kept is pulled back to the limit" {
-  var campaign = split_campaign(100_000)
+  var campaign = campaign_from(split_report, 100_000)
   campaign.report.hours[23].cost = 0
   (painted, last) = each((60, 30), (-60, -30), (25, 25))
   suggested = suggest(campaign, on_monday(23, 23, painted), 100, 30).schedule
@@ -237,7 +227,7 @@ test "a painted bid that would be kept is pulled back to the limit" {
 }
 
 test "a painted cut that's deeper than any suggestion is only kept with no limit" {
-  var campaign = split_campaign(100_000)
+  var campaign = campaign_from(split_report, 100_000)
   campaign.report.hours[23].cost = 0
   painted = on_monday(23, 23, -95)
   expect suggest(campaign, painted, 100, 100).schedule.bids[23] == -95
@@ -245,7 +235,7 @@ test "a painted cut that's deeper than any suggestion is only kept with no limit
 }
 
 test "in a week with no sales, a painted bid is pulled back if that saves money" {
-  var campaign = split_campaign(100_000)
+  var campaign = campaign_from(split_report, 100_000)
   for edit hour in campaign.report.hours { hour.sales = 0 }
   expect suggest(campaign, split_bids(60, 25), 100, 30).schedule == split_bids(30, 25)
   expect suggest(campaign, split_bids(-60, 25), 100, 30).schedule == split_bids(-60, 25)
@@ -258,7 +248,7 @@ test "the limit doesn't pull back a thin hour, or turn on one that's off" {
 }
 
 test "bids beyond the limit stay if the limited ones would earn less" {
-  advice = suggest(split_campaign(100_000), split_bids(-80, 80), 100, 30)
+  advice = suggest(campaign_from(split_report, 100_000), split_bids(-80, 80), 100, 30)
   expect advice.verdicts[0] == :no_more_profit and advice.schedule == split_bids(-80, 80)
 }
 
@@ -281,7 +271,7 @@ test "at any pace, a limited bid is the nearest to the unlimited one that the li
 }
 
 test "a bid is held back if it would be beyond the limit, and not if it's just at it" {
-  (campaign, unchanged) = (split_campaign(100_000), Schedule.unchanged())
+  (campaign, unchanged) = (campaign_from(split_report, 100_000), Schedule.unchanged())
   (limit, is_held) = each((70, true), (80, false), (100, false))
   expect [9, 20].all(slot => is_held_back(campaign, unchanged, slot, limit) == is_held)
 }

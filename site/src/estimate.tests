@@ -1,38 +1,27 @@
 import ./advice { Limit, Margin, no_limit, suggest }
 import ./campaign { Campaign }
 import ./curve { Curve }
-import ./cutoff { Spending, with_old_budget }
-import ./evidence { Pooling }
-import ./fixtures { gapped_report, mixed_report, short_report, small_campaign, varied_week }
+import ./fixtures {
+  campaign_from, gapped_report, mixed_report, short_report, small_campaign, varied_week,
+}
 import ./forecast { Traffic }
-import ./paste
-import ./report { Cutoff, DateCount, Figure, OldBudget, Tally, max_figure }
+import ./report { Cutoff, DateCount, Tally, max_figure }
 import ./schedule { Schedule }
 import ./simplify { simplified }
 
 const unchanged = Schedule.unchanged()
 
-fn pasted(text: Str, budget: Figure, old_budget: OldBudget? = none) -> Campaign {
-  reading = paste.read(text)
-  var campaign = Campaign { ..small_campaign(budget), report: reading.report, pooling: Pooling {} }
-  if old_budget is some(cents) {
-    campaign.report = with_old_budget(reading.report, reading.spent, cents)
-  }
-
-  campaign
-}
-
 test "an evening is averaged over the dates that saw it" {
-  without = pasted(mixed_report, 24_000).outlook(unchanged)
+  without = campaign_from(mixed_report, 24_000).outlook(unchanged)
   expect without.dry_days() == 0 and without.total().sales == 114_000
 
-  outlook = pasted(mixed_report, 24_000, old_budget: 24_000).outlook(unchanged)
+  outlook = campaign_from(mixed_report, 24_000, old_budget: 24_000).outlook(unchanged)
   expect outlook.on(:monday).dry_minute() == 18 * 60 and outlook.total().sales == 96_000
   expect outlook.missed_hours() == [18, 19, 20, 21, 22, 23] and outlook.missed_sales() == 60_000
 }
 
 test "unseen hours follow the last six that were seen, scaled by the setting" {
-  var campaign = pasted(short_report, 100_000, old_budget: 24_000)
+  var campaign = campaign_from(short_report, 100_000, old_budget: 24_000)
   for (percent, cost) in [(100, 60_000), (50, 42_000), (0, 24_000), (200, 96_000)] {
     campaign.unseen_traffic = percent
     total = campaign.outlook(unchanged).total()
@@ -41,15 +30,15 @@ test "unseen hours follow the last six that were seen, scaled by the setting" {
 }
 
 test "fewer than six seen hours all count, each by its number of dates" {
-  expect pasted(gapped_report, 100_000).outlook(unchanged).total().cost == 6666
-  monday = pasted(gapped_report, 100_000, old_budget: 10_000).forecast(unchanged, :monday)
+  expect campaign_from(gapped_report, 100_000).outlook(unchanged).total().cost == 6666
+  monday = campaign_from(gapped_report, 100_000, old_budget: 10_000).forecast(unchanged, :monday)
   expect monday.hours.map(hour => Int(hour.wanted.cost))
     == [3750, 3750, 2500, 2500] + List.filled(20, 3333)
   expect monday.total().cost == 79_160
 }
 
 test "a suggestion paces the seen hours so that the budget covers the unseen ones" {
-  campaign = pasted(short_report, 48_000, old_budget: 24_000)
+  campaign = campaign_from(short_report, 48_000, old_budget: 24_000)
   suggested = suggest(campaign, unchanged, 100, no_limit).schedule
   expect suggested.bids == List.filled(12, -40) + List.filled(156, 0)
   total = campaign.outlook(suggested).total()

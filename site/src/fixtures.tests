@@ -3,8 +3,10 @@
 import random
 import ./campaign { Campaign }
 import ./curve { Curve, Shape }
+import ./cutoff { with_old_budget }
 import ./evidence { Pooling }
-import ./report { Cutoff, DateCount, Figure, Report, Tally }
+import ./paste { Options }
+import ./report { Cutoff, DateCount, Figure, Occurrences, OldBudget, Report, Tally }
 import ./schedule { Bid, Block, Schedule }
 
 // Only Monday has traffic. It has a lucky sale at 03:00, poor hours at 09:00 and 22:00, and a good
@@ -22,20 +24,6 @@ pub fn small_campaign(budget: Figure) -> Campaign {
     pooling: Pooling { minimum_clicks: 100, reach: 0 },
     unseen_traffic: 100,
   }
-}
-
-// Each of Monday's hours costs $10. The morning's each sell $10, and the rest $70.
-pub fn split_campaign(budget: Figure) -> Campaign {
-  var report = Report.empty()
-  for slot in 0..24 {
-    report.hours[slot] = Tally {
-      clicks: 100,
-      cost: 1000,
-      sales: if slot < 12 { 1000 } else { 7000 },
-    }
-  }
-
-  Campaign { ..small_campaign(budget), report, pooling: Pooling {} }
 }
 
 // A few generated values, from which to build a whole week and its bids.
@@ -128,7 +116,22 @@ pub fn rows_on(date: Str, first: Int, last: Int, figures: Str) -> Text {
   List.filled_by(last - first + 1, at => "{date},{first + at},{figures}\n").join("")
 }
 
-// The Monday of `split_campaign`.
+// These two weeks average out to a Monday that costs $305, and a Tuesday that costs $50. Monday has
+// a lucky sale at 03:00, poor hours at 09:00 and 22:00, and a good one at 20:00.
+pub const small_report = """
+  Day,Hour,Clicks,Cost,Sales
+  Mon,3,10,10,230
+  Mon,9,200,200,300
+  Mon,20,200,200,1080
+  Mon,22,200,200,220
+  Tue,10,60,40,200
+  Tue,11,60,60,100
+  """
+
+// Each of Monday's hours costs $100 and sells $400.
+pub const even_report = dated_headings + rows_on("2026-12-07", 0, 23, "100,100,400")
+
+// Each of Monday's hours costs $10. The morning's each sell $10, and the rest $70.
 pub const split_report = dated_headings
   + rows_on("2026-12-07", 0, 11, "100,10,10")
   + rows_on("2026-12-07", 12, 23, "100,10,70")
@@ -153,3 +156,14 @@ pub const mixed_report = dated_headings
 pub const gapped_report = dated_headings
   + rows_on("2026-12-07", 0, 1, "10,50,100")
   + rows_on("2026-12-21", 0, 3, "10,25,50")
+
+// The report that the page would make of this text. The old budget is in cents.
+pub fn report_from(text: Str, old_budget: OldBudget? = none, weeks: Occurrences = 1) -> Report {
+  reading = paste.read(text, Options { weeks })
+  with_old_budget(reading.report, reading.spent, old_budget else return reading.report)
+}
+
+// That report with a daily budget in cents, and the settings that the page starts with.
+pub fn campaign_from(text: Str, budget: Figure, old_budget: OldBudget? = none) -> Campaign {
+  Campaign { ..small_campaign(budget), report: report_from(text, old_budget), pooling: Pooling {} }
+}

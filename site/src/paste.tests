@@ -1,5 +1,5 @@
 import random
-import ./exports { Entry, Style, Symbol, date_on }
+import ./paste/report_writer { Entry, Style, Symbol, date_on }
 import ./report { Currency, Tally }
 import ./week { Day, Hour }
 import ./wording

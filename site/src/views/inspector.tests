@@ -1,6 +1,6 @@
 import test_tabs { BrowserTab, css }
 import ../fixtures { mixed_report, split_report }
-import ./steps { enter_limit, go_to, open_report, open_short_report, open_small_week, paint }
+import ./steps { enter, go_to, open_report, open_short_report, open_small_week, paint }
 
 with test_tabs
 
@@ -101,7 +101,7 @@ fn suggestion_at(tab: BrowserTab, hour: Int) -> Text {
 test "an hour names the limit only if that held its bid back" {
   set_time_limit(120s)
   tab = open_report(split_report, 240)
-  enter_limit(tab, "30")
+  enter(tab, "Largest suggested change", "30")
   pacing = "with Monday's bids scaled to 71%"
   expect suggestion_at(tab, 9) == "−30%, held back by your 30% limit, {pacing}."
   expect suggestion_at(tab, 20) == "+20%, from its return, {pacing} to stretch the budget."
@@ -116,7 +116,7 @@ test "an hour names the limit only if that held its bid back" {
 test "an hour that cost nothing says when the limit pulls its painted bid back" {
   set_time_limit(120s)
   tab = open_report(split_report.replace(",23,100,10,", ",23,100,0,"), 1000)
-  enter_limit(tab, "30")
+  enter(tab, "Largest suggested change", "30")
   paint(tab, "+60%", 23, 23)
   expect suggestion_at(tab, 23) == "+30%, since your 30% limit pulls your own bid back."
   expect suggestion_at(tab, 20) == "+30%, held back by your 30% limit."
@@ -130,7 +130,7 @@ test "in a week with no sales, no bid is said to come from its return" {
   tab = open_report("Day,Hour,Clicks,Cost,Sales\nMon,9,100,10,0\nMon,20,100,10,0", 100, weeks: 1)
   paint(tab, "+60%", 9, 9)
   expect suggestion_at(tab, 20) == "None that would raise Monday's profit at your 100% margin."
-  enter_limit(tab, "30")
+  enter(tab, "Largest suggested change", "30")
   expect suggestion_at(tab, 9) == "+30%, since your 30% limit pulls your own bid back."
   expect suggestion_at(tab, 20) == "None, since the week has no sales."
 }

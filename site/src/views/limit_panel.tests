@@ -1,6 +1,6 @@
 import test_tabs { BrowserTab, css, open_tab, role }
 import ../fixtures { split_report }
-import ./steps { enter_limit, open_report, paint, painted_hours }
+import ./steps { enter, open_report, paint, painted_hours }
 
 with test_tabs
 
@@ -20,7 +20,7 @@ test "the Suggested tab and the offer follow the limit" {
     ("30", 30, "Would sell $1,096.80 for $245.28"),
     ("10", 10, "Would sell $1,007.52 for $239.64"),
   ] {
-    enter_limit(tab, limit)
+    enter(tab, "Largest suggested change", limit)
     expect figures(tab) == split_figures("−{size}", "+{size}")
     expect tab.texts(css("#offer")) == [offer]
   }
@@ -29,7 +29,7 @@ test "the Suggested tab and the offer follow the limit" {
 test "a tight limit leaves Monday running dry once it's applied" {
   set_time_limit(120s)
   tab = open_report(split_report, 100)
-  enter_limit(tab, "30")
+  enter(tab, "Largest suggested change", "30")
   expect tab.texts(css("#offer")) == ["Would sell $344.17 for $100.00"]
   tab.click("Apply suggestions")
   expect figures(tab) == split_figures("−30", "−30") and tab.texts(css(".ending"))[0] == "Dry 16:48"
@@ -41,7 +41,7 @@ test "the limit alone changes no bid, forecast or export, and Undo doesn't cover
   paint(tab, "+60%", 0, 11)
   (saved, export) = (tab.stored(:local, "work"), tab.texts(css("#export tbody td")))
   for limit in ["10", "100", "30"] {
-    enter_limit(tab, limit)
+    enter(tab, "Largest suggested change", limit)
     expect figures(tab) == split_figures("+60", "") and tab.stored(:local, "work") == saved
     expect tab.texts(css(".now"))[..2] == ["$1,002.48", "$350.64"]
     expect tab.texts(css("#export tbody td")) == export
@@ -60,7 +60,7 @@ test "merging gives the same bids whatever the limit" {
   tab.click("Merge similar hours")
   merged = painted_hours(tab)
   tab.click("Undo")
-  enter_limit(tab, "10")
+  enter(tab, "Largest suggested change", "10")
   tab.click("Merge similar hours")
   expect painted_hours(tab) == merged
 }
@@ -68,10 +68,10 @@ test "merging gives the same bids whatever the limit" {
 test "the limit is a multiple of 10 from 10 to 100, and the last good one is saved" {
   set_time_limit(120s)
   tab = open_tab("/")
-  enter_limit(tab, "30")
+  enter(tab, "Largest suggested change", "30")
   offer = tab.texts(css("#offer"))
   for bad in ["0", "25", "110", "-30", "−30", "", "30.5", "half"] {
-    enter_limit(tab, bad)
+    enter(tab, "Largest suggested change", bad)
     expect tab.value("Largest suggested change") == "30" and tab.texts(css("#offer")) == offer
   }
 

@@ -1,8 +1,8 @@
 import test_tabs { css, open_tab }
 import time
-import ../fixtures { dated_headings, mixed_report, short_report }
+import ../fixtures { dated_headings, mixed_report, short_report, small_report }
 import ../week { Day }
-import ./steps { open_report, open_small_week, paint, painted_hours, small_report }
+import ./steps { open_report, open_small_week, paint, painted_hours }
 
 with test_tabs
 

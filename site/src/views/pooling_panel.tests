@@ -1,5 +1,5 @@
 import test_tabs { css }
-import ./steps { open_short_report, open_small_week }
+import ./steps { enter, open_short_report, open_small_week }
 
 with test_tabs
 
@@ -18,8 +18,7 @@ test "the reach and the minimum decide which hours have enough evidence" {
 test "a minimum that isn't a count of clicks is turned down" {
   set_time_limit(120s)
   tab = open_small_week()
-  tab.type("Minimum clicks", each("", "0", "-3", "2.5"))
-  tab.focus(css("#reach"))
+  enter(tab, "Minimum clicks", each("", "0", "-3", "2.5"))
   expect tab.value("Minimum clicks") == "100"
 }
 

@@ -1,6 +1,6 @@
 // Steps that several page tests take.
 import test_tabs { BrowserTab, css, open_tab }
-import ../fixtures { short_report }
+import ../fixtures { short_report, small_report }
 
 // Moves the cursor to an hour of Monday, which is where it starts.
 pub fn go_to(tab: BrowserTab, hour: Int) {
@@ -16,8 +16,9 @@ pub fn paint(tab: BrowserTab, swatch: Str, first: Int, last: Int) {
   tab.press("space")
 }
 
-pub fn enter_limit(tab: BrowserTab, text: Str) {
-  tab.type("Largest suggested change", text)
+// A setting is only taken once the focus leaves its field.
+pub fn enter(tab: BrowserTab, setting: Str, text: Str) {
+  tab.type(setting, text)
   tab.focus(css("#reach"))
 }
 
@@ -31,19 +32,7 @@ pub fn painted_hours(tab: BrowserTab) -> Text {
   found.join(" ")
 }
 
-// These two weeks average out to a Monday that costs $305, and a Tuesday that costs $50. Monday has
-// a lucky sale at 03:00, poor hours at 09:00 and 22:00, and a good one at 20:00.
-pub const small_report = """
-  Day,Hour,Clicks,Cost,Sales
-  Mon,3,10,10,230
-  Mon,9,200,200,300
-  Mon,20,200,200,1080
-  Mon,22,200,200,220
-  Tue,10,60,40,200
-  Tue,11,60,60,100
-  """
-
-// Opens the page on that report, with a budget of $100 a day.
+// Opens the page on the small report, with a budget of $100 a day.
 pub fn open_small_week() -> BrowserTab { open_report(small_report, 100, weeks: 2) }
 
 // Monday is unseen from noon on, and each of those hours is estimated to sell $120 for $30.

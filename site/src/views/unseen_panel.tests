@@ -1,20 +1,15 @@
-import test_tabs { BrowserTab, css, open_tab }
+import test_tabs { css, open_tab }
 import ../fixtures { short_report }
-import ./steps { open_report, open_short_report }
+import ./steps { enter, open_report, open_short_report }
 
 with test_tabs
-
-fn enter_traffic(tab: BrowserTab, text: Str) {
-  tab.type("Traffic in unseen hours", text)
-  tab.focus(css("#reach"))
-}
 
 test "the setting scales the estimates, in the forecast from before too" {
   set_time_limit(120s)
   tab = open_short_report(1000)
   expect tab.texts(css(".now"))[..2] == ["$2,400.00", "$600.00"]
   for (percent, spend) in [("50", "$420.00"), ("0", "$240.00")] {
-    enter_traffic(tab, percent)
+    enter(tab, "Traffic in unseen hours", percent)
     expect tab.texts(css(".now"))[1] == spend and tab.texts(css(".was"))[1] == "unchanged"
     expect tab.texts(css(".ending"))[0] == "Lasts (est.)"
   }
@@ -25,12 +20,12 @@ test "it's a whole number from 0 to 200, and the last good one is saved" {
   tab = open_tab("/")
   totals = tab.texts(css(".now"))
   for good in ["0", "200", "50"] {
-    enter_traffic(tab, good)
+    enter(tab, "Traffic in unseen hours", good)
     expect tab.value("Traffic in unseen hours") == good and tab.texts(css(".now")) == totals
   }
 
   for bad in ["201", "", "-1", "46.5", "half"] {
-    enter_traffic(tab, bad)
+    enter(tab, "Traffic in unseen hours", bad)
     expect tab.value("Traffic in unseen hours") == "50"
   }
 

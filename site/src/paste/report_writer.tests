@@ -1,9 +1,10 @@
-// Writes rows of figures in the ways that ad platforms and spreadsheets do, for the reader's tests.
+// A helper for paste.tests. It writes reports to paste, in the ways that ad platforms and
+// spreadsheets do.
 import random
 import time { Date }
-import ./cells { Notation }
-import ./report { Currency }
-import ./week { Day, Hour }
+import ../cells { Notation }
+import ../report { Currency }
+import ../week { Day, Hour }
 
 pub table Separator | text: Str {
   comma             | ","
