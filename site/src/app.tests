@@ -21,7 +21,6 @@ test "the shortcuts do what the help says" {
 }
 
 test "the page fits a phone, a tablet and a laptop" {
-  set_time_limit(120s)
   tab = open_tab("/")
   tab.click("Apply suggestions")
   for width in [360, 780, 880, 1250] {
@@ -40,12 +39,12 @@ test "saved work that's damaged gives way to the sample" {
 }
 
 test "no run of clicks and keys breaks the page" {
-  set_time_limit(120s)
+  set_time_limit(120s)  // It takes 60 steps, and some of them reload the page.
   open_tab("/").run_random_steps(60)
 }
 
 test "no stray click on a button loses the report or a hand-drawn curve" {
-  set_time_limit(120s)
+  set_time_limit(120s)  // It clicks every button on the page.
   tab = open_small_week()
   tab.press_in("Clicks at −50%", "down")
   buttons = "button:not(th button)"
@@ -70,7 +69,7 @@ test "a tab that was frozen doesn't paint over what another saved meanwhile" {
 }
 
 test "every change saves the same thing in a tab that was frozen as in one that wasn't" {
-  set_time_limit(120s)
+  set_time_limit(120s)  // It restores the work twice for each of eight controls.
   tab = open_small_week()
   paint(tab, "+20%", 0, 0)
   newer = tab.stored(:local, "work")
@@ -135,7 +134,6 @@ const earlier_settings = `{"curve":{"levels":[0,12,36,66,100,134,166,195,220],"p
   + `"pooling":{"minimum_clicks":40,"reach":1}}`
 
 test "work and settings that were saved earlier open whole, with a margin of 100 and no notice" {
-  set_time_limit(120s)
   tab = open_tab("/")
   tab.store(:local, "assumptions", earlier_settings)
   for (currency, symbol) in [("dollar", "$"), ("euro", "€"), ("pound", "£"), ("rupee", "₹")] {
@@ -154,7 +152,6 @@ test "work and settings that were saved earlier open whole, with a margin of 100
 }
 
 test "settings that were saved before there was a limit keep their margin and traffic" {
-  set_time_limit(120s)
   tab = open_tab("/")
   settings = earlier_settings.replace(`}}`, `},"margin":46,"unseen_traffic":50}`)
   tab.store(:local, "assumptions", settings)

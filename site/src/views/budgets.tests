@@ -16,7 +16,6 @@ test "a budget changes only its own day, until it's given to all of them" {
 }
 
 test "a budget that isn't an amount is turned down" {
-  set_time_limit(120s)
   tab = open_tab("/")
   tab.type("Monday's budget", each("", "-5", "lots", "1.005", "99999999999999"))
   tab.focus("Tuesday's budget")
@@ -24,7 +23,7 @@ test "a budget that isn't an amount is turned down" {
 }
 
 test "a budget of up to seven digits shows whole with its cents, on a phone too" {
-  set_time_limit(120s)
+  set_time_limit(120s)  // It lays the page out at seven widths.
   tab = open_tab("/")
   tab.type("Monday's budget", "250000")
   tab.type("Sunday's budget", "8888888.88")
@@ -41,7 +40,6 @@ test "a budget of up to seven digits shows whole with its cents, on a phone too"
 }
 
 test "an ending is marked, in the table and the chart too, unless it comes in a seen hour" {
-  set_time_limit(120s)
   tab = open_short_report(1)
   for (budget, ending, until) in [
     ("1000", "Lasts (est.)", "24:00 (est.)"),
@@ -59,7 +57,6 @@ test "an ending is marked, in the table and the chart too, unless it comes in a 
 }
 
 test "the mark goes once every unseen hour is off, though the forecast from before keeps it" {
-  set_time_limit(120s)
   tab = open_short_report(1000)
   paint(tab, "Off", 12, 22)
   expect tab.texts(css(".ending"))[0] == "Lasts (est.)"
@@ -73,7 +70,6 @@ test "the mark goes once every unseen hour is off, though the forecast from befo
 }
 
 test "the grid stays put while a stroke takes the marks away" {
-  set_time_limit(120s)
   tab = open_short_report(300)
   tab.click(css("button.swatch", text: "Off"))
   for width in [1400, 390] {

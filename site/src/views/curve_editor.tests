@@ -4,7 +4,6 @@ import ./steps { open_small_week, paint }
 with test_tabs
 
 test "the curve's shape and the price of a click both move the forecast" {
-  set_time_limit(120s)
   tab = open_small_week()
   tab.type("Monday's budget", "1000")
   paint(tab, "+20%", 20, 20)

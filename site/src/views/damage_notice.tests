@@ -18,7 +18,6 @@ fn damage(tab: BrowserTab, name: Str, sound: Str, broken: Str) {
 }
 
 test "damaged bids are announced, and the sound settings are kept" {
-  set_time_limit(120s)
   tab = open_small_week()
   tab.click("Steep")
   damage(tab, "work", `"bids":[0`, `"bids":[500`)
@@ -28,7 +27,6 @@ test "damaged bids are announced, and the sound settings are kept" {
 }
 
 test "damaged settings are announced, and the sound work is kept" {
-  set_time_limit(120s)
   tab = open_small_week()
   tab.click("Steep")
   (sound, broken) = each(
@@ -44,7 +42,6 @@ test "damaged settings are announced, and the sound work is kept" {
 }
 
 test "a first visit has no notice, and one outlasts the next saves, until it's dismissed" {
-  set_time_limit(120s)
   tab = open_tab("/")
   expect not tab.is_visible(css("#damage"))
   tab.store(:local, "work", "")
@@ -60,7 +57,6 @@ test "a first visit has no notice, and one outlasts the next saves, until it's d
 }
 
 test "a page that's already open keeps its work through damage, and has no loss to announce" {
-  set_time_limit(120s)
   tab = open_small_week()
   tab.click("Steep")
   for hour, is_heard in [true, false] {
@@ -76,7 +72,6 @@ test "a page that's already open keeps its work through damage, and has no loss 
 }
 
 test "counts of dates that no report could give are damage" {
-  set_time_limit(120s)
   tab = open_short_report(1000)
   sound = tab.stored(:local, "work") else panic("it should have been saved")
   monday = `"dates_seen":[` + "1,".repeat(12)

@@ -64,7 +64,6 @@ test "a day that can't be merged says why" {
 }
 
 test "an office-hours campaign is warned that its schedule would run all week" {
-  set_time_limit(120s)
   tab = open_report(office_report, 1000)
   expect tab.texts(css("#empty-hours")) == [
     "This schedule would run ads in 160 empty hours, where your report has no clicks and no cost. "
@@ -86,7 +85,7 @@ test "an office-hours campaign is warned that its schedule would run all week" {
 }
 
 test "the warning goes once every empty hour is off, and the sample has none" {
-  set_time_limit(120s)
+  set_time_limit(120s)  // It paints with dozens of keys, and each redraws the grid.
   tab = open_report(office_report, 1000)
   tab.resize(1400, 1000)
   paint(tab, "Off", 0, 8)
@@ -108,13 +107,11 @@ test "the warning goes once every empty hour is off, and the sample has none" {
 }
 
 test "an unseen hour isn't empty" {
-  set_time_limit(120s)
   tab = open_report(office_report, 1000, old_budget: 80)
   expect warned_hours(tab) == "153" and listed_ranges(tab)[0] == "Mon|00:00–24:00|0%|9 empty hours"
 }
 
 test "an hour with only a cost isn't empty, and one with only sales is" {
-  set_time_limit(120s)
   tab = open_report("{office_report}2026-12-07,3,0,5,0\n2026-12-07,4,0,0,40", 1000)
   expect warned_hours(tab) == "159"
   paint(tab, "Off", 3, 3)
@@ -124,7 +121,6 @@ test "an hour with only a cost isn't empty, and one with only sales is" {
 }
 
 test "a range's two cautions both show whole" {
-  set_time_limit(120s)
   tab = open_report(office_report, 1000)
   tab.drag(css("#hour-24"), css("#hour-47"))
   expect listed_ranges(tab)[1] == "Tue|00:00–24:00|−40%|24 thin hours 24 empty hours"
@@ -135,7 +131,6 @@ test "a range's two cautions both show whole" {
 }
 
 test "Caution sorts by thin hours, and then by empty ones" {
-  set_time_limit(120s)
   tab = open_report(office_report, 1000)
   paint(tab, "Off", 0, 0)
   tab.click(css("#export th button", text: "Caution"))
@@ -164,7 +159,7 @@ fn gappy_week(seed: u32) -> (Report, Schedule) {
 }
 
 test "the warning and each range count the empty hours that the copied schedule runs in" {
-  set_time_limit(120s)
+  set_time_limit(120s)  // It draws 18 different weeks.
   tab = open_tab("/")
   for seed in 0..18 {
     (report, schedule) = gappy_week(u32(seed))

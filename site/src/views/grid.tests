@@ -12,7 +12,6 @@ test "the first visit shows a week whose evenings go dark" {
 }
 
 test "a drag paints a block, on a desk or a phone, and is one step to undo" {
-  set_time_limit(120s)
   tab = open_tab("/")
   tab.resize(each(1400, 390), 1800)
   tab.drag(css("#hour-34"), css("#hour-9"))
@@ -48,7 +47,6 @@ test "a touch that turns into a scroll paints nothing, and the next tap works" {
 }
 
 test "the arrow keys follow the grid, whichever way it's turned" {
-  set_time_limit(120s)
   (width, expected) = each((1400, "44:−40"), (390, "21:−40"))
   tab = open_tab("/")
   tab.resize(width, 900)
@@ -112,7 +110,7 @@ test "a second finger doesn't take over a stroke" {
 }
 
 test "the keys keep the cursor in sight" {
-  set_time_limit(120s)
+  set_time_limit(120s)  // It presses 42 keys, and each may scroll the page.
   (width, height) = each((700, 450), (1000, 250))
   tab = open_tab("/")
   tab.resize(width, height)
@@ -125,7 +123,6 @@ test "the keys keep the cursor in sight" {
 }
 
 test "a click straight after typing a budget paints the hour that was pressed" {
-  set_time_limit(120s)
   tab = open_tab("/")
   tab.resize(each(700, 320), 1024)
   tab.click("Apply suggestions")
@@ -152,7 +149,7 @@ fn point_in_window(tab: BrowserTab, x: F64, y: F64) {
 }
 
 test "a click paints only the hour that was pressed, however the page moves or the hand shakes" {
-  set_time_limit(120s)
+  set_time_limit(120s)  // It lays out a very tall page again for each entry and click.
   width = each(320, 390, 700, 860, 900, 1400)
   tab = open_tab("/")
   tab.resize(width, 3200)
@@ -189,7 +186,6 @@ test "a click paints only the hour that was pressed, however the page moves or t
 }
 
 test "a drag goes from the hour that was pressed to the one under the pointer, though the page moves" {
-  set_time_limit(120s)
   tab = open_tab("/")
   tab.resize(700, 1024)
   tab.click("Apply suggestions")

@@ -46,7 +46,6 @@ test "the pointer shows an hour only while it's there" {
 }
 
 test "a day that's left alone is told the reason that applies" {
-  set_time_limit(120s)
   tab = open_report("Day,Hour,Clicks,Cost,Sales\nMon,20,100,100,200", 5, weeks: 1)
 
   // Now no bid under −50% gets a click, and no bid that gets one lets $5 last.
@@ -64,7 +63,6 @@ test "a day that's left alone is told the reason that applies" {
 }
 
 test "a seen hour gives the number of dates that saw it" {
-  set_time_limit(120s)
   tab = open_report(mixed_report, 240, old_budget: 240)
   expect tab.texts(css("#inspector dd"))[0]
     == "Seen on 1 date. In all, 50 clicks cost $10.00 and sold $100.00."
@@ -76,7 +74,6 @@ test "a seen hour gives the number of dates that saw it" {
 }
 
 test "an unseen hour explains its estimate, and a bid on it is flagged and reset" {
-  set_time_limit(120s)
   tab = open_short_report(1000)
   paint(tab, "+20%", 12, 12)
   expect tab.texts(css("#inspector dd")) == [
@@ -99,7 +96,6 @@ fn suggestion_at(tab: BrowserTab, hour: Int) -> Text {
 }
 
 test "an hour names the limit only if that held its bid back" {
-  set_time_limit(120s)
   tab = open_report(split_report, 240)
   enter(tab, "Largest suggested change", "30")
   pacing = "with Monday's bids scaled to 71%"
@@ -114,7 +110,7 @@ test "an hour names the limit only if that held its bid back" {
 }
 
 test "an hour that cost nothing says when the limit pulls its painted bid back" {
-  set_time_limit(120s)
+  set_time_limit(120s)  // It paints with dozens of keys, and each redraws the grid.
   tab = open_report(split_report.replace(",23,100,10,", ",23,100,0,"), 1000)
   enter(tab, "Largest suggested change", "30")
   paint(tab, "+60%", 23, 23)
@@ -126,7 +122,6 @@ test "an hour that cost nothing says when the limit pulls its painted bid back" 
 }
 
 test "in a week with no sales, no bid is said to come from its return" {
-  set_time_limit(120s)
   tab = open_report("Day,Hour,Clicks,Cost,Sales\nMon,9,100,10,0\nMon,20,100,10,0", 100, weeks: 1)
   paint(tab, "+60%", 9, 9)
   expect suggestion_at(tab, 20) == "None that would raise Monday's profit at your 100% margin."

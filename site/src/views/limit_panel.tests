@@ -11,7 +11,6 @@ fn split_figures(morning: Text, rest: Text) -> List<Text> {
 }
 
 test "the Suggested tab and the offer follow the limit" {
-  set_time_limit(120s)
   tab = open_report(split_report, 1000)
   tab.click("Suggested")
   expect tab.value("Largest suggested change") == "100"
@@ -27,7 +26,6 @@ test "the Suggested tab and the offer follow the limit" {
 }
 
 test "a tight limit leaves Monday running dry once it's applied" {
-  set_time_limit(120s)
   tab = open_report(split_report, 100)
   enter(tab, "Largest suggested change", "30")
   expect tab.texts(css("#offer")) == ["Would sell $344.17 for $100.00"]
@@ -36,7 +34,6 @@ test "a tight limit leaves Monday running dry once it's applied" {
 }
 
 test "the limit alone changes no bid, forecast or export, and Undo doesn't cover it" {
-  set_time_limit(120s)
   tab = open_report(split_report, 1000)
   paint(tab, "+60%", 0, 11)
   (saved, export) = (tab.stored(:local, "work"), tab.texts(css("#export tbody td")))
@@ -54,7 +51,6 @@ test "the limit alone changes no bid, forecast or export, and Undo doesn't cover
 }
 
 test "merging gives the same bids whatever the limit" {
-  set_time_limit(120s)
   tab = open_tab("/")
   tab.click("Apply suggestions")
   tab.click("Merge similar hours")
@@ -66,7 +62,6 @@ test "merging gives the same bids whatever the limit" {
 }
 
 test "the limit is a multiple of 10 from 10 to 100, and the last good one is saved" {
-  set_time_limit(120s)
   tab = open_tab("/")
   enter(tab, "Largest suggested change", "30")
   offer = tab.texts(css("#offer"))
@@ -81,7 +76,6 @@ test "the limit is a multiple of 10 from 10 to 100, and the last good one is sav
 }
 
 test "How it works explains the limit" {
-  set_time_limit(120s)
   tab = open_tab("/")
   tab.click("How it works")
   expect tab.has_text(role(:dialog, "How it works"), "Largest suggested change is a multiple of 10")

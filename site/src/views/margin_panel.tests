@@ -5,7 +5,6 @@ import ./steps { enter, open_report }
 with test_tabs
 
 test "selling less is only suggested at a margin that makes it pay" {
-  set_time_limit(120s)
   tab = open_report(even_report, 2390)
   expect tab.value("Profit margin") == "100" and tab.is_visible("Nothing to suggest")
   enter(tab, "Profit margin", "47")
@@ -18,7 +17,6 @@ test "selling less is only suggested at a margin that makes it pay" {
 }
 
 test "spending more is only suggested at a margin that makes it pay" {
-  set_time_limit(120s)
   tab = open_report(even_report, 5000)
   tab.type("Bid change", "-50")
   tab.drag(css("#hour-0"), css("#hour-23"))
@@ -32,7 +30,6 @@ test "spending more is only suggested at a margin that makes it pay" {
 }
 
 test "the margin is a whole number from 1 to 100, and the last good one is saved" {
-  set_time_limit(120s)
   tab = open_tab("/")
   for good in ["1", "100", "46"] {
     enter(tab, "Profit margin", good)

@@ -70,7 +70,6 @@ test "going back to the sample forgets the report" {
 }
 
 test "a year of hourly rows averages out to one week" {
-  set_time_limit(120s)
   var year = "Date,Hour,Clicks,Cost,Sales\n"
   for hour in 0..365 * 24 {
     date = time.Date.of(2026, 1, 1)?.plus_days(hour / 24) else panic("that's a date")
@@ -136,7 +135,7 @@ test "yen are shown as yen, before and after a reload" {
 }
 
 test "an export with codes in its headings, a total and a copyright notice" {
-  set_time_limit(120s)
+  set_time_limit(120s)  // It types two reports, a key at a time.
   tab = open_tab("/")
   tab.click("Paste a report")
   report = """
@@ -169,7 +168,6 @@ test "1 to 13 December has two Tuesdays and two Sundays to average over" {
 }
 
 test "the dialog counts the cut dates and the unseen hours" {
-  set_time_limit(120s)
   tab = open_tab("/")
   tab.click("Paste a report")
   undated = short_report.replace("2026-12-07", "Monday")
@@ -192,7 +190,6 @@ test "the dialog counts the cut dates and the unseen hours" {
 }
 
 test "an old budget of zero is refused, as is one that isn't an amount" {
-  set_time_limit(120s)
   tab = open_tab("/")
   tab.click("Paste a report")
   tab.paste("Report", short_report)
@@ -208,7 +205,6 @@ test "an old budget of zero is refused, as is one that isn't an amount" {
 }
 
 test "an old budget is saved and undone with its report, and a blank budget is what was spent" {
-  set_time_limit(120s)
   tab = open_tab("/")
   tab.click("Paste a report")
   tab.paste("Report", short_report)

@@ -16,14 +16,12 @@ test "the reach and the minimum decide which hours have enough evidence" {
 }
 
 test "a minimum that isn't a count of clicks is turned down" {
-  set_time_limit(120s)
   tab = open_small_week()
   enter(tab, "Minimum clicks", each("", "0", "-3", "2.5"))
   expect tab.value("Minimum clicks") == "100"
 }
 
 test "unseen hours have their own count, look, legend entry and spoken name" {
-  set_time_limit(120s)
   tab = open_short_report(1000)
   expect tab.texts(css("#strengths")) == ["Hours: 12 solid, 2 pooled, 142 too thin, 12 unseen."]
   expect tab.count(css(".cell.unseen")) == 12 and tab.is_visible("Unseen, so estimated")

@@ -51,7 +51,6 @@ test "each of the table's columns sorts by its own figures" {
 }
 
 test "the weekly sales and the offer each say how much of their own sales is estimated" {
-  set_time_limit(120s)
   tab = open_short_report(1000)
   expect tab.texts(css(".summary .note")) == ["$1,440.00 is estimated"]
   tab.type("Monday's budget", "480")

@@ -5,7 +5,6 @@ import ./steps { enter, open_report, open_short_report }
 with test_tabs
 
 test "the setting scales the estimates, in the forecast from before too" {
-  set_time_limit(120s)
   tab = open_short_report(1000)
   expect tab.texts(css(".now"))[..2] == ["$2,400.00", "$600.00"]
   for (percent, spend) in [("50", "$420.00"), ("0", "$240.00")] {
@@ -16,7 +15,6 @@ test "the setting scales the estimates, in the forecast from before too" {
 }
 
 test "it's a whole number from 0 to 200, and the last good one is saved" {
-  set_time_limit(120s)
   tab = open_tab("/")
   totals = tab.texts(css(".now"))
   for good in ["0", "200", "50"] {
@@ -35,7 +33,6 @@ test "it's a whole number from 0 to 200, and the last good one is saved" {
 }
 
 test "the old budget is shown, and today's budgets don't alter it" {
-  set_time_limit(120s)
   tab = open_short_report(100)
   tab.type("Monday's budget", "1000")
   tab.press("enter")
@@ -44,7 +41,6 @@ test "the old budget is shown, and today's budgets don't alter it" {
 }
 
 test "an old budget that cuts no date is shown, and changes nothing else" {
-  set_time_limit(120s)
   without = open_report(short_report, 200).screen()
   expect open_report(short_report, 200, old_budget: 253).screen()
     == without.replace("This report has no old daily budget.", "Old daily budget: $253.00.")

@@ -79,7 +79,6 @@ test "a bid that's painted on a thin hour isn't shown as a suggestion" {
 }
 
 test "as the minimum rises, the hours that fall below it lose their suggestions" {
-  set_time_limit(120s)
   tab = open_tab("/")
   tab.click("Apply suggestions")
   tab.click("Suggested")
