@@ -8,9 +8,7 @@ import ./views/help { Help, Shortcut, commands }
 import ./plan
 import ./views/curve_editor { CurveEditor }
 import ./views/pooling_panel { PoolingPanel }
-import ./views/margin_panel { MarginPanel }
-import ./views/limit_panel { LimitPanel }
-import ./views/unseen_panel { UnseenPanel }
+import ./views/settings { LimitSetting, MarginSetting, UnseenTrafficSetting }
 import ./views/damage_notice { DamageNotice }
 import ./views/day_table { DayTable }
 import ./views/spend_chart { SpendChart }
@@ -45,10 +43,10 @@ view Page() {
       </div>
     </div>
     <div class="suggesting">
-      <MarginPanel/>
-      <LimitPanel/>
+      <MarginSetting/>
+      <LimitSetting/>
     </div>
-    <UnseenPanel/>
+    <UnseenTrafficSetting/>
     <div class="outcomes">
       <SpendChart/>
       <DayTable/>
