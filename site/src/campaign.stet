@@ -3,8 +3,9 @@ import ./curve { Curve }
 import ./estimate { UnseenTraffic }
 import ./evidence { Pool, Pooling, counts_as_thin }
 import ./forecast { DayForecast, HourForecast, Traffic, wanted_cost }
+import ./ranges { TimeRange }
 import ./report { Figure, Report }
-import ./schedule { Schedule, paused }
+import ./schedule { Bid, Schedule, paused }
 import ./week { Day, Slot, day_of, days_in_week, hour_of, hours_in_day, hours_in_week, slot_at }
 
 pub type Budgets = List<Figure> where it.size == days_in_week
@@ -89,6 +90,23 @@ pub spec fn is_in_time_order(slots: [Slot]) -> Bool {
   }
 }
 
+// A changed bid on a thin hour is unfounded, even if it's Off. The page flags every such bid.
+pub fn Campaign.is_unfounded(self, slot: Slot, bid: Bid) -> Bool {
+  claim result == (bid != 0 and counts_as_thin(@report, @pooling, slot))
+
+  bid != 0 and @is_thin(slot)
+}
+
+pub fn Campaign.unfounded_hours_in_week(self, schedule: Schedule) -> Int {
+  slots = List.filled_by(hours_in_week, slot => slot)
+  slots.count(slot => @is_unfounded(slot, schedule.bids[slot]))
+}
+
+pub fn Campaign.unfounded_hours_in_range(self, range: TimeRange) -> Int {
+  hours = List.filled_by(range.to - range.from, at => range.from + at)
+  hours.count(hour => @is_unfounded(slot_at(range.day, hour), range.bid))
+}
+
 // The schedule with no changes in the hours that have too little evidence for one, apart from
 // those that were turned off.
 pub fn Campaign.without_unfounded(self, schedule: Schedule) -> Schedule {
@@ -108,11 +126,6 @@ pub fn Campaign.without_unfounded(self, schedule: Schedule) -> Schedule {
       if painted != paused and @is_thin(slot) { 0 } else { painted }
     }),
   }
-}
-
-pub fn Campaign.unfounded_count(self, schedule: Schedule) -> Int {
-  slots = List.filled_by(hours_in_week, slot => slot)
-  slots.count(slot => schedule.bids[slot] != 0 and @is_thin(slot))
 }
 
 // `is_estimated` says of each hour whether it's unseen and isn't off.

@@ -80,5 +80,6 @@ test "every changed bid on a thin hour counts as unfounded, and no other does" (
     if bid != 0 and campaign.is_thin(slot) { count += 1 }
   }
 
-  expect campaign.unfounded_count(schedule) == count
+  expect campaign.unfounded_hours_in_week(schedule) == count
+  expect ranges.of_week(schedule).sum(range => campaign.unfounded_hours_in_range(range)) == count
 }

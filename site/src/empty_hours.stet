@@ -14,7 +14,8 @@ fn is_empty(report: Report, slot: Slot) -> Bool {
   report.hours[slot].clicks == 0 and report.hours[slot].cost == 0 and not report.is_unseen(slot)
 }
 
-pub fn running_in_week(report: Report, schedule: Schedule) -> Int {
+// An hour is running unless it's Off.
+pub fn running_empty_hours_in_week(report: Report, schedule: Schedule) -> Int {
   claim result == range_list(0, hours_in_week)
     .count(slot => is_empty(report, slot) and schedule.bids[slot] != paused)
 
@@ -22,7 +23,7 @@ pub fn running_in_week(report: Report, schedule: Schedule) -> Int {
   slots.count(slot => schedule.bids[slot] != paused and is_empty(report, slot))
 }
 
-pub fn running_in_range(report: Report, range: TimeRange) -> Int {
+pub fn running_empty_hours_in_range(report: Report, range: TimeRange) -> Int {
   claim if range.bid == paused { result == 0 }
   claim if range.bid != paused {
     result
@@ -36,10 +37,11 @@ pub fn running_in_range(report: Report, range: TimeRange) -> Int {
 
 // There's something to warn of exactly when an exported range would run ads in an empty hour.
 pub proof fn the_warning_matches_the_export(report: Report, schedule: Schedule) {
-  claim (running_in_week(report, schedule) > 0) == any range in ranges.of_week(schedule) {
-    range.bid != paused
-      and any hour in range.from..range.to { is_empty(report, slot_at(range.day, hour)) }
-  }
+  claim (running_empty_hours_in_week(report, schedule) > 0)
+    == any range in ranges.of_week(schedule) {
+      range.bid != paused
+        and any hour in range.from..range.to { is_empty(report, slot_at(range.day, hour)) }
+    }
 
   spec slots = range_list(0, hours_in_week)
   if slots.first_where(slot => is_empty(report, slot) and schedule.bids[slot] != paused)

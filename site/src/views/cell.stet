@@ -57,7 +57,7 @@ pub view Cell(slot: Slot, layer: Layer) {
     class.lowered={@bid < 0}
     class.paused={@bid == paused}
     class.unseen={@is_unseen}
-    class.unfounded={@is_thin and @painted != 0}
+    class.unfounded={plan.campaign.is_unfounded(slot, @painted)}
     class.unreached={@minutes_live == 0}
     class.dusk={0 < @minutes_live < 60}
     class.missed={@is_missed}

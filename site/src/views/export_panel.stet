@@ -4,36 +4,46 @@ import fields
 import icons { Icon }
 import extra/data_table
 import widgets/toasts
-import ../empty_hours { running_in_range, running_in_week }
+import ../empty_hours { running_empty_hours_in_range, running_empty_hours_in_week }
 import ../plan
 import ../ranges { TimeRange }
 import ../schedule { Bid }
 import ../simplify { is_crowded, max_ranges_a_day, simplified }
-import ../week { Day, clock, hours_in_day, slot_at }
+import ../week { Day, clock, hours_in_day }
 import ../wording
 import ./bid_tag { BidTag }
 
-// `caution` is what its column sorts by: the thin hours, and then the empty ones.
-data RangeRow { day: Day, hours: Text, bid: Bid, thin_hours: Int, empty_hours: Int, caution: Int }
+data RangeRow {
+  day: Day,
+  hours: Text,
+  bid: Bid,
+  unfounded_hours: Int,
+  empty_hours: Int,
+  caution_rank: Int,
+}
+
 RangeRow is fields.Fields
 
 live exported = ranges.of_week(plan.saved_schedule)
 
 fn row_for(range: TimeRange) -> RangeRow {
-  var thin_hours = 0
-  for hour in range.from..range.to {
-    if range.bid != 0 and plan.campaign.is_thin(slot_at(range.day, hour)) { thin_hours += 1 }
-  }
-
-  empty_hours = running_in_range(plan.campaign.report, range)
+  unfounded_hours = plan.campaign.unfounded_hours_in_range(range)
+  empty_hours = running_empty_hours_in_range(plan.campaign.report, range)
   RangeRow {
     day: range.day,
     hours: "{clock(range.from)}–{clock(range.to)}",
     bid: range.bid,
-    thin_hours,
+    unfounded_hours,
     empty_hours,
-    caution: thin_hours * (hours_in_day + 1) + empty_hours,
+    caution_rank: caution_rank(unfounded_hours, empty_hours),
   }
+}
+
+// “Caution” sorts by unfounded hours, and then by empty ones, but a column can only sort by one
+// number. So each unfounded hour outweighs the most empty hours that a range could have.
+fn caution_rank(unfounded_hours: Int, empty_hours: Int) -> Int {
+  most_empty_hours = hours_in_day
+  unfounded_hours * (most_empty_hours + 1) + empty_hours
 }
 
 // With tabs between them, the cells paste straight into a spreadsheet.
@@ -72,7 +82,7 @@ pub view ExportPanel() {
 }
 
 view EmptyHoursWarning() {
-  live count = running_in_week(plan.campaign.report, plan.saved_schedule)
+  live count = running_empty_hours_in_week(plan.campaign.report, plan.saved_schedule)
 
   if @count == 0 { return }
   <p id="empty-hours" class="alert warning" role="status">
@@ -110,7 +120,7 @@ view RangeTable() {
     data_table.column("day", "Day"),
     data_table.column("hours", "Hours"),
     data_table.column("bid", "Bid"),
-    data_table.column("caution", "Caution"),
+    data_table.column("caution_rank", "Caution"),
   ]
   live rows = @exported.map(range => row_for(range))
   live table =
@@ -128,12 +138,13 @@ view RangeTable() {
   </data_table.Table>
 }
 
+// The page calls an unfounded hour thin, since the bid beside it shows that it was changed.
 view Cautions(row: RangeRow) {
   <span class="cautions">
-    if row.thin_hours > 0 {
-      <span class="badge warning">{row.thin_hours.with_noun("thin hour", "thin hours")}</span>
+    if row.unfounded_hours > 0 {
+      <span class="badge warning">{row.unfounded_hours.with_noun("thin hour", "thin hours")}</span>
     }
-    if row.thin_hours > 0 and row.empty_hours > 0 { " " }
+    if row.unfounded_hours > 0 and row.empty_hours > 0 { " " }
     if row.empty_hours > 0 {
       <span class="badge warning">{row.empty_hours.with_noun("empty hour", "empty hours")}</span>
     }

@@ -85,7 +85,7 @@ view Legend(layer: Layer) {
 }
 
 view UnfoundedWarning() {
-  live count = plan.campaign.unfounded_count(plan.saved_schedule)
+  live count = plan.campaign.unfounded_hours_in_week(plan.saved_schedule)
   live can_reset = plan.campaign.without_unfounded(plan.saved_schedule) != plan.saved_schedule
 
   if @count > 0 {
