@@ -316,8 +316,7 @@ fn paced(campaign: Campaign, schedule: Schedule, day: Day, pace: Pace, limit: Li
       == if day_of(slot) == day { bid_at_pace(campaign, slot, bid, pace, limit) } else { bid }
   }
 
-  week_cost = campaign.report.hours.sum(hour => hour.cost)
-  week_sales = campaign.report.hours.sum(hour => hour.sales)
+  week = campaign.report.totals()
   Schedule {
     bids: List.filled_by(hours_in_week, slot => {
       if day_of(slot) != day or not may_change(campaign, schedule, slot) {
@@ -325,10 +324,10 @@ fn paced(campaign: Campaign, schedule: Schedule, day: Day, pace: Pace, limit: Li
       }
 
       pool = campaign.pool(slot)
-      bid = if pool.cost == 0 or week_sales == 0 {
+      bid = if pool.cost == 0 or week.sales == 0 {
         schedule.bids[slot]
       } else {
-        nearest_bid(i128(pace) * pool.sales * week_cost, i128(pool.cost) * week_sales)
+        nearest_bid(i128(pace) * pool.sales * week.cost, i128(pool.cost) * week.sales)
       }
 
       bid.clamp(-limit, limit)

@@ -67,8 +67,7 @@ pub fn Campaign.good_hours(self) -> List<Slot> {
   claim every slot: Slot { result.has(slot) == @is_good(slot) }
   claim is_in_time_order(result)
 
-  week_cost = @report.hours.sum(hour => hour.cost)
-  week_sales = @report.hours.sum(hour => hour.sales)
+  week = @report.totals()
   var good = List<Slot>()
   for slot in 0..hours_in_week {
     invariant every other: Slot { good.has(other) == (other < slot and @is_good(other)) }
@@ -77,7 +76,7 @@ pub fn Campaign.good_hours(self) -> List<Slot> {
     if @report.hours[slot].clicks == 0 or pool.trusted_return() is none { continue }
 
     // Dividing would round, and could turn a narrow lead into a tie.
-    if i128(pool.sales) * week_cost > i128(week_sales) * pool.cost { good.push(slot) }
+    if i128(pool.sales) * week.cost > i128(week.sales) * pool.cost { good.push(slot) }
   }
 
   good

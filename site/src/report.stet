@@ -108,8 +108,20 @@ pub fn Report.unseen_count(self) -> Int {
   cutoff.dates_seen.count(dates => dates == 0)
 }
 
+// All of a report's hours together, which may be more than a Tally holds.
+pub data Totals { clicks: Int, cost: Int, sales: Int }
+
+pub fn Report.totals(self) -> Totals {
+  Totals {
+    clicks: @hours.sum(hour => hour.clicks),
+    cost: @hours.sum(hour => hour.cost),
+    sales: @hours.sum(hour => hour.sales),
+  }
+}
+
 pub fn Report.average_return(self) -> F64? {
-  return_on(@hours.sum(hour => hour.cost), @hours.sum(hour => hour.sales))
+  week = @totals()
+  return_on(week.cost, week.sales)
 }
 
 // Days with no spending are left out, or a weekday campaign would seem to need less than it does.

@@ -62,13 +62,13 @@ pub fn percent_change(before: Int, after: Int) -> Text {
 }
 
 pub fn reading(found: Reading) -> Text {
-  (hours, currency) = (found.report.hours, found.report.currency)
+  (week, currency) = (found.report.totals(), found.report.currency)
   var text = found.row_count.with_noun("row", "rows")
   if found.dates is some((from, to)) { text.add(" from {from} to {to}") }
-  text.add(", with {hours.sum(tally => tally.clicks).with_noun("click", "clicks")}")
-  text.add(", {money(hours.sum(tally => tally.cost), currency)} of cost")
-  text.add(" and {money(hours.sum(tally => tally.sales), currency)} of sales.")
-  quiet = hours.count(tally => tally.clicks == 0)
+  text.add(", with {week.clicks.with_noun("click", "clicks")}")
+  text.add(", {money(week.cost, currency)} of cost")
+  text.add(" and {money(week.sales, currency)} of sales.")
+  quiet = found.report.hours.count(tally => tally.clicks == 0)
   if quiet > 0 {
     text.add(" {quiet.with_noun("hour", "hours")} had no clicks.")
   }
