@@ -2,8 +2,9 @@
 // down together until its budget lasts, each within the chosen limit. They're only offered if they
 // raise the day's profit.
 import ./campaign { Campaign }
-import ./evidence { counts_as_thin }
+import ./evidence { Pool, counts_as_thin }
 import ./forecast { DayForecast, Traffic }
+import ./report { Totals }
 import ./schedule { Bid, Schedule, highest_bid, paused }
 import ./week { Day, Slot, day_of, days_in_week, hours_in_week, slot_at }
 
@@ -226,6 +227,9 @@ pub fn is_held_back(campaign: Campaign, painted: Schedule, slot: Slot, limit: Li
   spec unlimited = unlimited_bid(campaign, slot, painted.bids[slot], lasting)
   claim result == (may_change(campaign, painted, slot) and not (-limit <= unlimited <= limit))
 
+  // This saves searching for the day's pace.
+  if not may_change(campaign, painted, slot) { return false }
+
   day = day_of(slot)
   pace = lasting_pace(campaign, painted, day, limit)
   paced(campaign, painted, day, pace, limit).bids[slot]
@@ -309,6 +313,22 @@ spec fn bid_for_level(part: Int, whole: Int) -> Int {
   max(deepest_cut, -((105 * whole - part) / (10 * whole) * 10))
 }
 
+// What an hour's suggested bid goes by. An hour that's unseen, thin or off may not change. One
+// whose pool has no cost, or whose week has no sales, has no returns to compare.
+pub type Footing = unseen | thin | off | no_cost | no_sales | pooled_return(Pool)
+
+// `week` has the report's totals, so that they aren't added up again for each hour.
+pub fn footing_of(campaign: Campaign, week: Totals, slot: Slot, painted: Bid) -> Footing {
+  pool = campaign.pool(slot)
+  if pool.strength == :thin {
+    return if campaign.report.is_unseen(slot) { :unseen } else { :thin }
+  }
+
+  if painted == paused { return :off }
+  if pool.cost == 0 { return :no_cost }
+  if week.sales == 0 { :no_sales } else { :pooled_return(pool) }
+}
+
 fn paced(campaign: Campaign, schedule: Schedule, day: Day, pace: Pace, limit: Limit) -> Schedule {
   claim is_cautious(campaign, schedule, result)
   claim every slot, bid in schedule.bids {
@@ -319,18 +339,16 @@ fn paced(campaign: Campaign, schedule: Schedule, day: Day, pace: Pace, limit: Li
   week = campaign.report.totals()
   Schedule {
     bids: List.filled_by(hours_in_week, slot => {
-      if day_of(slot) != day or not may_change(campaign, schedule, slot) {
-        return schedule.bids[slot]
+      painted = schedule.bids[slot]
+      if day_of(slot) != day { return painted }
+      match footing_of(campaign, week, slot, painted) {
+        :unseen | :thin | :off => painted
+        :no_cost | :no_sales => painted.clamp(-limit, limit)
+        :pooled_return(pool) => {
+          bid = nearest_bid(i128(pace) * pool.sales * week.cost, i128(pool.cost) * week.sales)
+          bid.clamp(-limit, limit)
+        }
       }
-
-      pool = campaign.pool(slot)
-      bid = if pool.cost == 0 or week.sales == 0 {
-        schedule.bids[slot]
-      } else {
-        nearest_bid(i128(pace) * pool.sales * week.cost, i128(pool.cost) * week.sales)
-      }
-
-      bid.clamp(-limit, limit)
     }),
   }
 }

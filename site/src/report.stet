@@ -112,11 +112,19 @@ pub fn Report.unseen_count(self) -> Int {
 pub data Totals { clicks: Int, cost: Int, sales: Int }
 
 pub fn Report.totals(self) -> Totals {
-  Totals {
-    clicks: @hours.sum(hour => hour.clicks),
-    cost: @hours.sum(hour => hour.cost),
-    sales: @hours.sum(hour => hour.sales),
+  claim result.clicks == @hours.sum(hour => hour.clicks)
+  claim result.cost == @hours.sum(hour => hour.cost)
+  claim result.sales == @hours.sum(hour => hour.sales)
+
+  // It takes one pass, since the search for each day's pace calls this many times.
+  var totals = Totals { clicks: 0, cost: 0, sales: 0 }
+  for hour in @hours {
+    totals.clicks += hour.clicks
+    totals.cost += hour.cost
+    totals.sales += hour.sales
   }
+
+  totals
 }
 
 pub fn Report.average_return(self) -> F64? {

@@ -1,9 +1,9 @@
 // The story of one hour: what it got, how far that can be trusted, and what's expected of it.
-import ../advice
 import ../brush
 import ../cutoff { cut_dates }
 import ../estimate { basis_for }
 import ../plan
+import ../reasons { reason_for }
 import ../results
 import ../schedule { paused }
 import ../week { Slot, clock, day_of }
@@ -78,30 +78,27 @@ fn forecast_for(slot: Slot) -> Text {
 }
 
 fn suggestion_for(slot: Slot) -> Text {
-  if plan.campaign.report.is_unseen(slot) { return "None, on an estimate." }
-  if plan.campaign.is_thin(slot) { return "None, on so few clicks." }
-  if plan.saved_schedule.bids[slot] == paused { return "None, since you turned it off." }
-
-  is_free = plan.campaign.pool(slot).cost == 0
-  is_held_back = advice.is_held_back(plan.campaign, plan.saved_schedule, slot, plan.limit)
-  if is_free and not is_held_back { return "None, since its clicks cost nothing." }
-
-  day = day_of(slot)
+  day = day_of(slot).title
   bid = wording.bid(results.suggestion.schedule.bids[slot])
-  has_no_return = is_free or plan.campaign.report.hours.all(hour => hour.sales == 0)
   limit = "your {plan.limit}% limit"
-  within = if is_held_back { " within {limit}" } else { "" }
-  match results.suggestion.verdicts[Int(day)] {
-    :paced(_) if has_no_return and is_held_back => "{bid}, since {limit} pulls your own bid back."
-    :paced(_) if has_no_return => "None, since the week has no sales."
-    :paced(100) if is_held_back => "{bid}, held back by {limit}."
-    :paced(100) => "{bid}, in line with its return."
-    :paced(pace) if is_held_back =>
-      "{bid}, held back by {limit}, with {day.title}'s bids scaled to {pace}%."
-    :paced(pace) =>
-      "{bid}, from its return, with {day.title}'s bids scaled to {pace}% to stretch the budget."
-    :no_more_profit =>
-      "None{within} that would raise {day.title}'s profit at your {plan.margin}% margin."
-    :stops_spending => "None{within}, since {day.title} would spend nothing and lose sales."
+  match reason_for(plan.campaign, plan.saved_schedule, plan.limit, results.suggestion, slot) {
+    :unseen => "None, on an estimate."
+    :thin => "None, on so few clicks."
+    :off => "None, since you turned it off."
+    :no_cost => "None, since its clicks cost nothing."
+    :no_sales => "None, since the week has no sales."
+    :pulled_back => "{bid}, since {limit} pulls your own bid back."
+    :from_return(100) => "{bid}, in line with its return."
+    :from_return(pace) =>
+      "{bid}, from its return, with {day}'s bids scaled to {pace}% to stretch the budget."
+    :held_back(100) => "{bid}, held back by {limit}."
+    :held_back(pace) => "{bid}, held back by {limit}, with {day}'s bids scaled to {pace}%."
+    :no_more_profit(is_limited) => "{none_within(limit, is_limited)} that would raise {day}'s profit at your {plan.margin}% margin."
+    :stops_spending(is_limited) =>
+      "{none_within(limit, is_limited)}, since {day} would spend nothing and lose sales."
   }
+}
+
+fn none_within(limit: Str, is_limited: Bool) -> Text {
+  if is_limited { "None within {limit}" } else { "None" }
 }
