@@ -108,8 +108,10 @@ pub fn Report.unseen_count(self) -> Int {
   cutoff.dates_seen.count(dates => dates == 0)
 }
 
+pub type Total = Int where 0 <= it <= hours_in_week * max_figure
+
 // All of a report's hours together, which may be more than a Tally holds.
-pub data Totals { clicks: Int, cost: Int, sales: Int }
+pub data Totals { clicks: Total, cost: Total, sales: Total }
 
 pub fn Report.totals(self) -> Totals {
   claim result.clicks == @hours.sum(hour => hour.clicks)
