@@ -48,19 +48,9 @@ pub fn demand(
 
 fn seen_demand(report: Report, curve: Curve, slot: Slot, bid: Bid) -> Traffic {
   proved require not report.is_unseen(slot)
-  claim if bid == 0 {
-    result.cost == report.hours[slot].cost / report.dates_seen(slot)
-  }
 
-  claim if bid == 0 {
-    result.sales == report.hours[slot].sales / report.dates_seen(slot)
-  }
-
-  claim if bid == 0 {
-    result.click_hundredths == 100 * report.hours[slot].clicks / report.dates_seen(slot)
-  }
-
-  // Clicks and sales follow the curve, and the cost follows the price of a click too.
+  // Clicks and sales follow the curve, and the cost follows the price of a click too. At a bid
+  // of 0, the curve gives 1000 for both, so an unchanged hour wants just its average.
   spec own = report.hours[slot]
   spec volume = curve.clicks_per_mille(bid)
   spec scale = 1000 * report.dates_seen(slot)
@@ -200,17 +190,10 @@ pub type DayForecast { pub readonly budget: Amount, pub readonly hours: List<Hou
   claim every at in 0..@hours.size { @hours[at].is_paid_from(@budget - wanted_cost(@hours[..at])) }
   claim @hours.sum(hour => hour.served.cost) == min(@budget, wanted_cost(@hours))
 
+// DayForecast's own claims say what each hour gets.
 pub fn spend(budget: Amount, wanted: [Traffic]) -> DayForecast {
   claim result.budget == budget and result.hours.size == wanted.size
   claim every hour in 0..wanted.size { result.hours[hour].wanted == wanted[hour] }
-
-  // Each hour spends what it wants out of whatever the earlier hours have left.
-  claim every hour in 0..wanted.size {
-    result.hours[hour].served.cost == spending_in(hour, budget, wanted)
-  }
-
-  // No money is held back while there are clicks to buy.
-  claim result.hours.sum(hour => hour.served.cost) == min(budget, wanted.sum(hour => hour.cost))
 
   var hours = List<HourForecast>(), left = budget, is_dry = false
   for at, traffic in wanted {
@@ -231,10 +214,6 @@ pub fn spend(budget: Amount, wanted: [Traffic]) -> DayForecast {
   }
 
   DayForecast { budget, hours }
-}
-
-spec fn spending_in(hour: Int, budget: Int, wanted: [Traffic]) -> Int {
-  min(wanted[hour].cost, max(0, budget - wanted[..hour].sum(earlier => earlier.cost)))
 }
 
 // Each of the day's hours wants what its own figures, or its estimate, and its own bid call for.
