@@ -14,12 +14,14 @@ part proofs/advice
 pub const deepest_cut = -90
 
 const slowest_pace = 5
+const fastest_pace = 100
 
 // A percentage that a day's bids can be scaled to.
-pub type Pace = Int where slowest_pace <= it <= 100
+pub type Pace = Int where slowest_pace <= it <= fastest_pace
 
 // Every pace, with the fastest first.
-const paces: List<Pace> = List.filled_by(96, slowdown => Pace(100 - slowdown))
+const paces: List<Pace> =
+  List.filled_by(fastest_pace - slowest_pace + 1, slowdown => Pace(fastest_pace - slowdown))
 
 // The percentage of sales that's kept before paying for ads. It's no part of a Campaign, so that
 // forecasts, good hours and merging can't depend on it.
@@ -248,7 +250,7 @@ fn lasting_pace(campaign: Campaign, painted: Schedule, day: Day, limit: Limit) -
   )
   found = paces[min(too_fast, paces.size - 1)]
   prove too_fast == 0 or not forecast_at(campaign, painted, day, paces[too_fast - 1], limit).lasts()
-  prove every at, pace in paces { pace == 100 - at }
+  prove every at, pace in paces { pace == fastest_pace - at }
   prove every pace: Pace {
     pace <= found or not forecast_at(campaign, painted, day, pace, limit).lasts()
   } by {

@@ -101,6 +101,8 @@ view Plot() {
 view Handle(point: Point, on.grab) {
   live level = @levels[point]
 
+  // With an empty on.pointermove beside on.pointerdown, the handle keeps the pointer until it's let
+  // go, even outside the plot. Its moves bubble up to the plot, which does the work.
   <g
     class="handle"
     role="slider"
